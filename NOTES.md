@@ -1,0 +1,16 @@
+# Notes
+
+## Open questions
+- **Where does leftover tonnage carry forward to?** It stays in its delivery month and is added to that month's next deal. It never moves to a later month, since that month's contract has a different price. To roll it, report a sale in one month and a purchase in the other.
+- **Which limits do traders set?** SPEC.md only names price limits. Each month has a selling price, a buying price and a cap on the contracts that may be working at once. The library has no defaults.
+- **Does the gateway have each order's running total of fills?** It has to give that (CumQty in FIX), and not the size of one fill. That's what makes a repeated, late or missing fill harmless.
+- **What about futures that the keeper didn't order, or a trade that the exchange busts?** SPEC.md has no report for either, so the keeper can't be told. A desk that starts with a hedge should report only its unhedged tonnage.
+
+## Rules that must always hold
+1. **No overshoot.** No new order could take the hedge past its current target, even if everything outstanding fills.
+2. **Live until confirmed.** An order counts as able to fill until the exchange confirms that it can't. Asking to cancel or reduce it frees nothing.
+3. **Each fill counts once,** however late or often it's reported.
+4. **No tonnage is lost.** Each deal counts once, and what's too small for a contract carries forward exactly.
+5. **Traders set the limits.** Every order and amendment is at the traders' price, and no new order goes over their cap.
+6. **The desk never trades with itself.** A month never has a buy and a sell outstanding together.
+7. **The hedge keeps up.** Whatever the limits allow is on order, and what's no longer needed is withdrawn.
