@@ -1,0 +1,15 @@
+#!/bin/sh
+# Builds the library, and tests it from C++. It runs in the package's folder.
+set -eu
+
+stet build --lib c hedge.stet -o dist/c
+
+compile() {
+  name=$1
+  shift
+  c++ -std=c++20 -O2 -Wall -Wextra -Werror "$@" -Idist/c "hosts/cpp/$name.cpp" dist/c/libhedge.a \
+    -pthread -o "dist/$name"
+}
+
+compile keeper_test -fsanitize=undefined -fno-sanitize-recover=all
+dist/keeper_test
