@@ -14,10 +14,42 @@ pub type DealId = distinct Int
 // A purchase of beans, or a sale if `tonnes` is negative. `month` is the contract that hedges it.
 pub data Deal { id: DealId, month: Month, tonnes: Tonnes }
 
+pub type Side = buy | sell
+
+// A price in the exchange's own unit, such as cents a bushel.
+pub type Price = Decimal(4)
+
+// An order's price and its total quantity, which includes whatever has filled.
+pub data Terms { quantity: Int, price: Price }
+
+// What the exchange said about an order. A revision says which of the order's requests is being
+// answered. A total is all that the order has filled so far (CumQty in FIX), and never one fill's
+// size.
+pub type Outcome =
+  // The request was accepted. If it was a cancel, the order isn't gone until it's `canceled`.
+  | accepted(Acceptance)
+  // The request with this revision had no effect. A request that timed out isn't rejected.
+  | rejected(Int)
+  // A fill brought the order to this total.
+  | filled(Int)
+  // The order was canceled or has expired, with this final total.
+  | canceled(Int)
+
+pub data Acceptance { revision: Int, total_filled: Int }
+
+// How an order's latest request stands.
+pub type Stage = placing | working | amending(Terms) | amend_rejected | canceling | cancel_rejected
+
 pub type Event = deal(Deal)
 
 // Why a call was refused. It then changed nothing.
-pub type Refusal = bad_contract_size | bad_month | deal_id_reused | position_too_large
+pub type Refusal =
+  | bad_contract_size
+  | bad_month
+  | deal_id_reused
+  | position_too_large
+  | unknown_revision
+  | impossible_fill
 
 Refusal is Shown {
   fn text(self) -> Text {
@@ -26,6 +58,8 @@ Refusal is Shown {
       :bad_month => "a delivery month has to be written as YYYYMM"
       :deal_id_reused => "a different deal already has that id"
       :position_too_large => "the month's position would be over 10^12 tonnes"
+      :unknown_revision => "the order has had no request with that revision"
+      :impossible_fill => "the total filled is negative, or more than the order was placed for"
     }
   }
 }
@@ -42,4 +76,22 @@ pub data Status {
 
 pub fn is_valid_month(month: Month) -> Bool {
   100_001 <= Int(month) <= 999_912 and 1 <= Int(month) % 100 <= 12
+}
+
+// Returns how much of the order the exchange says has filled. A rejection doesn't say.
+pub fn Outcome.total_filled(self) -> Int {
+  match self {
+    :accepted(answer) => answer.total_filled
+    :filled(total) | :canceled(total) => total
+    :rejected(_) => 0
+  }
+}
+
+// Returns the request that this answers, if it answers one.
+pub fn Outcome.revision(self) -> Int? {
+  match self {
+    :accepted(answer) => answer.revision
+    :rejected(revision) => revision
+    :filled(_) | :canceled(_) => none
+  }
 }

@@ -1,0 +1,111 @@
+// One order, from when it's placed until no more of it can fill.
+
+must only panic explicitly
+
+import ./messages { Outcome, Price, Refusal, Side, Stage, Terms }
+
+// The upper limit is the widest gap between two NetContracts.
+pub type Contracts = Int where 0 <= it <= 2_000_000_000_000_000_000
+
+pub type Order {
+  pub readonly side: Side,
+  pub readonly price: Price,
+  // The quantity that it was placed with.
+  pub readonly placed: Contracts,
+  // The most that it can fill in all, going by what the exchange has confirmed.
+  pub readonly quantity: Contracts,
+  pub readonly filled: Contracts = 0,
+  // The number of its latest request, where placing it was 0.
+  pub readonly revision: Int = 0,
+  pub readonly stage: Stage = :placing,
+} where filled <= quantity <= placed
+
+pub fn Order.new(side: Side, quantity: Contracts, price: Price) -> Order {
+  Order { side, price, placed: quantity, quantity }
+}
+
+// Returns the contracts that might still fill.
+pub fn Order.open(self) -> Contracts { @quantity - @filled }
+
+pub fn Order.request_cancel(edit self) {
+  @revision += 1
+  @stage = :canceling
+}
+
+pub fn Order.request_amendment(edit self, terms: Terms) {
+  @revision += 1
+  @stage = :amending(terms)
+}
+
+// Returns the order as it stands after a report, which may be late or a repeat.
+pub fn Order.after(self, outcome: Outcome) -> Order fails Refusal {
+  claim fails == (not 0 <= outcome.total_filled() <= @placed or not @has_sent(outcome.revision()))
+
+  // **Each fill counts once.** That includes one that the exchange had said could no longer come.
+  claim if succeeds { result.filled == max(@filled, outcome.total_filled()) }
+
+  // **Live until confirmed.**
+  claim if succeeds { result.quantity >= confirmed_quantity(self, outcome) }
+
+  // What's been confirmed is freed, and a closed order never opens again.
+  claim if succeeds {
+    result.quantity == max(confirmed_quantity(self, outcome), result.filled)
+  }
+
+  claim if succeeds { result.side == @side and result.open() <= @open() }
+
+  total = outcome.total_filled()
+  if not 0 <= total <= @placed { fail :impossible_fill }
+  if not @has_sent(outcome.revision()) { fail :unknown_revision }
+
+  filled = max(@filled, total)
+  order = Order { ..self, filled, quantity: max(@quantity, filled) }
+  is_latest = outcome.revision() == @revision
+  match outcome {
+    // Only an order that was accepted can fill, even if the acceptance is still on its way.
+    :filled(_) => if @stage is :placing { order.accepted() } else { order }
+    :canceled(_) => order.closed()
+    :accepted(_) => if is_latest { order.accepted() } else { order }
+    :rejected(_) => if is_latest { order.rejected() } else { order }
+  }
+}
+
+// The most that an order can fill in all, if the exchange keeps its word. Only a cancellation, a
+// rejection of the order itself, or an acceptance of its latest amendment lowers that.
+pub spec fn confirmed_quantity(order: Order, outcome: Outcome) -> Int {
+  if outcome is :canceled(_) { return 0 }
+  if outcome == :rejected(order.revision) and order.stage is :placing { return 0 }
+  if outcome is :accepted(answer) and answer.revision == order.revision {
+    if order.stage is :amending(terms) { return min(terms.quantity, order.quantity) }
+  }
+
+  order.quantity
+}
+
+fn Order.has_sent(self, revision: Int?) -> Bool {
+  number = revision else return true
+  0 <= number <= @revision
+}
+
+fn Order.closed(self) -> Order { Order { ..self, quantity: @filled } }
+
+fn Order.accepted(self) -> Order {
+  match @stage {
+    :placing => Order { ..self, stage: :working }
+    :amending(terms) => {
+      // Fills that crossed with the amendment may have passed its quantity.
+      quantity = max(min(terms.quantity, @quantity), @filled)
+      Order { ..self, quantity, price: terms.price, stage: :working }
+    }
+    :working | :amend_rejected | :canceling | :cancel_rejected => self
+  }
+}
+
+fn Order.rejected(self) -> Order {
+  match @stage {
+    :placing => @closed()
+    :amending(_) => Order { ..self, stage: :amend_rejected }
+    :canceling => Order { ..self, stage: :cancel_rejected }
+    :working | :amend_rejected | :cancel_rejected => self
+  }
+}
