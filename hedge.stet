@@ -4,7 +4,9 @@
 must only panic explicitly
 
 import ./core/book { Book }
-import ./core/messages { Deal, DealId, Event, Month, Refusal, Status, is_valid_month }
+import ./core/messages {
+  Deal, DealId, Event, Instruction, Limits, Month, OrderId, Refusal, Status, is_valid_month,
+}
 import ./core/tonnage { ContractSize, Tonnes }
 
 // The hedge in one futures product, for all of its delivery months.
@@ -12,6 +14,8 @@ pub type Keeper {
   contract_size: ContractSize,
   books: Map<Month, Book> = Map(),
   deals: Map<DealId, Deal> = Map(),
+  // The month of each order that has been placed. Order 1 is first.
+  order_months: List<Month> = [],
 }
 
 // Returns a keeper with no position and no limits.
@@ -19,17 +23,31 @@ export fn Keeper.new(contract_size: Tonnes) -> Keeper fails Refusal {
   Keeper { contract_size: ContractSize.of(contract_size) else fail :bad_contract_size }
 }
 
-// Records an event.
-export fn Keeper.handle(edit self, event: Event) fails Refusal {
-  match event {
-    :deal(deal) => @record_deal(deal)
-  }
+// Records an event, and returns the instructions that it calls for. Send each of them once, in
+// order. They count as sent from now on.
+export fn Keeper.handle(edit self, event: Event) -> List<Instruction> fails Refusal {
+  month = @record(event)
+  @rebalance(month)
 }
 
 // Returns where a month stands. One that no event has named has nothing in it.
 export fn Keeper.status(self, month: Month) -> Status {
-  book = @books.get(month) else return Book.new().status(@contract_size)
-  book.status(@contract_size)
+  book = @books.get(month) else return Book.new(month, @contract_size).status()
+  book.status()
+}
+
+// Returns the month that the event is about.
+fn Keeper.record(edit self, event: Event) -> Month fails Refusal {
+  match event {
+    :deal(deal) => {
+      @record_deal(deal)
+      deal.month
+    }
+    :limits(limits) => {
+      @record_limits(limits)
+      limits.month
+    }
+  }
 }
 
 fn Keeper.record_deal(edit self, deal: Deal) fails Refusal {
@@ -39,8 +57,25 @@ fn Keeper.record_deal(edit self, deal: Deal) fails Refusal {
     return
   }
 
-  @books.get_or_insert(deal.month, Book.new()).add_tonnes(deal.tonnes)
+  @books.get_or_insert(deal.month, Book.new(deal.month, @contract_size)).add_tonnes(deal.tonnes)
   @deals[deal.id] = deal
+}
+
+fn Keeper.record_limits(edit self, limits: Limits) fails Refusal {
+  if not is_valid_month(limits.month) { fail :bad_month }
+  if not limits.is_valid() { fail :bad_limits }
+  @books.get_or_insert(limits.month, Book.new(limits.month, @contract_size)).set_limits(limits)
+}
+
+fn Keeper.rebalance(edit self, month: Month) -> List<Instruction> {
+  edit book = @books.get(month) else panic("a month that has had an event has a book")
+  var instructions = List<Instruction>()
+  if book.place_order(OrderId(@order_months.size + 1)) is some(placement) {
+    @order_months.push(month)
+    instructions.push(placement)
+  }
+
+  instructions
 }
 
 // Returns a sentence for a log or an alert.

@@ -1,3 +1,5 @@
+import ./core/messages { Price, Side }
+
 const may = Month(202705)
 const july = Month(202707)
 
@@ -8,26 +10,45 @@ fn deal(id: Int, tonnes: Tonnes, month: Month = may) -> Event {
   :deal(Deal { id: DealId(id), month, tonnes })
 }
 
+fn limits(
+  sell_price: Price? = 1050,
+  buy_price: Price? = 1040,
+  max_working: Int = 1000,
+  month: Month = may,
+) -> Event {
+  :limits(Limits { month, sell_price, buy_price, max_working })
+}
+
+fn place(order: Int, side: Side, quantity: Int, price: Price, month: Month = may) -> Instruction {
+  Instruction { action: :place, order: OrderId(order), revision: 0, month, side, quantity, price }
+}
+
+fn keeper_with_limits() -> Keeper {
+  var keeper = new_keeper()
+  _ = keeper.handle(limits())
+  keeper
+}
+
 test "small deals add up to a contract, to the gram" {
   var keeper = new_keeper()
-  keeper.handle(deal(1, 99.999999))
+  _ = keeper.handle(deal(1, 99.999999))
   expect keeper.status(may) is Status { target: 0, .. }
-  keeper.handle(deal(2, 0.000001))
+  _ = keeper.handle(deal(2, 0.000001))
   expect keeper.status(may).target == -1 and keeper.status(may).carried == 0
 }
 
 test "each month carries its own leftover" {
   var keeper = new_keeper()
-  keeper.handle(deal(1, 260))
-  keeper.handle(deal(2, -170, july))
+  _ = keeper.handle(deal(1, 260))
+  _ = keeper.handle(deal(2, -170, july))
   expect keeper.status(may).target == -2 and keeper.status(may).carried == 60
   expect keeper.status(july).target == 1 and keeper.status(july).carried == -70
 }
 
 test "a deal that's reported again counts once, and its id can't be reused" {
   var keeper = new_keeper()
-  keeper.handle(deal(1, 260))
-  keeper.handle(deal(1, 260))
+  _ = keeper.handle(deal(1, 260))
+  _ = keeper.handle(deal(1, 260))
   expect keeper.handle(deal(1, 261)) fails :deal_id_reused
   expect keeper.handle(deal(1, 260, july)) fails :deal_id_reused
   expect keeper.status(may).physical == 260 and keeper.status(july).physical == 0
@@ -37,19 +58,57 @@ test "a month has to be YYYYMM" {
   var keeper = new_keeper()
   month = Month(each(0, -202705, 2705, 202700, 202713, 20270501))
   expect keeper.handle(deal(1, 1, month)) fails :bad_month
-  keeper.handle(deal(1, 1, Month(each(202701, 202712))))
+  _ = keeper.handle(deal(1, 1, Month(each(202701, 202712))))
 }
 
 test "a deal that's too large is refused, and doesn't use up its id" {
   var keeper = new_keeper()
-  keeper.handle(deal(1, 1_000_000_000_000))
+  _ = keeper.handle(deal(1, 1_000_000_000_000))
   expect keeper.handle(
     deal(2, each(0.000001, Tonnes.units(Int.max_value())))
   ) fails :position_too_large
-  keeper.handle(deal(2, -1_000_000_000_000))
+  _ = keeper.handle(deal(2, -1_000_000_000_000))
   expect keeper.status(may).physical == 0
 }
 
 test "a contract has to weigh something" {
   expect Keeper.new(each(0, -27)) fails :bad_contract_size
+}
+
+test "nothing is ordered until traders give that side a price" {
+  var keeper = new_keeper()
+  expect keeper.handle(deal(1, 250)) == []
+  expect keeper.handle(limits(sell_price: none)) == []
+  expect keeper.handle(limits(month: july)) == []
+  expect keeper.handle(limits()) == [place(1, :sell, 2, 1050)]
+}
+
+test "a new order only covers what isn't on order already" {
+  var keeper = keeper_with_limits()
+  expect keeper.handle(deal(1, 250)) == [place(1, :sell, 2, 1050)]
+  expect keeper.handle(deal(2, 49)) == []
+  expect keeper.handle(deal(3, 1)) == [place(2, :sell, 1, 1050)]
+  expect keeper.status(may) is Status { selling: 3, buying: 0, .. }
+}
+
+test "beans that are sold ahead are hedged by buying, and order ids span the months" {
+  var keeper = keeper_with_limits()
+  _ = keeper.handle(deal(1, 100))
+  _ = keeper.handle(limits(buy_price: 1060, month: july))
+  expect keeper.handle(deal(2, -350, july)) == [place(2, :buy, 3, 1060, july)]
+}
+
+test "no more is on order than the traders' cap" {
+  var keeper = new_keeper()
+  _ = keeper.handle(deal(1, 1000))
+  expect keeper.handle(limits(max_working: 0)) == []
+  expect keeper.handle(limits(max_working: 4)) == [place(1, :sell, 4, 1050)]
+  expect keeper.handle(limits(max_working: Int.max_value())) == [place(2, :sell, 6, 1050)]
+}
+
+test "limits that make no sense are refused" {
+  var keeper = new_keeper()
+  bad = each(limits(sell_price: 0), limits(buy_price: -1), limits(max_working: -1))
+  expect keeper.handle(bad) fails :bad_limits
+  expect keeper.handle(limits(month: Month(5))) fails :bad_month
 }

@@ -19,6 +19,19 @@ pub type Side = buy | sell
 // A price in the exchange's own unit, such as cents a bushel.
 pub type Price = Decimal(4)
 
+// The traders' limits for a month, which replace its earlier ones. Each order is a limit order at
+// its side's price, and a side that has no price isn't traded.
+pub data Limits {
+  month: Month,
+  sell_price: Price?,
+  buy_price: Price?,
+  // The most contracts that may be on order at once.
+  max_working: Int,
+}
+
+// The keeper numbers its orders from 1, across all months.
+pub type OrderId = distinct Int
+
 // An order's price and its total quantity, which includes whatever has filled.
 pub data Terms { quantity: Int, price: Price }
 
@@ -40,12 +53,27 @@ pub data Acceptance { revision: Int, total_filled: Int }
 // How an order's latest request stands.
 pub type Stage = placing | working | amending(Terms) | amend_rejected | canceling | cancel_rejected
 
-pub type Event = deal(Deal)
+pub type Event = deal(Deal) | limits(Limits)
+
+pub type Action = place | amend | cancel
+
+// A request for the gateway to send. `order` and `revision` together identify it.
+pub data Instruction {
+  action: Action,
+  order: OrderId,
+  revision: Int,
+  month: Month,
+  side: Side,
+  // The order's total quantity, which includes whatever has filled (OrderQty in FIX).
+  quantity: Int,
+  price: Price,
+}
 
 // Why a call was refused. It then changed nothing.
 pub type Refusal =
   | bad_contract_size
   | bad_month
+  | bad_limits
   | deal_id_reused
   | position_too_large
   | unknown_revision
@@ -56,6 +84,7 @@ Refusal is Shown {
     match self {
       :bad_contract_size => "a contract has to be more than 0 and at most 10^12 tonnes"
       :bad_month => "a delivery month has to be written as YYYYMM"
+      :bad_limits => "a price has to be above 0, and a cap can't be negative"
       :deal_id_reused => "a different deal already has that id"
       :position_too_large => "the month's position would be over 10^12 tonnes"
       :unknown_revision => "the order has had no request with that revision"
@@ -72,10 +101,32 @@ pub data Status {
   carried: Tonnes,
   // The futures position that would offset the rest. It's negative when it's short.
   target: Int,
+  // Contracts that might still be sold, including those whose cancellation isn't confirmed.
+  selling: Int,
+  // The same for buying.
+  buying: Int,
 }
 
 pub fn is_valid_month(month: Month) -> Bool {
   100_001 <= Int(month) <= 999_912 and 1 <= Int(month) % 100 <= 12
+}
+
+pub fn Side.opposite(self) -> Side {
+  if self is :buy { :sell } else { :buy }
+}
+
+// A price of 0 is most likely a field that was left unset, and would sell at any price.
+pub fn Limits.is_valid(self) -> Bool {
+  if @sell_price is some(price) and price <= 0 { return false }
+  if @buy_price is some(price) and price <= 0 { return false }
+  @max_working >= 0
+}
+
+pub fn Limits.price(self, side: Side) -> Price? {
+  match side {
+    :sell => @sell_price
+    :buy => @buy_price
+  }
 }
 
 // Returns how much of the order the exchange says has filled. A rejection doesn't say.

@@ -4,8 +4,10 @@ must only panic explicitly
 
 import ./messages { Outcome, Price, Refusal, Side, Stage, Terms }
 
-// The upper limit is the widest gap between two NetContracts.
-pub type Contracts = Int where 0 <= it <= 2_000_000_000_000_000_000
+// This is the widest gap between two NetContracts.
+pub const max_contracts = 2_000_000_000_000_000_000
+
+pub type Contracts = Int where 0 <= it <= max_contracts
 
 pub type Order {
   pub readonly side: Side,

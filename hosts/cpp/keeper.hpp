@@ -2,8 +2,10 @@
 #pragma once
 
 #include <cstdint>
+#include <memory>
 #include <stdexcept>
 #include <string>
+#include <vector>
 
 // Without this, GCC warns about each class that has one of the library's types as a member.
 #define STET_HIDES_NOTHING
@@ -13,6 +15,22 @@ namespace hedge {
 
 // Tonnage crosses the interface in grams.
 constexpr int64_t tonne = 1'000'000;
+
+// Prices cross it in ten-thousandths of the exchange's unit.
+constexpr int64_t price_unit = 10'000;
+
+// A side's price in hedge_Limits, and the value for a side that mustn't be traded.
+constexpr hedge_Decimal4OrNone at(int64_t price) { return {.is_some = true, .value = price}; }
+constexpr hedge_Decimal4OrNone no_price{};
+
+using Instructions = std::vector<hedge_Instruction>;
+
+// Copies a list that the library returned, and frees it.
+template <typename List>
+auto to_vector(List list, void (*drop)(List*)) {
+  std::unique_ptr<List, void (*)(List*)> owner(&list, drop);
+  return std::vector(list.data, list.data + list.size);
+}
 
 // Thrown when the library refuses a call. The keeper is unchanged, and can still be used.
 class Refused : public std::runtime_error {
@@ -29,7 +47,7 @@ class Refused : public std::runtime_error {
   }
 };
 
-// Use a keeper from one thread at a time.
+// Each report returns the instructions to send, in order. Use a keeper from one thread at a time.
 class Keeper {
  public:
   explicit Keeper(int64_t contract_grams) {
@@ -42,16 +60,23 @@ class Keeper {
   Keeper(const Keeper&) = delete;
   Keeper& operator=(const Keeper&) = delete;
 
-  void deal(hedge_Deal deal) { handle({.kind = hedge_Event_deal, .deal = deal}); }
+  [[nodiscard]] Instructions deal(hedge_Deal deal) {
+    return handle({.kind = hedge_Event_deal, .deal = deal});
+  }
+
+  [[nodiscard]] Instructions limits(hedge_Limits limits) {
+    return handle({.kind = hedge_Event_limits, .limits = limits});
+  }
+
+  [[nodiscard]] Instructions handle(const hedge_Event& event) {
+    hedge_InstructionListOrRefusal result = hedge_Keeper_handle(&keeper_, &event);
+    if (result.kind == hedge_InstructionListOrRefusal_failed) throw Refused(result.failed);
+    return to_vector(result.ok, hedge_drop_InstructionList);
+  }
 
   hedge_Status status(int64_t month) const { return hedge_Keeper_status(&keeper_, month); }
 
  private:
-  void handle(const hedge_Event& event) {
-    hedge_NothingOrRefusal result = hedge_Keeper_handle(&keeper_, &event);
-    if (result.kind == hedge_NothingOrRefusal_failed) throw Refused(result.failed);
-  }
-
   hedge_Keeper keeper_;
 };
 

@@ -18,6 +18,8 @@ using hedge::Keeper;
 using hedge::tonne;
 
 constexpr int64_t may = 202705;
+constexpr int64_t price = 1050 * hedge::price_unit;
+constexpr hedge_Limits sell_only{may, hedge::at(price), hedge::no_price, 1000};
 
 template <typename Call>
 bool is_refused(hedge_Refusal reason, Call call) {
@@ -31,17 +33,27 @@ bool is_refused(hedge_Refusal reason, Call call) {
 
 void leftover_tonnage_is_exact() {
   Keeper keeper(136'077'711);
-  keeper.deal({.id = 1, .month = may, .tonnes = 60'000 * tonne});
+  CHECK(keeper.deal({.id = 1, .month = may, .tonnes = 60'000 * tonne}).empty());
   hedge_Status status = keeper.status(may);
   CHECK(status.physical == 60'000 * tonne && status.target == -440 && status.carried == 125'807'160);
+}
+
+void a_purchase_is_hedged_by_a_sale() {
+  Keeper keeper(100 * tonne);
+  CHECK(keeper.limits(sell_only).empty());
+  hedge::Instructions sent = keeper.deal({1, may, 250 * tonne});
+  CHECK(sent.size() == 1 && sent[0].action == hedge_Action_place);
+  CHECK(sent[0].order == 1 && sent[0].revision == 0 && sent[0].month == may);
+  CHECK(sent[0].side == hedge_Side_sell && sent[0].quantity == 2 && sent[0].price == price);
 }
 
 void bad_input_is_refused_without_a_crash() {
   CHECK(is_refused(hedge_Refusal_bad_contract_size, [] { Keeper keeper(0); }));
 
   Keeper keeper(100 * tonne);
-  CHECK(is_refused(hedge_Refusal_bad_month, [&] { keeper.deal({1, INT64_MIN, tonne}); }));
-  CHECK(is_refused(hedge_Refusal_position_too_large, [&] { keeper.deal({1, may, INT64_MIN}); }));
+  CHECK(is_refused(hedge_Refusal_bad_month, [&] { return keeper.deal({1, INT64_MIN, tonne}); }));
+  CHECK(is_refused(hedge_Refusal_position_too_large,
+                   [&] { return keeper.deal({1, may, INT64_MIN}); }));
   CHECK(keeper.status(may).physical == 0);
 }
 
@@ -49,5 +61,6 @@ void bad_input_is_refused_without_a_crash() {
 
 int main() {
   leftover_tonnage_is_exact();
+  a_purchase_is_hedged_by_a_sale();
   bad_input_is_refused_without_a_crash();
 }
