@@ -5,7 +5,7 @@ must only panic explicitly
 
 import ./core/book { Book }
 import ./core/messages {
-  Deal, DealId, Event, Instruction, Limits, Month, OrderId, Refusal, Status, is_valid_month,
+  Deal, DealId, Event, Instruction, Limits, Month, OrderId, Refusal, Report, Status, is_valid_month,
 }
 import ./core/tonnage { ContractSize, Tonnes }
 
@@ -17,6 +17,7 @@ pub type Keeper {
   // The month of each order that has been placed. Order 1 is first.
   order_months: List<Month> = [],
 }
+  claim every _, book in @books { Int(book.last_id) <= @order_months.size }
 
 // Returns a keeper with no position and no limits.
 export fn Keeper.new(contract_size: Tonnes) -> Keeper fails Refusal {
@@ -47,6 +48,11 @@ fn Keeper.record(edit self, event: Event) -> Month fails Refusal {
       @record_limits(limits)
       limits.month
     }
+    :report(report) => {
+      month = @month_of(report.order) else fail :unknown_order
+      @book(month).record(report.order, report.outcome)
+      month
+    }
   }
 }
 
@@ -68,7 +74,7 @@ fn Keeper.record_limits(edit self, limits: Limits) fails Refusal {
 }
 
 fn Keeper.rebalance(edit self, month: Month) -> List<Instruction> {
-  edit book = @books.get(month) else panic("a month that has had an event has a book")
+  edit book = @book(month)
   var instructions = List<Instruction>()
   if book.place_order(OrderId(@order_months.size + 1)) is some(placement) {
     @order_months.push(month)
@@ -76,6 +82,14 @@ fn Keeper.rebalance(edit self, month: Month) -> List<Instruction> {
   }
 
   instructions
+}
+
+fn Keeper.book(self, month: Month) -> edit Book {
+  @books.get(month) else panic("a month that has had an event has a book")
+}
+
+fn Keeper.month_of(self, order: OrderId) -> Month? {
+  if Int(order) < 1 { none } else { @order_months.get(Int(order) - 1) }
 }
 
 // Returns a sentence for a log or an alert.

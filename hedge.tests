@@ -1,4 +1,4 @@
-import ./core/messages { Price, Side }
+import ./core/messages { Acceptance, Outcome, Price, Side }
 
 const may = Month(202705)
 const july = Month(202707)
@@ -19,6 +19,14 @@ fn limits(
   :limits(Limits { month, sell_price, buy_price, max_working })
 }
 
+fn report(order: Int, outcome: Outcome) -> Event {
+  :report(Report { order: OrderId(order), outcome })
+}
+
+fn accepted(order: Int, revision: Int = 0, total_filled: Int = 0) -> Event {
+  report(order, :accepted(Acceptance { revision, total_filled }))
+}
+
 fn place(order: Int, side: Side, quantity: Int, price: Price, month: Month = may) -> Instruction {
   Instruction { action: :place, order: OrderId(order), revision: 0, month, side, quantity, price }
 }
@@ -26,6 +34,14 @@ fn place(order: Int, side: Side, quantity: Int, price: Price, month: Month = may
 fn keeper_with_limits() -> Keeper {
   var keeper = new_keeper()
   _ = keeper.handle(limits())
+  keeper
+}
+
+// Returns a keeper that has 1,000 t, and whose order 1 is working to sell 10.
+fn keeper_selling_ten() -> Keeper {
+  var keeper = keeper_with_limits()
+  _ = keeper.handle(deal(1, 1000))
+  _ = keeper.handle(accepted(1))
   keeper
 }
 
@@ -111,4 +127,34 @@ test "limits that make no sense are refused" {
   bad = each(limits(sell_price: 0), limits(buy_price: -1), limits(max_working: -1))
   expect keeper.handle(bad) fails :bad_limits
   expect keeper.handle(limits(month: Month(5))) fails :bad_month
+}
+
+test "fills move contracts from the order to the hedge, once each" {
+  var keeper = keeper_selling_ten()
+  for total in [3, 3, 7, 5] { expect keeper.handle(report(1, :filled(total))) == [] }
+  expect keeper.status(may) is Status { target: -10, hedged: -7, selling: 3, .. }
+  for total in [10, 10, 7] { expect keeper.handle(report(1, :filled(total))) == [] }
+  expect keeper.status(may) is Status { target: -10, hedged: -10, selling: 0, .. }
+}
+
+test "selling the beans buys the hedge back" {
+  var keeper = keeper_selling_ten()
+  _ = keeper.handle(report(1, :filled(10)))
+  expect keeper.handle(deal(2, -350)) == [place(2, :buy, 4, 1040)]
+}
+
+test "a fill makes room under the cap" {
+  var keeper = new_keeper()
+  _ = keeper.handle(deal(1, 1000))
+  _ = keeper.handle(limits(max_working: 4))
+  expect keeper.handle(report(1, :filled(3))) == [place(2, :sell, 3, 1050)]
+}
+
+test "a report that can't be true changes nothing" {
+  var keeper = keeper_selling_ten()
+  before = copy keeper
+  expect keeper.handle(report(each(0, 2, Int.min_value()), :filled(1))) fails :unknown_order
+  expect keeper.handle(report(1, :filled(11))) fails :impossible_fill
+  expect keeper.handle(accepted(1, 1, 5)) fails :unknown_revision
+  expect keeper == before
 }

@@ -2,7 +2,7 @@
 
 must only panic explicitly
 
-import ./messages { Instruction, Limits, Month, OrderId, Price, Refusal, Side, Status }
+import ./messages { Instruction, Limits, Month, OrderId, Outcome, Price, Refusal, Side, Status }
 import ./order { Contracts, Order, max_contracts }
 import ./tonnage { ContractSize, NetContracts, NetTonnes, Tonnes }
 
@@ -11,9 +11,20 @@ pub type Book {
   pub readonly contract_size: ContractSize,
   pub readonly limits: Limits,
   pub readonly physical: NetTonnes = 0,
+  pub readonly hedged: NetContracts = 0,
   // The orders that might still fill, oldest first.
   pub readonly live: Map<OrderId, Order> = Map(),
+  // The others are kept so that a late report can be told from a new fill.
+  pub readonly closed: Map<OrderId, Order> = Map(),
+  // No order here has a higher id.
+  pub readonly last_id: OrderId = OrderId(0),
 }
+  // **Each fill counts once.**
+  claim @hedged == traded_by(@live) + traded_by(@closed)
+  claim every id, order in @live {
+    order.filled < order.quantity and id <= @last_id and not @closed.has(id)
+  }
+  claim every id, order in @closed { order.filled == order.quantity and id <= @last_id }
   // **The desk never trades with itself.**
   claim open_on(@live, :buy) == 0 or open_on(@live, :sell) == 0
   claim open_on(@live, :buy) <= max_contracts and open_on(@live, :sell) <= max_contracts
@@ -24,6 +35,11 @@ data Need { side: Side, contracts: Contracts, price: Price }
 // The contracts that might still fill on one side.
 pub spec fn open_on(orders: Map<OrderId, Order>, side: Side) -> Int {
   orders.values().sum(order => if order.side == side { order.quantity - order.filled } else { 0 })
+}
+
+// The futures position that some orders' fills add up to.
+spec fn traded_by(orders: Map<OrderId, Order>) -> Int {
+  orders.values().sum(order => if order.side is :buy { order.filled } else { -order.filled })
 }
 
 pub fn Book.new(month: Month, contract_size: ContractSize) -> Book {
@@ -38,10 +54,27 @@ pub fn Book.add_tonnes(edit self, tonnes: Tonnes) fails Refusal {
 
 pub fn Book.set_limits(edit self, limits: Limits) { @limits = limits }
 
+pub fn Book.record(edit self, id: OrderId, outcome: Outcome) fails Refusal {
+  before = @order(id) else fail :unknown_order
+  after = before.after(outcome)
+  @hedged =
+    NetContracts.of(@hedged + after.traded() - before.traded()) else fail :position_too_large
+  if after.open() > 0 {
+    @live[id] = after
+  } else {
+    @live.retain((other, _) => other != id)
+    @closed[id] = after
+  }
+}
+
+pub fn Book.order(self, id: OrderId) -> Order? { @live.get(id) else @closed.get(id) }
+
 pub fn Book.target(self) -> NetContracts { tonnage.cover(@physical, @contract_size).target }
 
 // Orders whatever is needed and isn't on order already.
 pub fn Book.place_order(edit self, id: OrderId) -> Instruction? {
+  proved require id > @last_id
+
   need = try @need()
 
   // An order on the other side could trade with this one, so that has to be gone first.
@@ -49,6 +82,7 @@ pub fn Book.place_order(edit self, id: OrderId) -> Instruction? {
   quantity = need.contracts - @outstanding(need.side)
   if quantity <= 0 { return none }
 
+  @last_id = id
   @live[id] = Order.new(need.side, quantity, need.price)
   Instruction {
     action: :place,
@@ -66,6 +100,7 @@ pub fn Book.status(self) -> Status {
     physical: @physical,
     carried: tonnage.cover(@physical, @contract_size).carried,
     target: @target(),
+    hedged: @hedged,
     selling: @outstanding(:sell),
     buying: @outstanding(:buy),
   }
@@ -73,7 +108,7 @@ pub fn Book.status(self) -> Status {
 
 // Returns none if the hedge is on target, or if the limits allow no trade toward it.
 fn Book.need(self) -> Need? {
-  gap = @target()
+  gap = @target() - @hedged
   side = if gap < 0 { Side.sell } else { :buy }
   contracts = min(gap.abs(), @limits.max_working)
   if contracts <= 0 { return none }

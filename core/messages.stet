@@ -50,10 +50,12 @@ pub type Outcome =
 
 pub data Acceptance { revision: Int, total_filled: Int }
 
+pub data Report { order: OrderId, outcome: Outcome }
+
 // How an order's latest request stands.
 pub type Stage = placing | working | amending(Terms) | amend_rejected | canceling | cancel_rejected
 
-pub type Event = deal(Deal) | limits(Limits)
+pub type Event = deal(Deal) | limits(Limits) | report(Report)
 
 pub type Action = place | amend | cancel
 
@@ -76,6 +78,7 @@ pub type Refusal =
   | bad_limits
   | deal_id_reused
   | position_too_large
+  | unknown_order
   | unknown_revision
   | impossible_fill
 
@@ -86,7 +89,8 @@ Refusal is Shown {
       :bad_month => "a delivery month has to be written as YYYYMM"
       :bad_limits => "a price has to be above 0, and a cap can't be negative"
       :deal_id_reused => "a different deal already has that id"
-      :position_too_large => "the month's position would be over 10^12 tonnes"
+      :position_too_large => "the month's position would be over 10^12 tonnes or 10^18 contracts"
+      :unknown_order => "this keeper placed no order with that id"
       :unknown_revision => "the order has had no request with that revision"
       :impossible_fill => "the total filled is negative, or more than the order was placed for"
     }
@@ -101,6 +105,8 @@ pub data Status {
   carried: Tonnes,
   // The futures position that would offset the rest. It's negative when it's short.
   target: Int,
+  // The futures position that has filled.
+  hedged: Int,
   // Contracts that might still be sold, including those whose cancellation isn't confirmed.
   selling: Int,
   // The same for buying.

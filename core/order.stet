@@ -29,6 +29,11 @@ pub fn Order.new(side: Side, quantity: Contracts, price: Price) -> Order {
 // Returns the contracts that might still fill.
 pub fn Order.open(self) -> Contracts { @quantity - @filled }
 
+// Returns what its fills have added to the futures position.
+pub fn Order.traded(self) -> Int {
+  if @side is :buy { @filled } else { -@filled }
+}
+
 pub fn Order.request_cancel(edit self) {
   @revision += 1
   @stage = :canceling

@@ -68,6 +68,23 @@ class Keeper {
     return handle({.kind = hedge_Event_limits, .limits = limits});
   }
 
+  // Each `total` is all that the order has filled so far (CumQty in FIX).
+  [[nodiscard]] Instructions accepted(int64_t order, int64_t revision, int64_t total) {
+    return report(order, {.kind = hedge_Outcome_accepted, .accepted = {revision, total}});
+  }
+
+  [[nodiscard]] Instructions rejected(int64_t order, int64_t revision) {
+    return report(order, {.kind = hedge_Outcome_rejected, .rejected = revision});
+  }
+
+  [[nodiscard]] Instructions filled(int64_t order, int64_t total) {
+    return report(order, {.kind = hedge_Outcome_filled, .filled = total});
+  }
+
+  [[nodiscard]] Instructions canceled(int64_t order, int64_t total) {
+    return report(order, {.kind = hedge_Outcome_canceled, .canceled = total});
+  }
+
   [[nodiscard]] Instructions handle(const hedge_Event& event) {
     hedge_InstructionListOrRefusal result = hedge_Keeper_handle(&keeper_, &event);
     if (result.kind == hedge_InstructionListOrRefusal_failed) throw Refused(result.failed);
@@ -77,6 +94,10 @@ class Keeper {
   hedge_Status status(int64_t month) const { return hedge_Keeper_status(&keeper_, month); }
 
  private:
+  Instructions report(int64_t order, hedge_Outcome outcome) {
+    return handle({.kind = hedge_Event_report, .report = {.order = order, .outcome = outcome}});
+  }
+
   hedge_Keeper keeper_;
 };
 

@@ -45,6 +45,10 @@ void a_purchase_is_hedged_by_a_sale() {
   CHECK(sent.size() == 1 && sent[0].action == hedge_Action_place);
   CHECK(sent[0].order == 1 && sent[0].revision == 0 && sent[0].month == may);
   CHECK(sent[0].side == hedge_Side_sell && sent[0].quantity == 2 && sent[0].price == price);
+
+  CHECK(keeper.accepted(1, 0, 0).empty() && keeper.filled(1, 1).empty());
+  CHECK(keeper.filled(1, 1).empty());
+  CHECK(keeper.status(may).hedged == -1 && keeper.status(may).selling == 1);
 }
 
 void bad_input_is_refused_without_a_crash() {
@@ -54,6 +58,7 @@ void bad_input_is_refused_without_a_crash() {
   CHECK(is_refused(hedge_Refusal_bad_month, [&] { return keeper.deal({1, INT64_MIN, tonne}); }));
   CHECK(is_refused(hedge_Refusal_position_too_large,
                    [&] { return keeper.deal({1, may, INT64_MIN}); }));
+  CHECK(is_refused(hedge_Refusal_unknown_order, [&] { return keeper.filled(INT64_MIN, 1); }));
   CHECK(keeper.status(may).physical == 0);
 }
 
