@@ -75,7 +75,7 @@ fn Keeper.record_limits(edit self, limits: Limits) fails Refusal {
 
 fn Keeper.rebalance(edit self, month: Month) -> List<Instruction> {
   edit book = @book(month)
-  var instructions = List<Instruction>()
+  var instructions = book.revise_orders()
   if book.place_order(OrderId(@order_months.size + 1)) is some(placement) {
     @order_months.push(month)
     instructions.push(placement)

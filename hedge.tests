@@ -31,6 +31,14 @@ fn place(order: Int, side: Side, quantity: Int, price: Price, month: Month = may
   Instruction { action: :place, order: OrderId(order), revision: 0, month, side, quantity, price }
 }
 
+fn amend(order: Int, revision: Int, quantity: Int, price: Price) -> Instruction {
+  Instruction { ..place(order, :sell, quantity, price), action: :amend, revision }
+}
+
+fn cancel(order: Int, revision: Int, quantity: Int) -> Instruction {
+  Instruction { ..place(order, :sell, quantity, 1050), action: :cancel, revision }
+}
+
 fn keeper_with_limits() -> Keeper {
   var keeper = new_keeper()
   _ = keeper.handle(limits())
@@ -157,4 +165,84 @@ test "a report that can't be true changes nothing" {
   expect keeper.handle(report(1, :filled(11))) fails :impossible_fill
   expect keeper.handle(accepted(1, 1, 5)) fails :unknown_revision
   expect keeper == before
+}
+
+test "an amendment's quantity includes what has filled" {
+  var keeper = keeper_selling_ten()
+  _ = keeper.handle(report(1, :filled(3)))
+  expect keeper.handle(deal(2, -400)) == [amend(1, 1, 6, 1050)]
+  expect keeper.status(may).selling == 7
+  expect keeper.handle(accepted(1, 1, 3)) == []
+  expect keeper.status(may).selling == 3
+}
+
+test "fills that pass an amendment are bought back" {
+  var keeper = keeper_selling_ten()
+  _ = keeper.handle(deal(2, -400))
+  expect keeper.handle(report(1, :filled(8))) == []
+  expect keeper.handle(accepted(1, 1, 8)) == [place(2, :buy, 2, 1040)]
+}
+
+test "the newest orders are withdrawn first" {
+  var keeper = keeper_selling_ten()
+  for id in [2, 3] {
+    _ = keeper.handle(deal(id, 500))
+    _ = keeper.handle(accepted(id))
+  }
+
+  expect keeper.handle(deal(4, -700)) == [amend(2, 1, 3, 1050), cancel(3, 1, 5)]
+}
+
+test "a new price moves the orders, one request at a time" {
+  var keeper = keeper_selling_ten()
+  expect keeper.handle(limits(sell_price: 1051)) == [amend(1, 1, 10, 1051)]
+  expect keeper.handle(limits(sell_price: 1052)) == []
+  expect keeper.handle(accepted(1, 1)) == [amend(1, 2, 10, 1052)]
+  expect keeper.handle(accepted(1, 2)) == []
+}
+
+test "tighter limits withdraw orders" {
+  var capped = keeper_selling_ten(), pulled = keeper_selling_ten()
+  expect capped.handle(limits(max_working: 4)) == [amend(1, 1, 4, 1050)]
+  expect pulled.handle(each(limits(sell_price: none), limits(max_working: 0))) == [cancel(1, 1, 10)]
+}
+
+test "an order is canceled as soon as it's accepted, if it's no longer needed" {
+  var keeper = keeper_with_limits()
+  _ = keeper.handle(deal(1, 1000))
+  expect keeper.handle(deal(2, -1000)) == []
+  expect keeper.handle(accepted(1)) == [cancel(1, 1, 10)]
+}
+
+test "an order that's being canceled isn't replaced until that's confirmed" {
+  var keeper = keeper_selling_ten()
+  expect keeper.handle(deal(2, -1000)) == [cancel(1, 1, 10)]
+  expect keeper.handle(deal(3, 1200)) == [place(2, :sell, 2, 1050)]
+  expect keeper.handle(accepted(1, 1)) == []
+  expect keeper.handle(report(1, :canceled(4))) == [place(3, :sell, 6, 1050)]
+  expect keeper.handle(report(1, :filled(4))) == []
+  expect keeper.status(may) is Status { target: -12, hedged: -4, selling: 8, .. }
+}
+
+test "buying waits until the last sale is canceled" {
+  var keeper = keeper_selling_ten()
+  expect keeper.handle(deal(2, -1300)) == [cancel(1, 1, 10)]
+  expect keeper.handle(report(1, :filled(2))) == []
+  expect keeper.handle(report(1, :canceled(2))) == [place(2, :buy, 5, 1040)]
+}
+
+test "an order that can't be amended is replaced" {
+  var keeper = keeper_selling_ten()
+  _ = keeper.handle(limits(sell_price: 1051))
+  expect keeper.handle(report(1, :rejected(1))) == [cancel(1, 2, 10)]
+  expect keeper.handle(report(1, :canceled(1))) == [place(2, :sell, 9, 1051)]
+}
+
+test "older orders make way for one that can't be canceled" {
+  var keeper = keeper_selling_ten()
+  _ = keeper.handle(deal(2, 300))
+  _ = keeper.handle(accepted(2))
+  expect keeper.handle(deal(3, -300)) == [cancel(2, 1, 3)]
+  expect keeper.handle(report(2, :rejected(1))) == [amend(1, 1, 7, 1050)]
+  expect keeper.handle(report(2, :filled(3))) == []
 }

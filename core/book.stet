@@ -37,6 +37,12 @@ pub spec fn open_on(orders: Map<OrderId, Order>, side: Side) -> Int {
   orders.values().sum(order => if order.side == side { order.quantity - order.filled } else { 0 })
 }
 
+// The contracts that the exchange wouldn't cancel.
+spec fn stuck_in(orders: Map<OrderId, Order>) -> Int {
+  orders.values()
+    .sum(order => if order.stage is :cancel_rejected { order.quantity - order.filled } else { 0 })
+}
+
 // The futures position that some orders' fills add up to.
 spec fn traded_by(orders: Map<OrderId, Order>) -> Int {
   orders.values().sum(order => if order.side is :buy { order.filled } else { -order.filled })
@@ -71,6 +77,25 @@ pub fn Book.order(self, id: OrderId) -> Order? { @live.get(id) else @closed.get(
 
 pub fn Book.target(self) -> NetContracts { tonnage.cover(@physical, @contract_size).target }
 
+// Reprices, reduces or cancels each order that doesn't suit the target and the limits. The oldest
+// are kept first, as they're nearest the front of the exchange's queue.
+pub fn Book.revise_orders(edit self) -> List<Instruction> {
+  need = @need()
+  var instructions = List<Instruction>()
+
+  // An order that the exchange wouldn't cancel has most likely filled, so the others make way.
+  var room = max((need?.contracts else 0) - @uncancelable(), 0)
+  for id, edit order in @live {
+    keep = if need?.side == order.side { min(order.wanted(), room) } else { 0 }
+    room -= keep
+    if order.revise(keep, need?.price else order.price) is some(action) {
+      instructions.push(order.instruction(action, id, @month))
+    }
+  }
+
+  instructions
+}
+
 // Orders whatever is needed and isn't on order already.
 pub fn Book.place_order(edit self, id: OrderId) -> Instruction? {
   proved require id > @last_id
@@ -83,16 +108,9 @@ pub fn Book.place_order(edit self, id: OrderId) -> Instruction? {
   if quantity <= 0 { return none }
 
   @last_id = id
-  @live[id] = Order.new(need.side, quantity, need.price)
-  Instruction {
-    action: :place,
-    order: id,
-    revision: 0,
-    month: @month,
-    side: need.side,
-    quantity,
-    price: need.price,
-  }
+  order = Order.new(need.side, quantity, need.price)
+  @live[id] = order
+  order.instruction(:place, id, @month)
 }
 
 pub fn Book.status(self) -> Status {
@@ -121,6 +139,18 @@ fn Book.outstanding(self, side: Side) -> Contracts {
   var total = 0
   for _, order in @live {
     if order.side == side { total += order.open() }
+  }
+
+  total
+}
+
+fn Book.uncancelable(self) -> Contracts {
+  claim result == stuck_in(@live)
+
+  prove stuck_in(@live) <= open_on(@live, :buy) + open_on(@live, :sell)
+  var total = 0
+  for _, order in @live {
+    if order.stage is :cancel_rejected { total += order.open() }
   }
 
   total

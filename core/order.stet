@@ -2,7 +2,9 @@
 
 must only panic explicitly
 
-import ./messages { Outcome, Price, Refusal, Side, Stage, Terms }
+import ./messages {
+  Action, Instruction, Month, OrderId, Outcome, Price, Refusal, Side, Stage, Terms,
+}
 
 // This is the widest gap between two NetContracts.
 pub const max_contracts = 2_000_000_000_000_000_000
@@ -34,14 +36,48 @@ pub fn Order.traded(self) -> Int {
   if @side is :buy { @filled } else { -@filled }
 }
 
-pub fn Order.request_cancel(edit self) {
-  @revision += 1
-  @stage = :canceling
+// Returns the contracts that will be open once its latest request is granted.
+pub fn Order.wanted(self) -> Contracts {
+  match @stage {
+    :placing | :working | :amend_rejected => @open()
+    :amending(terms) => min(max(terms.quantity, @filled), @quantity) - @filled
+    :canceling | :cancel_rejected => 0
+  }
 }
 
-pub fn Order.request_amendment(edit self, terms: Terms) {
+// An order has one request at a time, so that it's always clear which terms are in force.
+pub fn Order.takes_requests(self) -> Bool { @stage is :working | :amend_rejected }
+
+// Asks for whatever would leave `keep` contracts open at `price`, if that can be asked now. An
+// order is never enlarged, since that would cost it its place in the exchange's queue.
+pub fn Order.revise(edit self, keep: Contracts, price: Price) -> Action? {
+  require keep <= @open()
+
+  // **Live until confirmed.**
+  claim identical(self, Order { ..old self, revision: @revision, stage: @stage })
+
+  if not @takes_requests() or (keep == @open() and price == @price) { return none }
   @revision += 1
-  @stage = :amending(terms)
+
+  // Another amendment would only be rejected again, so the order is replaced.
+  if keep == 0 or @stage is :amend_rejected {
+    @stage = :canceling
+    return :cancel
+  }
+
+  @stage = :amending(Terms { quantity: @filled + keep, price })
+  :amend
+}
+
+// Returns the instruction for the request that has just been made.
+pub fn Order.instruction(self, action: Action, id: OrderId, month: Month) -> Instruction {
+  Terms { quantity, price } = if @stage is :amending(terms) {
+    terms
+  } else {
+    Terms { quantity: @quantity, price: @price }
+  }
+
+  Instruction { action, order: id, revision: @revision, month, side: @side, quantity, price }
 }
 
 // Returns the order as it stands after a report, which may be late or a repeat.

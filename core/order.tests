@@ -8,13 +8,13 @@ fn working() -> Order { Order.new(:sell, 10, 1050).after(accepted(0)) }
 
 fn canceling() -> Order {
   var order = working()
-  order.request_cancel()
+  expect order.revise(0, 1050) == :cancel
   order
 }
 
 fn amending_to(quantity: Int) -> Order {
   var order = working()
-  order.request_amendment(Terms { quantity, price: 1049 })
+  expect order.revise(quantity, 1049) == :amend
   order
 }
 
@@ -61,7 +61,7 @@ test "fills can pass the quantity of an amendment that they cross" {
 
 test "an old amendment's acceptance doesn't confirm a newer one" {
   var order = amending_to(6).after(accepted(1))
-  order.request_amendment(Terms { quantity: 2, price: 1049 })
+  expect order.revise(2, 1049) == :amend
   expect order.after(accepted(1)).open() == 6
 }
 

@@ -51,6 +51,23 @@ void a_purchase_is_hedged_by_a_sale() {
   CHECK(keeper.status(may).hedged == -1 && keeper.status(may).selling == 1);
 }
 
+void a_fill_that_crosses_a_cancel_is_bought_back() {
+  Keeper keeper(100 * tonne);
+  CHECK(keeper.limits({may, hedge::at(price), hedge::at(price - 1), 1000}).empty());
+  CHECK(keeper.deal({1, may, 1000 * tonne}).size() == 1 && keeper.accepted(1, 0, 0).empty());
+
+  hedge::Instructions sent = keeper.deal({2, may, -400 * tonne});
+  CHECK(sent.size() == 1 && sent[0].action == hedge_Action_amend && sent[0].quantity == 6);
+  sent = keeper.rejected(1, 1);
+  CHECK(sent.size() == 1 && sent[0].action == hedge_Action_cancel && sent[0].revision == 2);
+  CHECK(keeper.filled(1, 7).empty() && keeper.status(may).selling == 3);
+
+  sent = keeper.canceled(1, 8);
+  CHECK(sent.size() == 1 && sent[0].action == hedge_Action_place && sent[0].order == 2);
+  CHECK(sent[0].side == hedge_Side_buy && sent[0].quantity == 2 && sent[0].price == price - 1);
+  CHECK(keeper.filled(1, 8).empty() && keeper.status(may).hedged == -8);
+}
+
 void bad_input_is_refused_without_a_crash() {
   CHECK(is_refused(hedge_Refusal_bad_contract_size, [] { Keeper keeper(0); }));
 
@@ -67,5 +84,6 @@ void bad_input_is_refused_without_a_crash() {
 int main() {
   leftover_tonnage_is_exact();
   a_purchase_is_hedged_by_a_sale();
+  a_fill_that_crosses_a_cancel_is_bought_back();
   bad_input_is_refused_without_a_crash();
 }
