@@ -14,3 +14,13 @@
 5. **Traders set the limits.** Every order and amendment is at the traders' price, and no new order goes over their cap.
 6. **The desk never trades with itself.** A month never has a buy and a sell outstanding together.
 7. **The hedge keeps up.** Whatever the limits allow is on order, and what's no longer needed is withdrawn.
+
+## Other rules
+- Tonnage is rounded toward zero, so the hedge is never larger than the beans. Selling enough beans to drop below a whole contract buys one back.
+- A deal can't be edited. A correction is a new deal for the difference.
+- A larger target gets a new order, and the old ones keep their place in the queue. A smaller one withdraws the newest orders first.
+- An order has one request at a time. Until that's answered it isn't amended or canceled, even if the limits are withdrawn.
+- An order whose amendment was rejected is canceled and replaced, if it still needs to change.
+- An order whose cancel was rejected is taken as likely to fill, so other orders shrink to make way for it.
+- A paused month still amends and cancels its orders.
+- A fill that comes after the exchange confirmed that it couldn't is still counted, up to the quantity that the order was placed with. Any excess over the target is traded back.

@@ -246,3 +246,39 @@ test "older orders make way for one that can't be canceled" {
   expect keeper.handle(report(2, :rejected(1))) == [amend(1, 1, 7, 1050)]
   expect keeper.handle(report(2, :filled(3))) == []
 }
+
+test "an order that's rejected or dropped pauses its month until limits are sent again" {
+  var keeper = keeper_with_limits()
+  _ = keeper.handle(deal(1, 1000))
+  ending = report(1, each(:rejected(0), :canceled(0)))
+  expect keeper.handle(ending) == [] and keeper.handle(deal(2, 100)) == []
+  expect keeper.status(may) is Status { is_paused: true, selling: 0, .. }
+  expect not keeper.status(july).is_paused
+
+  expect keeper.handle(limits()) == [place(2, :sell, 11, 1050)]
+  expect keeper.handle(ending) == [] and not keeper.status(may).is_paused
+}
+
+test "a paused month still withdraws orders" {
+  var keeper = keeper_selling_ten()
+  _ = keeper.handle(deal(2, 100))
+  _ = keeper.handle(report(2, :rejected(0)))
+  expect keeper.handle(deal(3, -1100)) == [cancel(1, 1, 10)]
+}
+
+test "an order that's canceled during an amendment only pauses if more of it was wanted" {
+  var keeper = keeper_selling_ten()
+  _ = keeper.handle(deal(2, -400))
+  total = each(5, 6, 7)
+  _ = keeper.handle(report(1, :canceled(total)))
+  expect keeper.status(may).is_paused == (total == 5)
+}
+
+test "a cancel that's rejected is tried again when limits are sent" {
+  var keeper = keeper_selling_ten()
+  _ = keeper.handle(deal(2, -1000))
+  expect keeper.handle(report(1, :rejected(1))) == [] and keeper.status(may).selling == 10
+  expect keeper.handle(limits()) == [cancel(1, 2, 10)]
+  expect keeper.handle(report(1, :rejected(1))) == []
+  expect keeper.handle(report(1, :canceled(0))) == [] and not keeper.status(may).is_paused
+}

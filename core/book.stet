@@ -12,6 +12,7 @@ pub type Book {
   pub readonly limits: Limits,
   pub readonly physical: NetTonnes = 0,
   pub readonly hedged: NetContracts = 0,
+  pub readonly is_paused: Bool = false,
   // The orders that might still fill, oldest first.
   pub readonly live: Map<OrderId, Order> = Map(),
   // The others are kept so that a late report can be told from a new fill.
@@ -58,13 +59,22 @@ pub fn Book.add_tonnes(edit self, tonnes: Tonnes) fails Refusal {
   @physical = NetTonnes.of(sum) else fail :position_too_large
 }
 
-pub fn Book.set_limits(edit self, limits: Limits) { @limits = limits }
+pub fn Book.set_limits(edit self, limits: Limits) {
+  @limits = limits
+  @is_paused = false
+  for _, edit order in @live { order.allow_retry() }
+}
 
 pub fn Book.record(edit self, id: OrderId, outcome: Outcome) fails Refusal {
   before = @order(id) else fail :unknown_order
   after = before.after(outcome)
   @hedged =
     NetContracts.of(@hedged + after.traded() - before.traded()) else fail :position_too_large
+
+  // The exchange took away contracts that were still wanted. Ordering them again at once would
+  // most likely end the same way, and go on in a loop.
+  if after.quantity < before.filled + before.wanted() { @is_paused = true }
+
   if after.open() > 0 {
     @live[id] = after
   } else {
@@ -100,6 +110,7 @@ pub fn Book.revise_orders(edit self) -> List<Instruction> {
 pub fn Book.place_order(edit self, id: OrderId) -> Instruction? {
   proved require id > @last_id
 
+  if @is_paused { return none }
   need = try @need()
 
   // An order on the other side could trade with this one, so that has to be gone first.
@@ -121,6 +132,7 @@ pub fn Book.status(self) -> Status {
     hedged: @hedged,
     selling: @outstanding(:sell),
     buying: @outstanding(:buy),
+    is_paused: @is_paused,
   }
 }
 

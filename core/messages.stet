@@ -20,7 +20,8 @@ pub type Side = buy | sell
 pub type Price = Decimal(4)
 
 // The traders' limits for a month, which replace its earlier ones. Each order is a limit order at
-// its side's price, and a side that has no price isn't traded.
+// its side's price, and a side that has no price isn't traded. Sending limits, even the same ones,
+// also ends a pause and retries the cancels that were rejected.
 pub data Limits {
   month: Month,
   sell_price: Price?,
@@ -111,6 +112,8 @@ pub data Status {
   selling: Int,
   // The same for buying.
   buying: Int,
+  // The exchange rejected or dropped an order, so no more are placed until limits are sent again.
+  is_paused: Bool,
 }
 
 pub fn is_valid_month(month: Month) -> Bool {

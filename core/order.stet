@@ -69,6 +69,11 @@ pub fn Order.revise(edit self, keep: Contracts, price: Price) -> Action? {
   :amend
 }
 
+// Lets an order whose cancel was rejected be revised again.
+pub fn Order.allow_retry(edit self) {
+  if @stage is :cancel_rejected { @stage = :working }
+}
+
 // Returns the instruction for the request that has just been made.
 pub fn Order.instruction(self, action: Action, id: OrderId, month: Month) -> Instruction {
   Terms { quantity, price } = if @stage is :amending(terms) {
