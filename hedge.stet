@@ -5,7 +5,8 @@ must only panic explicitly
 
 import ./core/book { Book }
 import ./core/messages {
-  Deal, DealId, Event, Instruction, Limits, Month, OrderId, Refusal, Report, Status, is_valid_month,
+  Deal, DealId, Event, Instruction, Limits, Month, OpenOrder, OrderId, Refusal, Report, Status,
+  is_valid_month,
 }
 import ./core/tonnage { ContractSize, Tonnes }
 
@@ -35,6 +36,18 @@ export fn Keeper.handle(edit self, event: Event) -> List<Instruction> fails Refu
 export fn Keeper.status(self, month: Month) -> Status {
   book = @books.get(month) else return Book.new(month, @contract_size).status()
   book.status()
+}
+
+// Returns the orders that might still fill, oldest first. The keeper has no clock, so use this to
+// find the requests that have gone unanswered, and to check against the exchange after a break.
+export fn Keeper.open_orders(self) -> List<OpenOrder> {
+  var orders = List<OpenOrder>()
+  for month, book in @books {
+    for id, order in book.live { orders.push(order.describe(id, month)) }
+  }
+
+  orders.sort_by(open => open.order)
+  orders
 }
 
 // Returns the month that the event is about.

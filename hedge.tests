@@ -1,4 +1,4 @@
-import ./core/messages { Acceptance, Outcome, Price, Side }
+import ./core/messages { Acceptance, Outcome, Price, Side, Terms }
 
 const may = Month(202705)
 const july = Month(202707)
@@ -281,4 +281,30 @@ test "a cancel that's rejected is tried again when limits are sent" {
   expect keeper.handle(limits()) == [cancel(1, 2, 10)]
   expect keeper.handle(report(1, :rejected(1))) == []
   expect keeper.handle(report(1, :canceled(0))) == [] and not keeper.status(may).is_paused
+}
+
+test "open orders are listed across months, with what each is waiting for" {
+  var keeper = keeper_selling_ten()
+  events = [
+    limits(month: july),
+    deal(2, -100, july),
+    deal(3, 100),
+    deal(4, 100),
+    report(3, :filled(1)),
+    report(1, :filled(2)),
+    limits(sell_price: 1051),
+  ]
+  for event in events { _ = keeper.handle(event) }
+
+  orders = keeper.open_orders()
+  expect orders.map(open => (Int(open.order), open.month)) == [(1, may), (2, july), (4, may)]
+  expect orders[0] == OpenOrder {
+    order: OrderId(1),
+    month: may,
+    side: :sell,
+    terms: Terms { quantity: 10, price: 1050 },
+    filled: 2,
+    revision: 1,
+    stage: :amending(Terms { quantity: 10, price: 1051 }),
+  }
 }

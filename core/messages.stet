@@ -116,6 +116,19 @@ pub data Status {
   is_paused: Bool,
 }
 
+// An order that might still fill, with the terms that the exchange last accepted. Until it has
+// accepted any, they're those that it was placed with.
+pub data OpenOrder {
+  order: OrderId,
+  month: Month,
+  side: Side,
+  terms: Terms,
+  filled: Int,
+  // The number of its latest request.
+  revision: Int,
+  stage: Stage,
+}
+
 pub fn is_valid_month(month: Month) -> Bool {
   100_001 <= Int(month) <= 999_912 and 1 <= Int(month) % 100 <= 12
 }

@@ -3,7 +3,7 @@
 must only panic explicitly
 
 import ./messages {
-  Action, Instruction, Month, OrderId, Outcome, Price, Refusal, Side, Stage, Terms,
+  Action, Instruction, Month, OpenOrder, OrderId, Outcome, Price, Refusal, Side, Stage, Terms,
 }
 
 // This is the widest gap between two NetContracts.
@@ -76,13 +76,20 @@ pub fn Order.allow_retry(edit self) {
 
 // Returns the instruction for the request that has just been made.
 pub fn Order.instruction(self, action: Action, id: OrderId, month: Month) -> Instruction {
-  Terms { quantity, price } = if @stage is :amending(terms) {
-    terms
-  } else {
-    Terms { quantity: @quantity, price: @price }
-  }
-
+  Terms { quantity, price } = if @stage is :amending(terms) { terms } else { @terms() }
   Instruction { action, order: id, revision: @revision, month, side: @side, quantity, price }
+}
+
+pub fn Order.describe(self, id: OrderId, month: Month) -> OpenOrder {
+  OpenOrder {
+    order: id,
+    month,
+    side: @side,
+    terms: @terms(),
+    filled: @filled,
+    revision: @revision,
+    stage: @stage,
+  }
 }
 
 // Returns the order as it stands after a report, which may be late or a repeat.
@@ -129,6 +136,8 @@ pub spec fn confirmed_quantity(order: Order, outcome: Outcome) -> Int {
 
   order.quantity
 }
+
+fn Order.terms(self) -> Terms { Terms { quantity: @quantity, price: @price } }
 
 fn Order.has_sent(self, revision: Int?) -> Bool {
   number = revision else return true

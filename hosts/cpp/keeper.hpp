@@ -93,6 +93,10 @@ class Keeper {
 
   hedge_Status status(int64_t month) const { return hedge_Keeper_status(&keeper_, month); }
 
+  std::vector<hedge_OpenOrder> open_orders() const {
+    return to_vector(hedge_Keeper_open_orders(&keeper_), hedge_drop_OpenOrderList);
+  }
+
  private:
   Instructions report(int64_t order, hedge_Outcome outcome) {
     return handle({.kind = hedge_Event_report, .report = {.order = order, .outcome = outcome}});

@@ -61,6 +61,8 @@ void a_fill_that_crosses_a_cancel_is_bought_back() {
   sent = keeper.rejected(1, 1);
   CHECK(sent.size() == 1 && sent[0].action == hedge_Action_cancel && sent[0].revision == 2);
   CHECK(keeper.filled(1, 7).empty() && keeper.status(may).selling == 3);
+  std::vector<hedge_OpenOrder> open = keeper.open_orders();
+  CHECK(open.size() == 1 && open[0].filled == 7 && open[0].stage.kind == hedge_Stage_canceling);
 
   sent = keeper.canceled(1, 8);
   CHECK(sent.size() == 1 && sent[0].action == hedge_Action_place && sent[0].order == 2);
