@@ -308,3 +308,19 @@ test "open orders are listed across months, with what each is waiting for" {
     stage: :amending(Terms { quantity: 10, price: 1051 }),
   }
 }
+
+test "a fill that would take the hedge past 10^18 contracts is refused" {
+  most = 1_000_000_000_000_000_000
+  var keeper = Keeper.new(0.000001)
+  no_cap = limits(max_working: Int.max_value())
+  events = [
+    no_cap,
+    deal(1, Tonnes.units(most)),
+    report(1, :canceled(0)),
+    no_cap,
+    report(2, :filled(most)),
+  ]
+  for event in events { _ = keeper.handle(event) }
+  expect keeper.handle(report(1, :filled(1))) fails :position_too_large
+  expect keeper.handle(deal(2, Tonnes.units(-2 * most))) == [place(3, :buy, 2 * most, 1040)]
+}

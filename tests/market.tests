@@ -1,0 +1,256 @@
+// Runs the keeper against an exchange that knows what has really traded. Instructions wait in a
+// queue while fills go on, and reports come back in any order, some of them twice.
+
+import random
+
+import /core/messages {
+  Acceptance, Deal, DealId, Event, Instruction, Limits, Month, OrderId, Outcome, Price, Report,
+  Side,
+}
+import /core/tonnage { Tonnes }
+import /hedge { Keeper }
+
+const contract_grams = 136_077_711
+const months = [Month(202705), Month(202707)]
+
+// An order as the exchange has it. It's here from when it's sent, but can't fill until it arrives.
+data TrueOrder {
+  month: Month,
+  side: Side,
+  quantity: Int,
+  filled: Int = 0,
+  has_arrived: Bool = false,
+  is_dead: Bool = false,
+  // The highest total that the keeper has been told of.
+  reported: Int = 0,
+}
+
+fn TrueOrder.left(self) -> Int {
+  if @is_dead { 0 } else { max(@quantity - @filled, 0) }
+}
+
+fn TrueOrder.sign(self) -> Int {
+  if @side is :buy { 1 } else { -1 }
+}
+
+type Market {
+  rng: random.Rng,
+  keeper: Keeper,
+  deals: List<Deal> = [],
+  limits: Map<Month, Limits> = Map(),
+  orders: Map<OrderId, TrueOrder> = Map(),
+  requests: Deque<Instruction> = Deque(),
+  reports: List<Report> = [],
+  journal: List<(Event, List<Instruction>)> = [],
+}
+
+fn new_keeper() -> Keeper { Keeper.new(Tonnes.units(contract_grams)) }
+
+fn Market.grams(self, month: Month) -> Int {
+  @deals.filter(deal => deal.month == month).sum(deal => deal.tonnes.units)
+}
+
+fn Market.target(self, month: Month) -> Int { -(@grams(month) / contract_grams) }
+
+fn Market.total(self, month: Month, of: fn(TrueOrder) -> Int) -> Int {
+  @orders.values().filter(order => order.month == month).sum(order => of(order))
+}
+
+fn Market.position(self, month: Month) -> Int {
+  @total(month, order => order.sign() * order.filled)
+}
+
+fn Market.might_fill(self, month: Month, side: Side) -> Int {
+  @total(month, order => if order.side == side { order.left() } else { 0 })
+}
+
+// Gives the keeper an event, checks what it says, and sends its instructions.
+fn Market.tell(edit self, event: Event) {
+  instructions = @keeper.handle(event)
+  @journal.push((event, copy instructions))
+  for instruction in instructions {
+    @check(instruction)
+    @requests.push_back(instruction)
+  }
+
+  for month in months {
+    status = @keeper.status(month)
+    expect status.target == @target(month)
+    expect status.carried.units == @grams(month) % contract_grams
+    expect status.hedged == @total(month, order => order.sign() * order.reported)
+    expect status.selling >= @might_fill(month, :sell) and status.buying >= @might_fill(month, :buy)
+    expect status.hedged - status.selling <= @position(month) <= status.hedged + status.buying
+    expect @might_fill(month, :sell) == 0 or @might_fill(month, :buy) == 0
+  }
+}
+
+fn Market.check(edit self, instruction: Instruction) {
+  Instruction { action, order, month, side, quantity, price, .. } = instruction
+  limits = @limits[month]
+  if action is not :cancel {
+    expect price == if side is :buy { limits.buy_price } else { limits.sell_price }
+  }
+
+  if action is :place {
+    expect quantity > 0 and not @orders.has(order)
+    @orders[order] = TrueOrder { month, side, quantity }
+    exposed = @might_fill(month, side)
+    expect exposed <= limits.max_working
+    expect if side is :buy {
+      @position(month) + exposed <= @target(month)
+    } else {
+      @position(month) - exposed >= @target(month)
+    }
+  } else {
+    known = @orders[order]
+    expect known.month == month and known.side == side and 0 < quantity <= known.quantity
+    expect not @requests.any(other => other.order == order)
+  }
+}
+
+fn Market.send(edit self, order: OrderId, outcome: Outcome) {
+  @reports.push(Report { order, outcome })
+}
+
+// The exchange answers the oldest request.
+fn Market.answer(edit self, rejects: Bool) {
+  request = @requests.pop_front() else return
+  var order = @orders[request.order]
+  is_rejected = rejects or order.left() == 0
+  if is_rejected {
+    if request.action is :place { order.is_dead = true }
+  } else {
+    match request.action {
+      :place => order.has_arrived = true
+      :amend => order.quantity = request.quantity
+      :cancel => order.is_dead = true
+    }
+  }
+
+  @orders[request.order] = order
+  if is_rejected { return @send(request.order, :rejected(request.revision)) }
+
+  // Some exchanges answer an amendment that fills have overtaken by canceling the order.
+  if order.left() == 0 { @send(request.order, :canceled(order.filled)) }
+  if order.left() > 0 or @rng.chance(0.5) {
+    acceptance = Acceptance { revision: request.revision, total_filled: order.filled }
+    @send(request.order, :accepted(acceptance))
+  }
+}
+
+fn Market.pick_resting(edit self) -> OrderId? {
+  resting = @orders.filter((_, order) => order.has_arrived and order.left() > 0).keys()
+  @rng.choice(resting)
+}
+
+fn Market.fill_some(edit self) {
+  id = @pick_resting() else return
+  @orders[id].filled += @rng.between(1, @orders[id].left())
+  @send(id, :filled(@orders[id].filled))
+}
+
+fn Market.expire_one(edit self) {
+  id = @pick_resting() else return
+  @orders[id].is_dead = true
+  @send(id, :canceled(@orders[id].filled))
+}
+
+fn Market.deliver_one(edit self) {
+  if @reports.is_empty() { return }
+  at = @rng.below(@reports.size)
+  report = if @rng.chance(0.2) { @reports[at] } else { @reports.swap_remove(at) }
+  total = match report.outcome {
+    :accepted(Acceptance { total_filled, .. }) => total_filled
+    :filled(total_filled) | :canceled(total_filled) => total_filled
+    :rejected(_) => 0
+  }
+
+  @orders[report.order].reported = max(@orders[report.order].reported, total)
+  @tell(:report(report))
+}
+
+fn Market.pick_month(edit self) -> Month { months[@rng.below(months.size)] }
+
+fn Market.pick_price(edit self) -> Price? {
+  if @rng.chance(0.1) { none } else { Price.units(@rng.between(1, 3)) }
+}
+
+fn Market.set_limits(edit self, limits: Limits) {
+  @limits[limits.month] = limits
+  @tell(:limits(limits))
+}
+
+fn Market.step(edit self) {
+  match @rng.below(40) {
+    0..=4 => {
+      tonnes = Tonnes.units(@rng.between(-10 * contract_grams, 10 * contract_grams))
+      deal = Deal { id: DealId(@deals.size), month: @pick_month(), tonnes }
+      @deals.push(deal)
+      @tell(:deal(deal))
+    }
+    5 => if @rng.choice(@deals) is some(deal) { @tell(:deal(deal)) }
+    6..=8 => {
+      month = @pick_month()
+      sell_price = @pick_price()
+      buy_price = @pick_price()
+      @set_limits(Limits { month, sell_price, buy_price, max_working: @rng.below(30) })
+    }
+    9 => @expire_one()
+    10..=14 => @fill_some()
+    15..=24 => @answer(@rng.chance(0.15))
+    else => @deliver_one()
+  }
+}
+
+// Runs until every message has been dealt with, which also shows that they don't go on forever.
+fn Market.drain(edit self) {
+  for _ in 0..1000 {
+    if @requests.is_empty() and @reports.is_empty() { return }
+    @answer(false)
+    @deliver_one()
+  }
+
+  panic("the keeper and the exchange never went quiet")
+}
+
+fn busy_market(seed: u64) -> Market {
+  var market = Market { rng: random.new(seed), keeper: new_keeper() }
+  for _ in 0..300 { market.step() }
+  market.drain()
+  for month in months {
+    market.set_limits(Limits { month, sell_price: 1050, buy_price: 1040, max_working: 10_000 })
+  }
+
+  market.drain()
+  market
+}
+
+test "every rule holds while messages cross, and the hedge ends on target" (seed: u64) {
+  var market = busy_market(seed)
+  for open in market.keeper.open_orders() {
+    expect open.terms.price == if open.side is :buy { 1040 } else { 1050 }
+  }
+
+  // What's on order is exactly what's missing, so filling it calls for no other order.
+  orders_placed = market.orders.size
+  while market.pick_resting() is not none {
+    market.fill_some()
+    market.drain()
+  }
+
+  expect market.orders.size == orders_placed and market.keeper.open_orders().is_empty()
+  for month in months { expect market.position(month) == market.target(month) }
+}
+
+test "replaying the events rebuilds the keeper, and repeating a deal or a report does nothing" (
+  seed: u64,
+) {
+  market = busy_market(seed)
+  var rebuilt = new_keeper()
+  for (event, instructions) in market.journal {
+    expect rebuilt.handle(event) == instructions
+    if event is not :limits(_) { expect rebuilt.handle(event) == [] }
+  }
+
+  expect rebuilt == market.keeper
+}
