@@ -8,6 +8,7 @@ import ./core/messages {
   Deal, DealId, Event, Instruction, Limits, Month, OpenOrder, OrderId, Refusal, Report, Status,
   is_valid_month,
 }
+import ./core/rules { is_safe }
 import ./core/tonnage { ContractSize, Tonnes }
 
 // The hedge in one futures product, for all of its delivery months.
@@ -18,6 +19,7 @@ pub type Keeper {
   // The month of each order that has been placed. Order 1 is first.
   order_months: List<Month> = [],
 }
+  claim every month, book in @books { book.month == month and book.contract_size == @contract_size }
   claim every _, book in @books { Int(book.last_id) <= @order_months.size }
 
 // Returns a keeper with no position and no limits.
@@ -28,6 +30,13 @@ export fn Keeper.new(contract_size: Tonnes) -> Keeper fails Refusal {
 // Records an event, and returns the instructions that it calls for. Send each of them once, in
 // order. They count as sent from now on.
 export fn Keeper.handle(edit self, event: Event) -> List<Instruction> fails Refusal {
+  // **No overshoot** and **Traders set the limits.**
+  claim if succeeds {
+    every instruction in result {
+      @books.get(instruction.month) is some(book) and is_safe(instruction, book)
+    }
+  }
+
   month = @record(event)
   @rebalance(month)
 }

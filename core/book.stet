@@ -4,6 +4,7 @@ must only panic explicitly
 
 import ./messages { Instruction, Limits, Month, OrderId, Outcome, Price, Refusal, Side, Status }
 import ./order { Contracts, Order, max_contracts }
+import ./rules { is_safe, open_on, stuck_in, traded_by }
 import ./tonnage { ContractSize, NetContracts, NetTonnes, Tonnes }
 
 pub type Book {
@@ -32,22 +33,6 @@ pub type Book {
 
 // What should be on order now.
 data Need { side: Side, contracts: Contracts, price: Price }
-
-// The contracts that might still fill on one side.
-pub spec fn open_on(orders: Map<OrderId, Order>, side: Side) -> Int {
-  orders.values().sum(order => if order.side == side { order.quantity - order.filled } else { 0 })
-}
-
-// The contracts that the exchange wouldn't cancel.
-spec fn stuck_in(orders: Map<OrderId, Order>) -> Int {
-  orders.values()
-    .sum(order => if order.stage is :cancel_rejected { order.quantity - order.filled } else { 0 })
-}
-
-// The futures position that some orders' fills add up to.
-spec fn traded_by(orders: Map<OrderId, Order>) -> Int {
-  orders.values().sum(order => if order.side is :buy { order.filled } else { -order.filled })
-}
 
 pub fn Book.new(month: Month, contract_size: ContractSize) -> Book {
   limits = Limits { month, sell_price: none, buy_price: none, max_working: 0 }
@@ -90,6 +75,10 @@ pub fn Book.target(self) -> NetContracts { tonnage.cover(@physical, @contract_si
 // Reprices, reduces or cancels each order that doesn't suit the target and the limits. The oldest
 // are kept first, as they're nearest the front of the exchange's queue.
 pub fn Book.revise_orders(edit self) -> List<Instruction> {
+  claim every instruction in result {
+    instruction.action is not :place and is_safe(instruction, self)
+  }
+
   need = @need()
   var instructions = List<Instruction>()
 
@@ -109,6 +98,8 @@ pub fn Book.revise_orders(edit self) -> List<Instruction> {
 // Orders whatever is needed and isn't on order already.
 pub fn Book.place_order(edit self, id: OrderId) -> Instruction? {
   proved require id > @last_id
+
+  claim if result is some(placement) { placement.action is :place and is_safe(placement, self) }
 
   if @is_paused { return none }
   need = try @need()
