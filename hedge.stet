@@ -8,7 +8,8 @@ import ./core/messages {
   Deal, DealId, Event, Instruction, Limits, Month, OpenOrder, OrderId, Refusal, Report, Status,
   is_valid_month,
 }
-import ./core/rules { is_safe }
+import ./core/order { Order }
+import ./core/rules { follows, is_safe, open_on, outcome_for }
 import ./core/tonnage { ContractSize, Tonnes }
 
 // The hedge in one futures product, for all of its delivery months.
@@ -21,6 +22,10 @@ pub type Keeper {
 }
   claim every month, book in @books { book.month == month and book.contract_size == @contract_size }
   claim every _, book in @books { Int(book.last_id) <= @order_months.size }
+  claim every month, book in @books {
+    every id: OrderId { (book.order(id) is not none) == (@month_of(id) == month) }
+  }
+  claim every month in @order_months { @books.has(month) }
 
 // Returns a keeper with no position and no limits.
 export fn Keeper.new(contract_size: Tonnes) -> Keeper fails Refusal {
@@ -37,12 +42,35 @@ export fn Keeper.handle(edit self, event: Event) -> List<Instruction> fails Refu
     }
   }
 
+  // **Each fill counts once** and **Live until confirmed.** No order is ever forgotten.
+  claim if succeeds {
+    every id: OrderId {
+      if (old self).order(id) is some(before) {
+        @order(id) is some(after) and follows(before, outcome_for(id, event), after)
+      }
+    }
+  }
+
+  // An order is new exactly when the gateway is told to place it, so no id is used twice.
+  claim if succeeds {
+    every id: OrderId {
+      ((old self).order(id) is none and @order(id) is not none)
+        == result.any(sent => sent.action is :place and sent.order == id)
+    }
+  }
+
   month = @record(event)
   @rebalance(month)
 }
 
 // Returns where a month stands. One that no event has named has nothing in it.
 export fn Keeper.status(self, month: Month) -> Status {
+  claim if @books.get(month) is some(book) {
+    result.hedged == book.hedged
+      and result.selling == open_on(book.live, :sell)
+      and result.buying == open_on(book.live, :buy)
+  }
+
   book = @books.get(month) else return Book.new(month, @contract_size).status()
   book.status()
 }
@@ -61,6 +89,16 @@ export fn Keeper.open_orders(self) -> List<OpenOrder> {
 
 // Returns the month that the event is about.
 fn Keeper.record(edit self, event: Event) -> Month fails Refusal {
+  claim if succeeds {
+    every id: OrderId {
+      if (old self).order(id) is some(before) {
+        @order(id) is some(after) and follows(before, outcome_for(id, event), after)
+      } else {
+        @order(id) is none
+      }
+    }
+  }
+
   match event {
     :deal(deal) => {
       @record_deal(deal)
@@ -96,6 +134,17 @@ fn Keeper.record_limits(edit self, limits: Limits) fails Refusal {
 }
 
 fn Keeper.rebalance(edit self, month: Month) -> List<Instruction> {
+  claim every id: OrderId {
+    if (old self).order(id) is some(before) {
+      @order(id) is some(after) and follows(before, none, after)
+    }
+  }
+
+  claim every id: OrderId {
+    ((old self).order(id) is none and @order(id) is not none)
+      == result.any(sent => sent.action is :place and sent.order == id)
+  }
+
   edit book = @book(month)
   var instructions = book.revise_orders()
   if book.place_order(OrderId(@order_months.size + 1)) is some(placement) {
@@ -112,6 +161,11 @@ fn Keeper.book(self, month: Month) -> edit Book {
 
 fn Keeper.month_of(self, order: OrderId) -> Month? {
   if Int(order) < 1 { none } else { @order_months.get(Int(order) - 1) }
+}
+
+spec fn Keeper.order(self, id: OrderId) -> Order? {
+  book = try @books.get(try @month_of(id))
+  book.order(id)
 }
 
 // Returns a sentence for a log or an alert.

@@ -4,7 +4,7 @@ must only panic explicitly
 
 import ./messages { Instruction, Limits, Month, OrderId, Outcome, Price, Refusal, Side, Status }
 import ./order { Contracts, Order, max_contracts }
-import ./rules { is_safe, open_on, stuck_in, traded_by }
+import ./rules { is_safe, open_on, same_contracts, stuck_in, traded_by }
 import ./tonnage { ContractSize, NetContracts, NetTonnes, Tonnes }
 
 pub type Book {
@@ -45,6 +45,8 @@ pub fn Book.add_tonnes(edit self, tonnes: Tonnes) fails Refusal {
 }
 
 pub fn Book.set_limits(edit self, limits: Limits) {
+  claim same_contracts(old @live, @live)
+
   @limits = limits
   @is_paused = false
   for _, edit order in @live { order.allow_retry() }
@@ -78,6 +80,8 @@ pub fn Book.revise_orders(edit self) -> List<Instruction> {
   claim every instruction in result {
     instruction.action is not :place and is_safe(instruction, self)
   }
+
+  claim same_contracts(old @live, @live)
 
   need = @need()
   var instructions = List<Instruction>()

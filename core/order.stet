@@ -5,6 +5,7 @@ must only panic explicitly
 import ./messages {
   Action, Instruction, Month, OpenOrder, OrderId, Outcome, Price, Refusal, Side, Stage, Terms,
 }
+import ./rules { confirmed_quantity }
 
 // This is the widest gap between two NetContracts.
 pub const max_contracts = 2_000_000_000_000_000_000
@@ -123,18 +124,6 @@ pub fn Order.after(self, outcome: Outcome) -> Order fails Refusal {
     :accepted(_) => if is_latest { order.accepted() } else { order }
     :rejected(_) => if is_latest { order.rejected() } else { order }
   }
-}
-
-// The most that an order can fill in all, if the exchange keeps its word. Only a cancellation, a
-// rejection of the order itself, or an acceptance of its latest amendment lowers that.
-pub spec fn confirmed_quantity(order: Order, outcome: Outcome) -> Int {
-  if outcome is :canceled(_) { return 0 }
-  if outcome == :rejected(order.revision) and order.stage is :placing { return 0 }
-  if outcome is :accepted(answer) and answer.revision == order.revision {
-    if order.stage is :amending(terms) { return min(terms.quantity, order.quantity) }
-  }
-
-  order.quantity
 }
 
 fn Order.terms(self) -> Terms { Terms { quantity: @quantity, price: @price } }

@@ -1,7 +1,7 @@
 // The terms that the claims use. None of this is built into the library.
 
 import ./book { Book }
-import ./messages { Instruction, OrderId, Side }
+import ./messages { Event, Instruction, OrderId, Outcome, Side }
 import ./order { Order }
 
 // The contracts that might still fill on one side.
@@ -43,7 +43,8 @@ pub spec fn is_safe(instruction: Instruction, book: Book) -> Bool {
   limit = if side is :buy { book.limits.buy_price } else { book.limits.sell_price }
   match instruction.action {
     :place => limit == instruction.price
-      and 0 < instruction.quantity == order.quantity - order.filled
+      and 0 < instruction.quantity == order.quantity
+      and order.filled == 0
       and open_on(book.live, side) <= book.limits.max_working
       and cannot_overshoot(book, side)
     :amend => limit == instruction.price
@@ -51,5 +52,43 @@ pub spec fn is_safe(instruction: Instruction, book: Book) -> Bool {
       and order.stage is :amending(terms)
       and terms.quantity == instruction.quantity
     :cancel => order.stage is :canceling
+  }
+}
+
+// The most that an order can fill in all, if the exchange keeps its word. Only a cancellation, a
+// rejection of the order itself, or an acceptance of its latest amendment lowers that.
+pub spec fn confirmed_quantity(order: Order, outcome: Outcome) -> Int {
+  if outcome is :canceled(_) { return 0 }
+  if outcome == :rejected(order.revision) and order.stage is :placing { return 0 }
+  if outcome is :accepted(answer) and answer.revision == order.revision {
+    if order.stage is :amending(terms) { return min(terms.quantity, order.quantity) }
+  }
+
+  order.quantity
+}
+
+// What an event says about one order, if anything.
+pub spec fn outcome_for(id: OrderId, event: Event) -> Outcome? {
+  if event is :report(report) and report.order == id { report.outcome } else { none }
+}
+
+// Whether an order's contracts moved just as the exchange said, and stayed put if it said nothing.
+pub spec fn follows(before: Order, said: Outcome?, after: Order) -> Bool {
+  if after.side != before.side { return false }
+  outcome = said else return after.filled == before.filled and after.quantity == before.quantity
+
+  // **Each fill counts once** and **Live until confirmed.**
+  after.filled == max(before.filled, outcome.total_filled())
+    and after.quantity == max(confirmed_quantity(before, outcome), after.filled)
+}
+
+// Whether these are the same orders, with the same contracts filled and open.
+pub spec fn same_contracts(before: Map<OrderId, Order>, after: Map<OrderId, Order>) -> Bool {
+  every id: OrderId {
+    if before.get(id) is some(was) {
+      after.get(id) is some(now) and follows(was, none, now)
+    } else {
+      not after.has(id)
+    }
   }
 }
