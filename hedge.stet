@@ -9,7 +9,7 @@ import ./core/messages {
   is_valid_month,
 }
 import ./core/order { Order }
-import ./core/rules { follows, is_safe, open_on, outcome_for }
+import ./core/rules { follows, grams_in, is_safe, limits_for, open_on, outcome_for }
 import ./core/tonnage { ContractSize, Tonnes }
 
 // The hedge in one futures product, for all of its delivery months.
@@ -20,6 +20,10 @@ pub type Keeper {
   // The month of each order that has been placed. Order 1 is first.
   order_months: List<Month> = [],
 }
+  // **No tonnage is lost.**
+  claim every month: Month {
+    grams_in(@deals, month) == if @books.get(month) is some(book) { book.physical.units } else { 0 }
+  }
   claim every month, book in @books { book.month == month and book.contract_size == @contract_size }
   claim every _, book in @books { Int(book.last_id) <= @order_months.size }
   claim every month, book in @books {
@@ -59,14 +63,37 @@ export fn Keeper.handle(edit self, event: Event) -> List<Instruction> fails Refu
     }
   }
 
+  // **No tonnage is lost.** Each deal is kept once, under its id.
+  claim if succeeds {
+    every id: DealId {
+      @deals.get(id)
+        == if event is :deal(deal) and deal.id == id { some(deal) } else { (old @deals).get(id) }
+    }
+  }
+
+  // Only traders change the limits, and a month has no prices until they do.
+  claim if succeeds {
+    every month: Month {
+      @limits(month) == (limits_for(month, event) else (old self).limits(month))
+    }
+  }
+
+  claim if fails { identical(self, old self) }
+
   month = @record(event)
   @rebalance(month)
 }
 
 // Returns where a month stands. One that no event has named has nothing in it.
 export fn Keeper.status(self, month: Month) -> Status {
+  // **No tonnage is lost.**
+  claim result.physical.units == grams_in(@deals, month)
+  claim result.physical.units == -result.target * @contract_size.units + result.carried.units
+  claim -@contract_size < result.carried < @contract_size
+
   claim if @books.get(month) is some(book) {
     result.hedged == book.hedged
+      and result.target == book.target()
       and result.selling == open_on(book.live, :sell)
       and result.buying == open_on(book.live, :buy)
   }
@@ -89,6 +116,12 @@ export fn Keeper.open_orders(self) -> List<OpenOrder> {
 
 // Returns the month that the event is about.
 fn Keeper.record(edit self, event: Event) -> Month fails Refusal {
+  claim if succeeds {
+    every month: Month {
+      @limits(month) == (limits_for(month, event) else (old self).limits(month))
+    }
+  }
+
   claim if succeeds {
     every id: OrderId {
       if (old self).order(id) is some(before) {
@@ -123,17 +156,32 @@ fn Keeper.record_deal(edit self, deal: Deal) fails Refusal {
     return
   }
 
-  @books.get_or_insert(deal.month, Book.new(deal.month, @contract_size)).add_tonnes(deal.tonnes)
+  // The sum comes first, so that a refusal doesn't leave an empty book behind.
+  physical =
+    tonnage.add(@books.get(deal.month)?.physical else 0, deal.tonnes) else fail :position_too_large
+  @books.get_or_insert(deal.month, Book.new(deal.month, @contract_size)).set_physical(physical)
   @deals[deal.id] = deal
 }
 
 fn Keeper.record_limits(edit self, limits: Limits) fails Refusal {
+  claim if succeeds {
+    every month: Month {
+      @limits(month) == if month == limits.month { limits } else { (old self).limits(month) }
+    }
+  }
+
   if not is_valid_month(limits.month) { fail :bad_month }
   if not limits.is_valid() { fail :bad_limits }
   @books.get_or_insert(limits.month, Book.new(limits.month, @contract_size)).set_limits(limits)
 }
 
 fn Keeper.rebalance(edit self, month: Month) -> List<Instruction> {
+  claim every instruction in result {
+    @books.get(instruction.month) is some(book) and is_safe(instruction, book)
+  }
+
+  claim every other: Month { @limits(other) == (old self).limits(other) }
+
   claim every id: OrderId {
     if (old self).order(id) is some(before) {
       @order(id) is some(after) and follows(before, none, after)
@@ -166,6 +214,10 @@ fn Keeper.month_of(self, order: OrderId) -> Month? {
 spec fn Keeper.order(self, id: OrderId) -> Order? {
   book = try @books.get(try @month_of(id))
   book.order(id)
+}
+
+spec fn Keeper.limits(self, month: Month) -> Limits {
+  @books.get(month)?.limits else Limits { month, sell_price: none, buy_price: none, max_working: 0 }
 }
 
 // Returns a sentence for a log or an alert.

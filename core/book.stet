@@ -39,10 +39,7 @@ pub fn Book.new(month: Month, contract_size: ContractSize) -> Book {
   Book { month, contract_size, limits }
 }
 
-pub fn Book.add_tonnes(edit self, tonnes: Tonnes) fails Refusal {
-  sum = @physical.checked_add(tonnes) else fail :position_too_large
-  @physical = NetTonnes.of(sum) else fail :position_too_large
-}
+pub fn Book.set_physical(edit self, physical: NetTonnes) { @physical = physical }
 
 pub fn Book.set_limits(edit self, limits: Limits) {
   claim same_contracts(old @live, @live)

@@ -1,7 +1,7 @@
 // The terms that the claims use. None of this is built into the library.
 
 import ./book { Book }
-import ./messages { Event, Instruction, OrderId, Outcome, Side }
+import ./messages { Deal, DealId, Event, Instruction, Limits, Month, OrderId, Outcome, Side }
 import ./order { Order }
 
 // The contracts that might still fill on one side.
@@ -18,6 +18,11 @@ pub spec fn stuck_in(orders: Map<OrderId, Order>) -> Int {
 // The futures position that some orders' fills add up to.
 pub spec fn traded_by(orders: Map<OrderId, Order>) -> Int {
   orders.values().sum(order => if order.side is :buy { order.filled } else { -order.filled })
+}
+
+// What a month's deals add up to.
+pub spec fn grams_in(deals: Map<DealId, Deal>, month: Month) -> Int {
+  deals.values().sum(deal => if deal.month == month { deal.tonnes.units } else { 0 })
 }
 
 // **No overshoot.** The hedge wouldn't pass its target if everything on this side filled, and
@@ -65,6 +70,11 @@ pub spec fn confirmed_quantity(order: Order, outcome: Outcome) -> Int {
   }
 
   order.quantity
+}
+
+// The limits that an event sets for one month, if any.
+pub spec fn limits_for(month: Month, event: Event) -> Limits? {
+  if event is :limits(limits) and limits.month == month { limits } else { none }
 }
 
 // What an event says about one order, if anything.

@@ -16,6 +16,11 @@ pub type NetContracts = Int where -1_000_000_000_000_000_000 <= it <= 1_000_000_
 // A physical position, as the futures position that offsets it and the tonnage that's left over.
 pub data Cover { target: NetContracts, carried: Tonnes }
 
+// Returns none if the sum is out of range.
+pub fn add(physical: NetTonnes, tonnes: Tonnes) -> NetTonnes? {
+  NetTonnes.of(try physical.checked_add(tonnes))
+}
+
 // `physical` is positive when the exporter has bought more than it has sold.
 pub fn cover(physical: NetTonnes, contract_size: ContractSize) -> Cover {
   // **No tonnage is lost.**
