@@ -9,7 +9,10 @@ import ./core/messages {
   is_valid_month,
 }
 import ./core/order { Order }
-import ./core/rules { follows, grams_in, is_safe, limits_for, open_on, outcome_for }
+import ./core/rules {
+  follows, grams_in, has_no_stray_order, has_ordered_enough, is_safe, limits_for, open_on,
+  outcome_for,
+}
 import ./core/tonnage { ContractSize, Tonnes }
 
 // The hedge in one futures product, for all of its delivery months.
@@ -78,6 +81,14 @@ export fn Keeper.handle(edit self, event: Event) -> List<Instruction> fails Refu
     }
   }
 
+  // **The hedge keeps up,** in each month that the event changed.
+  claim every month, book in @books {
+    identical(some(book), (old @books).get(month))
+      or (has_ordered_enough(book) and has_no_stray_order(book))
+  }
+
+  // An event is only refused for a reason, and then changes nothing.
+  claim fails == not (old self).is_possible(event)
   claim if fails { identical(self, old self) }
 
   month = @record(event)
@@ -116,6 +127,14 @@ export fn Keeper.open_orders(self) -> List<OpenOrder> {
 
 // Returns the month that the event is about.
 fn Keeper.record(edit self, event: Event) -> Month fails Refusal {
+  claim fails == not (old self).is_possible(event)
+  claim if fails { identical(self, old self) }
+  claim if succeeds {
+    every other: Month {
+      other == result or identical(@books.get(other), (old @books).get(other))
+    }
+  }
+
   claim if succeeds {
     every month: Month {
       @limits(month) == (limits_for(month, event) else (old self).limits(month))
@@ -180,6 +199,11 @@ fn Keeper.rebalance(edit self, month: Month) -> List<Instruction> {
     @books.get(instruction.month) is some(book) and is_safe(instruction, book)
   }
 
+  claim @books.get(month) is some(book) and has_ordered_enough(book) and has_no_stray_order(book)
+  claim every other: Month {
+    other == month or identical(@books.get(other), (old @books).get(other))
+  }
+
   claim every other: Month { @limits(other) == (old self).limits(other) }
 
   claim every id: OrderId {
@@ -218,6 +242,27 @@ spec fn Keeper.order(self, id: OrderId) -> Order? {
 
 spec fn Keeper.limits(self, month: Month) -> Limits {
   @books.get(month)?.limits else Limits { month, sell_price: none, buy_price: none, max_working: 0 }
+}
+
+spec fn Keeper.is_possible(self, event: Event) -> Bool {
+  most = 1_000_000_000_000_000_000
+  match event {
+    :deal(deal) => {
+      if not is_valid_month(deal.month) { return false }
+      if @deals.get(deal.id) is some(known) { return known == deal }
+      -most <= grams_in(@deals, deal.month) + deal.tonnes.units <= most
+    }
+    :limits(limits) => is_valid_month(limits.month) and limits.is_valid()
+    :report(Report { order: id, outcome }) => {
+      month = @month_of(id) else return false
+      book = @books.get(month) else return false
+      order = book.order(id) else return false
+      new_fills = max(outcome.total_filled() - order.filled, 0)
+      0 <= outcome.total_filled() <= order.placed
+        and 0 <= (outcome.revision() else 0) <= order.revision
+        and -most <= book.hedged + (if order.side is :buy { new_fills } else { -new_fills }) <= most
+    }
+  }
 }
 
 // Returns a sentence for a log or an alert.

@@ -4,7 +4,10 @@ must only panic explicitly
 
 import ./messages { Instruction, Limits, Month, OrderId, Outcome, Price, Refusal, Side, Status }
 import ./order { Contracts, Order, max_contracts }
-import ./rules { is_safe, open_on, same_contracts, stuck_in, traded_by }
+import ./rules {
+  allowed, is_stray, has_no_stray_order, has_ordered_enough, is_safe, open_on, same_contracts,
+  stuck_in, traded_by,
+}
 import ./tonnage { ContractSize, NetContracts, NetTonnes, Tonnes }
 
 pub type Book {
@@ -30,6 +33,7 @@ pub type Book {
   // **The desk never trades with itself.**
   claim open_on(@live, :buy) == 0 or open_on(@live, :sell) == 0
   claim open_on(@live, :buy) <= max_contracts and open_on(@live, :sell) <= max_contracts
+  claim every method except [record] { old @is_paused or not @is_paused }
 
 // What should be on order now.
 data Need { side: Side, contracts: Contracts, price: Price }
@@ -42,7 +46,7 @@ pub fn Book.new(month: Month, contract_size: ContractSize) -> Book {
 pub fn Book.set_physical(edit self, physical: NetTonnes) { @physical = physical }
 
 pub fn Book.set_limits(edit self, limits: Limits) {
-  claim same_contracts(old @live, @live)
+  claim same_contracts(old @live, @live) and not @is_paused
 
   @limits = limits
   @is_paused = false
@@ -50,6 +54,9 @@ pub fn Book.set_limits(edit self, limits: Limits) {
 }
 
 pub fn Book.record(edit self, id: OrderId, outcome: Outcome) fails Refusal {
+  // Only a rejection or a cancellation pauses a month.
+  claim outcome is :rejected(_) | :canceled(_) or @is_paused == old @is_paused
+
   before = @order(id) else fail :unknown_order
   after = before.after(outcome)
   @hedged =
@@ -79,6 +86,7 @@ pub fn Book.revise_orders(edit self) -> List<Instruction> {
   }
 
   claim same_contracts(old @live, @live)
+  claim has_no_stray_order(self)
 
   need = @need()
   var instructions = List<Instruction>()
@@ -86,6 +94,11 @@ pub fn Book.revise_orders(edit self) -> List<Instruction> {
   // An order that the exchange wouldn't cancel has most likely filled, so the others make way.
   var room = max((need?.contracts else 0) - @uncancelable(), 0)
   for id, edit order in @live {
+    invariant 0 <= room <= (need?.contracts else 0)
+    invariant every done, revised in @live {
+      _rest.has(done) or not is_stray(revised, @limits, allowed(old self, revised.side))
+    }
+
     keep = if need?.side == order.side { min(order.wanted(), room) } else { 0 }
     room -= keep
     if order.revise(keep, need?.price else order.price) is some(action) {
@@ -101,6 +114,8 @@ pub fn Book.place_order(edit self, id: OrderId) -> Instruction? {
   proved require id > @last_id
 
   claim if result is some(placement) { placement.action is :place and is_safe(placement, self) }
+  claim has_ordered_enough(self)
+  claim if has_no_stray_order(old self) { has_no_stray_order(self) }
 
   if @is_paused { return none }
   need = try @need()

@@ -23,7 +23,7 @@ pub type Order {
   // The number of its latest request, where placing it was 0.
   pub readonly revision: Int = 0,
   pub readonly stage: Stage = :placing,
-} where filled <= quantity <= placed
+} where filled <= quantity <= placed and revision >= 0
 
 pub fn Order.new(side: Side, quantity: Contracts, price: Price) -> Order {
   Order { side, price, placed: quantity, quantity }

@@ -34,6 +34,35 @@ pub spec fn cannot_overshoot(book: Book, side: Side) -> Bool {
   }
 }
 
+// The contracts that the target calls for on one side, and that the limits allow.
+pub spec fn allowed(book: Book, side: Side) -> Int {
+  price = if side is :buy { book.limits.buy_price } else { book.limits.sell_price }
+  missing = if side is :buy { book.target() - book.hedged } else { book.hedged - book.target() }
+  if price is none { 0 } else { max(min(missing, book.limits.max_working), 0) }
+}
+
+// **The hedge keeps up.** All that's allowed is on order, unless the month is paused or is waiting
+// for the other side to be canceled.
+pub spec fn has_ordered_enough(book: Book) -> Bool {
+  buying = open_on(book.live, :buy)
+  selling = open_on(book.live, :sell)
+  book.is_paused
+    or ((selling > 0 or buying >= allowed(book, :buy))
+      and (buying > 0 or selling >= allowed(book, :sell)))
+}
+
+// **The hedge keeps up.** An order is only left alone if it's on a side that's needed, and at the
+// traders' price.
+pub spec fn has_no_stray_order(book: Book) -> Bool {
+  every _, order in book.live { not is_stray(order, book.limits, allowed(book, order.side)) }
+}
+
+pub spec fn is_stray(order: Order, limits: Limits, most: Int) -> Bool {
+  limit = if order.side is :buy { limits.buy_price } else { limits.sell_price }
+  order.stage is :working | :amend_rejected
+    and (limit != order.price or order.quantity - order.filled > most)
+}
+
 // Whether an instruction is safe to send. `book` is as it stands once the instruction is counted.
 pub spec fn is_safe(instruction: Instruction, book: Book) -> Bool {
   order = book.live.get(instruction.order) else return false
