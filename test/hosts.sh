@@ -13,3 +13,7 @@ compile() {
 
 compile keeper_test -fsanitize=undefined -fno-sanitize-recover=all
 dist/keeper_test
+
+compile gateway
+dist/gateway > dist/gateway.txt
+diff -u hosts/cpp/gateway.txt dist/gateway.txt
