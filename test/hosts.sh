@@ -17,3 +17,6 @@ dist/keeper_test
 compile gateway
 dist/gateway > dist/gateway.txt
 diff -u hosts/cpp/gateway.txt dist/gateway.txt
+
+compile load_test
+dist/load_test

@@ -1,16 +1,7 @@
 // Tests the built library through its C++ wrapper.
 #include "keeper.hpp"
 
-#include <cstdio>
-#include <cstdlib>
-
-#define CHECK(condition)                                                           \
-  do {                                                                             \
-    if (!(condition)) {                                                            \
-      std::fprintf(stderr, "%s:%d: failed: %s\n", __FILE__, __LINE__, #condition); \
-      std::exit(1);                                                                \
-    }                                                                              \
-  } while (false)
+#include "check.hpp"
 
 namespace {
 
