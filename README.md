@@ -1,2 +1,78 @@
 # Soybean Hedge Order Keeper
-A library for a C++ gateway, which keeps futures orders matched to an exporter's physical position.
+A library that keeps futures orders matched to an exporter's physical position. A C++ gateway tells it of deals, traders' limits and the exchange's reports, and it returns the orders to place, amend and cancel. It has no clock, connection or files.
+
+## Try it
+This needs Stet, and a compiler with C++20, such as GCC 12.
+```sh
+stet release hedge.stet --lib c -o dist/c
+c++ -std=c++20 -Idist/c -Ihosts/cpp hosts/cpp/gateway.cpp dist/c/libhedge.a -pthread -o dist/gateway
+dist/gateway
+```
+That plays one morning on the desk, and prints [this](hosts/cpp/gateway.txt). `test/hosts.sh` builds and runs the C++ tests. Your own program builds in the same way:
+```cpp
+#include <cassert>
+
+#include "keeper.hpp"
+
+int main() {
+  hedge::Keeper keeper(136'077'711);  // One contract of 5,000 bushels, in grams.
+  hedge::Instructions send = keeper.limits({.month = 202705,
+                                            .sell_price = hedge::at(1050 * hedge::price_unit),
+                                            .buy_price = hedge::no_price,
+                                            .max_working = 50});
+
+  send = keeper.deal({.id = 1, .month = 202705, .tonnes = 3000 * hedge::tonne});
+  assert(send[0].action == hedge_Action_place && send[0].quantity == 22);  // 6.290358 t is carried.
+
+  send = keeper.filled(send[0].order, 8);
+  assert(keeper.status(202705).hedged == -8 && keeper.status(202705).selling == 14);
+}
+```
+
+## Writing a gateway
+Each of these returns the instructions to send. An impossible event throws `hedge::Refused` and changes nothing. Have a person look at it, above all if it's a fill.
+
+| Call | When |
+|-|-|
+| `deal({id, month, tonnes})` | Beans were bought, or sold if `tonnes` is negative. |
+| `limits({month, sell_price, buy_price, max_working})` | Traders set a month's prices, and the most contracts to have on order. A side with no price isn't traded. |
+| `accepted(order, revision, total)` | The exchange accepted an order or an amendment. |
+| `filled(order, total)` | Some of an order filled. |
+| `canceled(order, total)` | The order was canceled or has expired. |
+| `rejected(order, revision)` | The exchange says that a request had no effect. |
+
+- **`total` is all that the order has filled so far** (CumQty in FIX), and not one fill's size. Reports may then come late, twice or in any order.
+- **An amendment's quantity includes what has filled,** so the exchange has to count fills that cross it. At CME, that's in-flight mitigation.
+- **Send each instruction once. A timeout isn't a rejection.** `open_orders()` shows what each order is waiting for. Ask the exchange about it, and report the answer.
+- **Watch `status(month).is_paused`.** If the exchange rejects an order or cancels one unasked, that month places no more until you send its limits again. Sending them also retries the cancels that were rejected.
+- **To survive a restart,** save each event before you send its instructions. Replay them into a new keeper without sending anything, and then check `open_orders()` against the exchange.
+- **Use a keeper from one thread at a time.** It's for one product, so all its contracts are the same size.
+
+A keeper remembers every deal and order, at about 150 MB for a million of each. An event takes about 0.2 µs with one order open in its month, and 20 µs on average in a test that opens 5,000.
+
+## What's proved
+These hold for any sequence of events. [NOTES.md](NOTES.md) has the rules, and the open questions about the spec.
+- A new order can't take the hedge past its current target, even if all that's outstanding fills. An amendment never enlarges an order.
+- An order's contracts count as able to fill until the exchange reports them filled or canceled, rejects the order, or accepts the amendment that removes them.
+- Each order counts for the highest total reported for it, and a month's hedge is the sum of those.
+- Each deal counts once. A month's deals add up, to the gram, to its target in whole contracts plus less than one contract that's carried.
+- Every new order and amendment is at the traders' latest price, and no new order takes the month over their cap.
+- A month never has a buy and a sell outstanding together.
+- All that the target and the limits allow is on order, unless the month is paused or is waiting for the other side to be canceled. Only a rejection or a cancellation pauses it.
+- No order is left on the wrong side, at the wrong price, or larger by itself than what's allowed, unless it's waiting for an answer or its cancel was rejected.
+- An event is only refused if it has a bad month or bad limits, reuses a deal's id, doesn't fit an order that was placed, or takes a month past 10^12 tonnes or 10^18 contracts. It then changes nothing.
+
+## What's only tested
+- That each answer is matched to the right request, that every amendment and cancel reaches the gateway, and that several orders together are trimmed to the target. A simulated exchange tests these with crossing, repeated and reordered messages, and checks that the hedge ends on target.
+- Which orders are withdrawn first, when a month does pause, `open_orders`, and replay.
+- The C++ wrapper. The proofs also rely on the gateway to report truly and to send what it's told.
+
+The library's arithmetic is proved not to overflow, apart from its count of an order's requests. It ends the process if memory runs out, or if an event built by hand has an invalid `kind`.
+
+## Where things are
+| Path | What it has |
+|-|-|
+| hedge.stet | The exports, and the claims about them |
+| core/ | The messages, tonnage, one order, one month's book, and the terms that the claims use |
+| tests/market.tests | The simulated exchange |
+| hosts/cpp/ | The wrapper (keeper.hpp), the small gateway and the C++ tests |
