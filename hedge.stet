@@ -33,6 +33,7 @@ pub type Keeper {
     every id: OrderId { (book.order(id) is not none) == (@month_of(id) == month) }
   }
   claim every month in @order_months { @books.has(month) }
+  claim every _, deal in @deals { @books.has(deal.month) }
 
 // Returns a keeper with no position and no limits.
 export fn Keeper.new(contract_size: Tonnes) -> Keeper fails Refusal {
@@ -129,6 +130,7 @@ export fn Keeper.open_orders(self) -> List<OpenOrder> {
 fn Keeper.record(edit self, event: Event) -> Month fails Refusal {
   claim fails == not (old self).is_possible(event)
   claim if fails { identical(self, old self) }
+  claim if succeeds { @books.has(result) }
   claim if succeeds {
     every other: Month {
       other == result or identical(@books.get(other), (old @books).get(other))
@@ -162,7 +164,7 @@ fn Keeper.record(edit self, event: Event) -> Month fails Refusal {
     }
     :report(report) => {
       month = @month_of(report.order) else fail :unknown_order
-      @book(month).record(report.order, report.outcome)
+      @books[month].record(report.order, report.outcome)
       month
     }
   }
@@ -195,6 +197,8 @@ fn Keeper.record_limits(edit self, limits: Limits) fails Refusal {
 }
 
 fn Keeper.rebalance(edit self, month: Month) -> List<Instruction> {
+  require @books.has(month)
+
   claim every instruction in result {
     @books.get(instruction.month) is some(book) and is_safe(instruction, book)
   }
@@ -217,7 +221,7 @@ fn Keeper.rebalance(edit self, month: Month) -> List<Instruction> {
       == result.any(sent => sent.action is :place and sent.order == id)
   }
 
-  edit book = @book(month)
+  edit book = @books[month]
   var instructions = book.revise_orders()
   if book.place_order(OrderId(@order_months.size + 1)) is some(placement) {
     @order_months.push(month)
@@ -225,10 +229,6 @@ fn Keeper.rebalance(edit self, month: Month) -> List<Instruction> {
   }
 
   instructions
-}
-
-fn Keeper.book(self, month: Month) -> edit Book {
-  @books.get(month) else panic("a month that has had an event has a book")
 }
 
 fn Keeper.month_of(self, order: OrderId) -> Month? {
