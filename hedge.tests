@@ -1,4 +1,4 @@
-import ./core/messages { Acceptance, Outcome, Price, Side, Terms }
+import ./core/messages { Acceptance, Action, Outcome, Price, Side, Terms }
 
 const may = Month(202705)
 const july = Month(202707)
@@ -323,4 +323,71 @@ test "a fill that would take the hedge past 10^18 contracts is refused" {
   for event in events { _ = keeper.handle(event) }
   expect keeper.handle(report(1, :filled(1))) fails :position_too_large
   expect keeper.handle(deal(2, Tonnes.units(-2 * most))) == [place(3, :buy, 2 * most, 1040)]
+}
+
+// The tests from here on run once for each side. A deal is given as the contracts that it adds to
+// that side's target, so 10 is a purchase of 1,000 t when selling, and a sale of it when buying.
+type Desk { side: Side, keeper: Keeper, deals: Int = 0 }
+
+// Returns a desk with a cap of 50, and with a working order of each of these sizes.
+fn Desk.new(side: Side, orders: [Int]) -> Desk {
+  var desk = Desk { side, keeper: new_keeper() }
+  _ = desk.hear(limits(max_working: 50))
+  for at, contracts in orders {
+    expect desk.need(contracts) == [(:place, at + 1, contracts)]
+    expect desk.hear(accepted(at + 1)) == []
+  }
+
+  desk
+}
+
+// Returns each instruction's action, order and quantity.
+fn Desk.hear(edit self, event: Event) -> List<(Action, Int, Int)> {
+  sent = @keeper.handle(event)
+  expect sent.all(instruction => instruction.side == @side)
+  sent.map(instruction => (instruction.action, Int(instruction.order), instruction.quantity))
+}
+
+fn Desk.need(edit self, contracts: Int) -> List<(Action, Int, Int)> {
+  @deals += 1
+  @hear(
+    deal(@deals, Tonnes.units(contracts * if @side is :sell { 100_000_000 } else { -100_000_000 }))
+  )
+}
+
+test "orders that each fit the target are trimmed if together they don't" {
+  var desk = Desk(each(Side.all), [10, 5])
+  expect desk.need(-5) == [(:cancel, 2, 5)]
+}
+
+test "orders that each fit the cap are trimmed if together they don't" {
+  var desk = Desk(each(Side.all), [10, 5, 5])
+  expect desk.hear(limits(max_working: 12)) == [(:amend, 2, 2), (:cancel, 3, 5)]
+}
+
+test "on either side, orders make way for one that can't be canceled" {
+  var desk = Desk(each(Side.all), [10, 3])
+  expect desk.need(-3) == [(:cancel, 2, 3)]
+  expect desk.hear(report(2, :rejected(1))) == [(:amend, 1, 7)]
+}
+
+test "an order that's still wanted is amended, and so keeps its place in the queue" {
+  var smaller = Desk(each(Side.all), [10])
+  var repriced = copy smaller
+  expect smaller.need(-4) == [(:amend, 1, 6)]
+  expect repriced.hear(limits(sell_price: 1051, buy_price: 1041)) == [(:amend, 1, 10)]
+}
+
+test "contracts that are being withdrawn don't push out a newer order" {
+  var desk = Desk(each(Side.all), [10])
+  expect desk.need(-6) == [(:amend, 1, 4)]
+  expect desk.need(9) == [(:place, 2, 3)] and desk.hear(accepted(2)) == []
+  expect desk.need(-6) == []
+  expect desk.need(-1) == [(:amend, 2, 2)]
+}
+
+test "the newest order is still withdrawn first after an older one has filled" {
+  var desk = Desk(each(Side.all), [1, 2, 3, 4])
+  expect desk.hear(report(1, :filled(1))) == []
+  expect desk.need(-4) == [(:cancel, 4, 4)]
 }
