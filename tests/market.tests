@@ -18,6 +18,7 @@ data TrueOrder {
   month: Month,
   side: Side,
   quantity: Int,
+  price: Price,
   filled: Int = 0,
   has_arrived: Bool = false,
   is_dead: Bool = false,
@@ -64,6 +65,16 @@ fn Market.might_fill(self, month: Month, side: Side) -> Int {
   @total(month, order => if order.side == side { order.left() } else { 0 })
 }
 
+// What ought to be on order, going by what has really traded.
+fn Market.allowed(self, month: Month, side: Side) -> Int {
+  limits = @limits.get(month) else return 0
+  short = @target(month) - @position(month)
+  match side {
+    :buy => if limits.buy_price is none { 0 } else { short.clamp(0, limits.max_working) }
+    :sell => if limits.sell_price is none { 0 } else { (-short).clamp(0, limits.max_working) }
+  }
+}
+
 // Gives the keeper an event, checks what it says, and sends its instructions.
 fn Market.tell(edit self, event: Event) {
   instructions = @keeper.handle(event)
@@ -93,7 +104,7 @@ fn Market.check(edit self, instruction: Instruction) {
 
   if action is :place {
     expect quantity > 0 and not @orders.has(order)
-    @orders[order] = TrueOrder { month, side, quantity }
+    @orders[order] = TrueOrder { month, side, quantity, price }
     exposed = @might_fill(month, side)
     expect exposed <= limits.max_working
     expect if side is :buy {
@@ -122,7 +133,7 @@ fn Market.answer(edit self, rejects: Bool) {
   } else {
     match request.action {
       :place => order.has_arrived = true
-      :amend => order.quantity = request.quantity
+      :amend => order = TrueOrder { ..order, quantity: request.quantity, price: request.price }
       :cancel => order.is_dead = true
     }
   }
@@ -253,4 +264,63 @@ test "replaying the events rebuilds the keeper, and repeating a deal or a report
   }
 
   expect rebuilt == market.keeper
+}
+
+// Once every message has been dealt with, the keeper knows just what's resting on the exchange.
+fn Market.check_when_quiet(self) {
+  open = @keeper.open_orders()
+  resting = @orders.filter((_, order) => order.left() > 0)
+  expect open.map(listed => listed.order) == resting.keys()
+  for listed in open {
+    TrueOrder { month, side, quantity, price, filled, .. } = resting[listed.order]
+    expect listed.month == month and listed.side == side and listed.filled == filled
+    expect listed.terms.quantity == quantity and listed.terms.price == price
+    expect listed.stage is :working | :amend_rejected | :cancel_rejected
+  }
+
+  for month in months {
+    stuck = open
+      .filter(listed => listed.month == month and listed.stage is :cancel_rejected)
+      .sum(listed => resting[listed.order].left())
+    for side in Side.all {
+      expect @might_fill(month, side) <= max(@allowed(month, side), stuck)
+    }
+  }
+}
+
+test "whenever the exchange goes quiet, what's resting on it is what should be" (seed: u64) {
+  var market = Market { rng: random.new(seed), keeper: new_keeper() }
+  for _ in 0..15 {
+    for _ in 0..20 { market.step() }
+    market.drain()
+    market.check_when_quiet()
+    if market.rng.chance(0.5) { continue }
+
+    // Sending the same limits ends any pause and retries the cancels, so nothing is in the way.
+    for limits in market.limits.values() { market.set_limits(limits) }
+    market.drain()
+    market.check_when_quiet()
+    for month in months {
+      for side in Side.all {
+        expect market.might_fill(month, side) == market.allowed(month, side)
+      }
+    }
+  }
+}
+
+fn mirrored(event: Event) -> Event {
+  match event {
+    :deal(deal) => :deal(Deal { ..deal, tonnes: -deal.tonnes })
+    :limits(limits) =>
+      :limits(Limits { ..limits, sell_price: limits.buy_price, buy_price: limits.sell_price })
+    :report(_) => event
+  }
+}
+
+test "buying is the mirror image of selling" (seed: u64) {
+  var mirror = new_keeper()
+  for (event, instructions) in busy_market(seed).journal {
+    expect mirror.handle(mirrored(event))
+      == instructions.map(sent => Instruction { ..sent, side: sent.side.opposite() })
+  }
 }
