@@ -37,6 +37,11 @@ pub type Keeper {
 
 // Returns a keeper with no position and no limits.
 export fn Keeper.new(contract_size: Tonnes) -> Keeper fails Refusal {
+  claim fails == not 0 < contract_size <= 1_000_000_000_000
+  claim if succeeds {
+    result.contract_size == contract_size and result.books.is_empty()
+  }
+
   Keeper { contract_size: ContractSize.of(contract_size) else fail :bad_contract_size }
 }
 
@@ -75,6 +80,8 @@ export fn Keeper.handle(edit self, event: Event) -> List<Instruction> fails Refu
     }
   }
 
+  claim @contract_size == old @contract_size
+
   // Only traders change the limits, and a month has no prices until they do.
   claim if succeeds {
     every month: Month {
@@ -103,11 +110,17 @@ export fn Keeper.status(self, month: Month) -> Status {
   claim result.physical.units == -result.target * @contract_size.units + result.carried.units
   claim -@contract_size < result.carried < @contract_size
 
+  // The hedge is never larger than the beans.
+  claim min(result.physical, 0) <= result.carried <= max(result.physical, 0)
+
   claim if @books.get(month) is some(book) {
     result.hedged == book.hedged
       and result.target == book.target()
       and result.selling == open_on(book.live, :sell)
       and result.buying == open_on(book.live, :buy)
+      and result.is_paused == book.is_paused
+  } else {
+    result.hedged == 0 and result.selling == 0 and result.buying == 0 and not result.is_paused
   }
 
   book = @books.get(month) else return Book.new(month, @contract_size).status()

@@ -130,6 +130,8 @@ pub data OpenOrder {
 }
 
 pub fn is_valid_month(month: Month) -> Bool {
+  claim result == (1000 <= Int(month) / 100 <= 9999 and Int(month) % 100 is 1..=12)
+
   100_001 <= Int(month) <= 999_912 and 1 <= Int(month) % 100 <= 12
 }
 
@@ -139,6 +141,8 @@ pub fn Side.opposite(self) -> Side {
 
 // A price of 0 is most likely a field that was left unset, and would sell at any price.
 pub fn Limits.is_valid(self) -> Bool {
+  claim result == ((@sell_price else 1) > 0 and (@buy_price else 1) > 0 and @max_working >= 0)
+
   if @sell_price is some(price) and price <= 0 { return false }
   if @buy_price is some(price) and price <= 0 { return false }
   @max_working >= 0
@@ -153,6 +157,10 @@ pub fn Limits.price(self, side: Side) -> Price? {
 
 // Returns how much of the order the exchange says has filled. A rejection doesn't say.
 pub fn Outcome.total_filled(self) -> Int {
+  claim if self is :accepted(answer) { result == answer.total_filled }
+  claim if self is :filled(total) | :canceled(total) { result == total }
+  claim if self is :rejected(_) { result == 0 }
+
   match self {
     :accepted(answer) => answer.total_filled
     :filled(total) | :canceled(total) => total
@@ -162,6 +170,10 @@ pub fn Outcome.total_filled(self) -> Int {
 
 // Returns the request that this answers, if it answers one.
 pub fn Outcome.revision(self) -> Int? {
+  claim if self is :accepted(answer) { result == answer.revision }
+  claim if self is :rejected(revision) { result == revision }
+  claim if self is :filled(_) | :canceled(_) { result is none }
+
   match self {
     :accepted(answer) => answer.revision
     :rejected(revision) => revision
