@@ -54,6 +54,12 @@ test "an amendment takes effect when it's accepted, and not before" {
   expect order.open() == 4 and order.price == 1049 and order.stage == :working
 }
 
+test "a fill that contradicts an amendment counts, up to the quantity that was placed" {
+  amended = amending_to(6).after(accepted(1))
+  expect amended.after(:filled(10)) is Order { filled: 10, quantity: 10, .. }
+  expect amended.after(:filled(11)) fails :impossible_fill
+}
+
 test "fills can pass the quantity of an amendment that they cross" {
   order = amending_to(6).after(accepted(1, 8))
   expect order.filled == 8 and order.open() == 0

@@ -1,7 +1,7 @@
 // The terms that the claims use. None of this is built into the library.
 
 import ./book { Book }
-import ./messages { Deal, DealId, Event, Instruction, Limits, Month, OrderId, Outcome, Side }
+import ./messages { Deal, DealId, Event, Instruction, Limits, Month, OrderId, Outcome, Price, Side }
 import ./order { Order }
 
 // The contracts that might still fill on one side.
@@ -78,14 +78,21 @@ pub spec fn is_safe(instruction: Instruction, book: Book) -> Bool {
   match instruction.action {
     :place => limit == instruction.price
       and 0 < instruction.quantity == order.quantity
+      and order.placed == order.quantity
+      and order.price == instruction.price
       and order.filled == 0
+      and order.revision == 0
+      and order.stage is :placing
       and open_on(book.live, side) <= book.limits.max_working
       and cannot_overshoot(book, side)
     :amend => limit == instruction.price
       and order.filled < instruction.quantity <= order.quantity
       and order.stage is :amending(terms)
       and terms.quantity == instruction.quantity
+      and terms.price == instruction.price
     :cancel => order.stage is :canceling
+      and order.quantity == instruction.quantity
+      and order.price == instruction.price
   }
 }
 
@@ -101,6 +108,16 @@ pub spec fn confirmed_quantity(order: Order, outcome: Outcome) -> Int {
   order.quantity
 }
 
+// The price that the exchange has for an order. Only an acceptance of its latest amendment moves
+// it.
+pub spec fn confirmed_price(order: Order, outcome: Outcome) -> Price {
+  if outcome is :accepted(answer) and answer.revision == order.revision {
+    if order.stage is :amending(terms) { return terms.price }
+  }
+
+  order.price
+}
+
 // The limits that an event sets for one month, if any.
 pub spec fn limits_for(month: Month, event: Event) -> Limits? {
   if event is :limits(limits) and limits.month == month { limits } else { none }
@@ -111,14 +128,19 @@ pub spec fn outcome_for(id: OrderId, event: Event) -> Outcome? {
   if event is :report(report) and report.order == id { report.outcome } else { none }
 }
 
-// Whether an order's contracts moved just as the exchange said, and stayed put if it said nothing.
+// Whether an order's contracts and price moved just as the exchange said, and stayed put if it said
+// nothing.
 pub spec fn follows(before: Order, said: Outcome?, after: Order) -> Bool {
-  if after.side != before.side { return false }
-  outcome = said else return after.filled == before.filled and after.quantity == before.quantity
+  if after.side != before.side or after.placed != before.placed { return false }
+  outcome = said
+    else return after.filled == before.filled
+      and after.quantity == before.quantity
+      and after.price == before.price
 
   // **Each fill counts once** and **Live until confirmed.**
   after.filled == max(before.filled, outcome.total_filled())
     and after.quantity == max(confirmed_quantity(before, outcome), after.filled)
+    and after.price == confirmed_price(before, outcome)
 }
 
 // Whether these are the same orders, with the same contracts filled and open.
