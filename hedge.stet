@@ -5,13 +5,13 @@ must only panic explicitly
 
 import ./core/book { Book }
 import ./core/messages {
-  Deal, DealId, Event, Instruction, Limits, Month, OpenOrder, OrderId, Refusal, Report, Status,
-  is_valid_month,
+  Deal, DealId, Event, Instruction, Limits, Month, OpenOrder, OrderId, Refusal, Report, Stage,
+  Status, is_valid_month,
 }
 import ./core/order { Order }
 import ./core/rules {
-  follows, grams_in, has_no_stray_order, has_ordered_enough, is_safe, limits_for, open_on,
-  outcome_for,
+  follows, grams_in, has_no_stray_order, has_ordered_enough, is_in_step, is_safe, limits_for,
+  open_on, outcome_for, stage_after,
 }
 import ./core/tonnage { ContractSize, Tonnes }
 
@@ -69,6 +69,20 @@ export fn Keeper.handle(edit self, event: Event) -> List<Instruction> fails Refu
     every id: OrderId {
       ((old self).order(id) is none and @order(id) is not none)
         == result.any(sent => sent.action is :place and sent.order == id)
+    }
+  }
+
+  // Each answer is matched to its request, and the gateway is told of each new request.
+  claim if succeeds {
+    every id: OrderId {
+      if (old self).order(id) is some(before) and @order(id) is some(after) {
+        is_in_step(
+          before,
+          (old self).stage_once_heard(id, before, event),
+          result.any(sent => sent.order == id),
+          after,
+        )
+      }
     }
   }
 
@@ -159,7 +173,9 @@ fn Keeper.record(edit self, event: Event) -> Month fails Refusal {
   claim if succeeds {
     every id: OrderId {
       if (old self).order(id) is some(before) {
-        @order(id) is some(after) and follows(before, outcome_for(id, event), after)
+        @order(id) is some(after)
+          and follows(before, outcome_for(id, event), after)
+          and is_in_step(before, (old self).stage_once_heard(id, before, event), false, after)
       } else {
         @order(id) is none
       }
@@ -225,7 +241,9 @@ fn Keeper.rebalance(edit self, month: Month) -> List<Instruction> {
 
   claim every id: OrderId {
     if (old self).order(id) is some(before) {
-      @order(id) is some(after) and follows(before, none, after)
+      @order(id) is some(after)
+        and follows(before, none, after)
+        and is_in_step(before, before.stage, result.any(sent => sent.order == id), after)
     }
   }
 
@@ -251,6 +269,14 @@ fn Keeper.month_of(self, order: OrderId) -> Month? {
 spec fn Keeper.order(self, id: OrderId) -> Order? {
   book = try @books.get(try @month_of(id))
   book.order(id)
+}
+
+// How an order stands after an event, before any new request is made.
+spec fn Keeper.stage_once_heard(self, id: OrderId, order: Order, event: Event) -> Stage {
+  if outcome_for(id, event) is some(outcome) { return stage_after(order, outcome) }
+  is_retried =
+    event is :limits(limits) and @month_of(id) == limits.month and order.filled < order.quantity
+  if is_retried and order.stage is :cancel_rejected { :working } else { order.stage }
 }
 
 spec fn Keeper.limits(self, month: Month) -> Limits {

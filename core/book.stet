@@ -5,8 +5,8 @@ must only panic explicitly
 import ./messages { Instruction, Limits, Month, OrderId, Outcome, Price, Refusal, Side, Status }
 import ./order { Contracts, Order, max_contracts }
 import ./rules {
-  allowed, is_stray, has_no_stray_order, has_ordered_enough, is_safe, open_on, same_contracts,
-  stuck_in, traded_by,
+  allowed, is_in_step, is_stray, has_no_stray_order, has_ordered_enough, is_safe, open_on,
+  same_contracts, stuck_in, traded_by,
 }
 import ./tonnage { ContractSize, NetContracts, NetTonnes, Tonnes }
 
@@ -47,6 +47,15 @@ pub fn Book.set_physical(edit self, physical: NetTonnes) { @physical = physical 
 
 pub fn Book.set_limits(edit self, limits: Limits) {
   claim same_contracts(old @live, @live) and not @is_paused
+  claim every id, before in old @live {
+    @live.get(id) is some(after)
+      and is_in_step(
+        before,
+        if before.stage is :cancel_rejected { :working } else { before.stage },
+        false,
+        after,
+      )
+  }
 
   @limits = limits
   @is_paused = false
@@ -87,6 +96,10 @@ pub fn Book.revise_orders(edit self) -> List<Instruction> {
 
   claim same_contracts(old @live, @live)
   claim has_no_stray_order(self)
+  claim every id, before in old @live {
+    @live.get(id) is some(after)
+      and is_in_step(before, before.stage, result.any(sent => sent.order == id), after)
+  }
 
   need = @need()
   var instructions = List<Instruction>()

@@ -5,7 +5,7 @@ must only panic explicitly
 import ./messages {
   Action, Instruction, Month, OpenOrder, OrderId, Outcome, Price, Refusal, Side, Stage, Terms,
 }
-import ./rules { confirmed_quantity }
+import ./rules { confirmed_quantity, stage_after }
 
 // This is the widest gap between two NetContracts.
 pub const max_contracts = 2_000_000_000_000_000_000
@@ -106,6 +106,10 @@ pub fn Order.after(self, outcome: Outcome) -> Order fails Refusal {
   // What's been confirmed is freed, and a closed order never opens again.
   claim if succeeds {
     result.quantity == max(confirmed_quantity(self, outcome), result.filled)
+  }
+
+  claim if succeeds {
+    result.stage == stage_after(self, outcome) and result.revision == @revision
   }
 
   claim if succeeds { result.side == @side and result.open() <= @open() }

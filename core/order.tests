@@ -71,6 +71,18 @@ test "an old amendment's acceptance doesn't confirm a newer one" {
   expect order.after(accepted(1)).open() == 6
 }
 
+test "an old amendment's rejection doesn't reject the cancel that followed it" {
+  var order = amending_to(6).after(:rejected(1))
+  expect order.revise(6, 1049) == :cancel
+  expect order.after(:rejected(1)).stage == :canceling
+}
+
+test "a rejected amendment isn't forgotten after a fill or new limits" {
+  var order = amending_to(6).after(:rejected(1)).after(:filled(1))
+  order.allow_retry()
+  expect order.revise(5, 1049) == :cancel
+}
+
 test "a report that can't be true is refused" {
   expect working()
     .after(each(:filled(11), :filled(-1), :canceled(11), accepted(0, 11))) fails :impossible_fill

@@ -1,7 +1,9 @@
 // The terms that the claims use. None of this is built into the library.
 
 import ./book { Book }
-import ./messages { Deal, DealId, Event, Instruction, Limits, Month, OrderId, Outcome, Price, Side }
+import ./messages {
+  Deal, DealId, Event, Instruction, Limits, Month, OrderId, Outcome, Price, Side, Stage,
+}
 import ./order { Order }
 
 // The contracts that might still fill on one side.
@@ -116,6 +118,29 @@ pub spec fn confirmed_price(order: Order, outcome: Outcome) -> Price {
   }
 
   order.price
+}
+
+// How an order's latest request stands after a report. An answer to an older one changes nothing.
+pub spec fn stage_after(order: Order, outcome: Outcome) -> Stage {
+  is_accepted = outcome is :accepted(answer) and answer.revision == order.revision
+  is_rejected = outcome == :rejected(order.revision)
+  match order.stage {
+    :placing if is_accepted or outcome is :filled(_) => :working
+    :amending(_) if is_accepted => :working
+    :amending(_) if is_rejected => :amend_rejected
+    :canceling if is_rejected => :cancel_rejected
+    else => order.stage
+  }
+}
+
+// Whether an order got one more request if the gateway was told to send one, and none otherwise.
+// `stage` is how it stood beforehand, and it has to be done with its last request to get another.
+pub spec fn is_in_step(before: Order, stage: Stage, is_sent: Bool, after: Order) -> Bool {
+  if is_sent {
+    return stage is :working | :amend_rejected and after.revision == before.revision + 1
+  }
+
+  after.revision == before.revision and after.stage == stage
 }
 
 // The limits that an event sets for one month, if any.
