@@ -10,8 +10,8 @@ import ./core/messages {
 }
 import ./core/order { Order }
 import ./core/rules {
-  follows, grams_in, has_no_stray_order, has_ordered_enough, is_in_step, is_safe, limits_for,
-  open_on, outcome_for, stage_after,
+  follows, grams_in, has_no_stray_order, has_ordered_enough, is_cut_short, is_in_step, is_safe,
+  limits_for, open_on, outcome_for, stage_after,
 }
 import ./core/tonnage { ContractSize, Tonnes }
 
@@ -103,6 +103,17 @@ export fn Keeper.handle(edit self, event: Event) -> List<Instruction> fails Refu
     }
   }
 
+  // A month pauses when the exchange cuts an order short, and stays so until its limits are sent.
+  claim if succeeds {
+    every month: Month {
+      @is_paused(month) == (old self).is_paused_after(month, event)
+    }
+  }
+
+  claim if succeeds {
+    every sent in result { sent.action is not :place or not @is_paused(sent.month) }
+  }
+
   // **The hedge keeps up,** in each month that the event changed.
   claim every month, book in @books {
     identical(some(book), (old @books).get(month))
@@ -167,6 +178,12 @@ fn Keeper.record(edit self, event: Event) -> Month fails Refusal {
   claim if succeeds {
     every month: Month {
       @limits(month) == (limits_for(month, event) else (old self).limits(month))
+    }
+  }
+
+  claim if succeeds {
+    every month: Month {
+      @is_paused(month) == (old self).is_paused_after(month, event)
     }
   }
 
@@ -238,6 +255,8 @@ fn Keeper.rebalance(edit self, month: Month) -> List<Instruction> {
   }
 
   claim every other: Month { @limits(other) == (old self).limits(other) }
+  claim every other: Month { @is_paused(other) == (old self).is_paused(other) }
+  claim every sent in result { sent.action is not :place or not @is_paused(sent.month) }
 
   claim every id: OrderId {
     if (old self).order(id) is some(before) {
@@ -281,6 +300,17 @@ spec fn Keeper.stage_once_heard(self, id: OrderId, order: Order, event: Event) -
 
 spec fn Keeper.limits(self, month: Month) -> Limits {
   @books.get(month)?.limits else Limits { month, sell_price: none, buy_price: none, max_working: 0 }
+}
+
+spec fn Keeper.is_paused(self, month: Month) -> Bool { @books.get(month)?.is_paused else false }
+
+spec fn Keeper.is_paused_after(self, month: Month, event: Event) -> Bool {
+  if limits_for(month, event) is not none { return false }
+  if event is :report(report) and @month_of(report.order) == month {
+    if @order(report.order) is some(order) and is_cut_short(order, report.outcome) { return true }
+  }
+
+  @is_paused(month)
 }
 
 spec fn Keeper.is_possible(self, event: Event) -> Bool {

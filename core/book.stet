@@ -5,8 +5,8 @@ must only panic explicitly
 import ./messages { Instruction, Limits, Month, OrderId, Outcome, Price, Refusal, Side, Status }
 import ./order { Contracts, Order, max_contracts }
 import ./rules {
-  allowed, is_in_step, is_stray, has_no_stray_order, has_ordered_enough, is_safe, open_on,
-  same_contracts, stuck_in, traded_by,
+  allowed, is_cut_short, is_in_step, is_stray, has_no_stray_order, has_ordered_enough, is_safe,
+  open_on, same_contracts, stuck_in, traded_by,
 }
 import ./tonnage { ContractSize, NetContracts, NetTonnes, Tonnes }
 
@@ -65,6 +65,9 @@ pub fn Book.set_limits(edit self, limits: Limits) {
 pub fn Book.record(edit self, id: OrderId, outcome: Outcome) fails Refusal {
   // Only a rejection or a cancellation pauses a month.
   claim outcome is :rejected(_) | :canceled(_) or @is_paused == old @is_paused
+  claim if succeeds and (old self).order(id) is some(before) {
+    @is_paused == (old @is_paused or is_cut_short(before, outcome))
+  }
 
   before = @order(id) else fail :unknown_order
   after = before.after(outcome)

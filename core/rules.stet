@@ -143,6 +143,19 @@ pub spec fn is_in_step(before: Order, stage: Stage, is_sent: Bool, after: Order)
   after.revision == before.revision and after.stage == stage
 }
 
+// Whether the exchange ended an order short of the quantity that was last asked for.
+pub spec fn is_cut_short(order: Order, outcome: Outcome) -> Bool {
+  has_ended =
+    outcome is :canceled(_) or (outcome == :rejected(order.revision) and order.stage is :placing)
+  asked = match order.stage {
+    :placing | :working | :amend_rejected => order.quantity
+    :amending(terms) => min(terms.quantity, order.quantity)
+    :canceling | :cancel_rejected => 0
+  }
+
+  has_ended and max(order.filled, outcome.total_filled()) < asked
+}
+
 // The limits that an event sets for one month, if any.
 pub spec fn limits_for(month: Month, event: Event) -> Limits? {
   if event is :limits(limits) and limits.month == month { limits } else { none }
