@@ -10,8 +10,8 @@ import ./core/messages {
 }
 import ./core/order { Order }
 import ./core/rules {
-  follows, grams_in, has_no_stray_order, has_ordered_enough, is_cut_short, is_in_step, is_safe,
-  limits_for, open_on, outcome_for, stage_after,
+  follows, grams_in, has_no_stray_order, has_one_for_each, has_ordered_enough, is_cut_short,
+  is_in_step, is_safe, limits_for, open_on, outcome_for, stage_after,
 }
 import ./core/tonnage { ContractSize, Tonnes }
 
@@ -85,6 +85,8 @@ export fn Keeper.handle(edit self, event: Event) -> List<Instruction> fails Refu
       }
     }
   }
+
+  claim if succeeds { has_one_for_each(result) }
 
   // **No tonnage is lost.** Each deal is kept once, under its id.
   claim if succeeds {
@@ -249,6 +251,7 @@ fn Keeper.rebalance(edit self, month: Month) -> List<Instruction> {
     @books.get(instruction.month) is some(book) and is_safe(instruction, book)
   }
 
+  claim has_one_for_each(result)
   claim @books.get(month) is some(book) and has_ordered_enough(book) and has_no_stray_order(book)
   claim every other: Month {
     other == month or identical(@books.get(other), (old @books).get(other))

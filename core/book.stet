@@ -5,8 +5,8 @@ must only panic explicitly
 import ./messages { Instruction, Limits, Month, OrderId, Outcome, Price, Refusal, Side, Status }
 import ./order { Contracts, Order, max_contracts }
 import ./rules {
-  allowed, is_cut_short, is_in_step, is_stray, has_no_stray_order, has_ordered_enough, is_safe,
-  open_on, same_contracts, stuck_in, traded_by,
+  allowed, is_cut_short, is_in_step, is_oldest_first, is_stray, has_no_stray_order,
+  has_one_for_each, has_ordered_enough, is_safe, open_on, same_contracts, stuck_in, traded_by,
 }
 import ./tonnage { ContractSize, NetContracts, NetTonnes, Tonnes }
 
@@ -30,6 +30,7 @@ pub type Book {
     order.filled < order.quantity and id <= @last_id and not @closed.has(id)
   }
   claim every id, order in @closed { order.filled == order.quantity and id <= @last_id }
+  claim is_oldest_first(@live)
   // **The desk never trades with itself.**
   claim open_on(@live, :buy) == 0 or open_on(@live, :sell) == 0
   claim open_on(@live, :buy) <= max_contracts and open_on(@live, :sell) <= max_contracts
@@ -99,6 +100,7 @@ pub fn Book.revise_orders(edit self) -> List<Instruction> {
 
   claim same_contracts(old @live, @live)
   claim has_no_stray_order(self)
+  claim has_one_for_each(result)
   claim every id, before in old @live {
     @live.get(id) is some(after)
       and is_in_step(before, before.stage, result.any(sent => sent.order == id), after)
@@ -111,6 +113,8 @@ pub fn Book.revise_orders(edit self) -> List<Instruction> {
   var room = max((need?.contracts else 0) - @uncancelable(), 0)
   for id, edit order in @live {
     invariant 0 <= room <= (need?.contracts else 0)
+    invariant has_one_for_each(instructions)
+    invariant every sent in instructions { @live.has(sent.order) and not _rest.has(sent.order) }
     invariant every done, revised in @live {
       _rest.has(done) or not is_stray(revised, @limits, allowed(old self, revised.side))
     }

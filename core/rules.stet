@@ -11,6 +11,14 @@ pub spec fn open_on(orders: Map<OrderId, Order>, side: Side) -> Int {
   orders.values().sum(order => if order.side == side { order.quantity - order.filled } else { 0 })
 }
 
+// Ids are given out in order, so a lower one is older.
+pub spec fn is_oldest_first(orders: Map<OrderId, Order>) -> Bool {
+  entries = orders.entry_list()
+  every j in 0..entries.size {
+    every i in 0..j { entries[i].key < entries[j].key }
+  }
+}
+
 // The contracts that the exchange wouldn't cancel.
 pub spec fn stuck_in(orders: Map<OrderId, Order>) -> Int {
   orders.values()
@@ -95,6 +103,13 @@ pub spec fn is_safe(instruction: Instruction, book: Book) -> Bool {
     :cancel => order.stage is :canceling
       and order.quantity == instruction.quantity
       and order.price == instruction.price
+  }
+}
+
+// Whether the instructions go oldest order first, so that no order has two.
+pub spec fn has_one_for_each(sent: [Instruction]) -> Bool {
+  every j in 0..sent.size {
+    every i in 0..j { sent[i].order < sent[j].order }
   }
 }
 
