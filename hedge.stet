@@ -10,8 +10,8 @@ import ./core/messages {
 }
 import ./core/order { Order }
 import ./core/rules {
-  follows, grams_in, has_no_stray_order, has_one_for_each, has_ordered_enough, is_cut_short,
-  is_in_step, is_safe, limits_for, open_on, outcome_for, stage_after,
+  follows, grams_in, has_no_stray_order, has_one_for_each, has_revised_all, has_ordered_enough,
+  is_cut_short, is_in_step, is_safe, limits_for, open_on, outcome_for, stage_after,
 }
 import ./core/tonnage { ContractSize, Tonnes }
 
@@ -120,6 +120,11 @@ export fn Keeper.handle(edit self, event: Event) -> List<Instruction> fails Refu
   claim every month, book in @books {
     identical(some(book), (old @books).get(month))
       or (has_ordered_enough(book) and has_no_stray_order(book))
+  }
+
+  claim if succeeds {
+    heard = (old self).book_once_heard(event)
+    @books.get(heard.month) is some(book) and has_revised_all(heard, book)
   }
 
   // An event is only refused for a reason, and then changes nothing.
@@ -252,6 +257,7 @@ fn Keeper.rebalance(edit self, month: Month) -> List<Instruction> {
   }
 
   claim has_one_for_each(result)
+  claim has_revised_all((old @books)[month], @books[month])
   claim @books.get(month) is some(book) and has_ordered_enough(book) and has_no_stray_order(book)
   claim every other: Month {
     other == month or identical(@books.get(other), (old @books).get(other))
@@ -291,6 +297,14 @@ fn Keeper.month_of(self, order: OrderId) -> Month? {
 spec fn Keeper.order(self, id: OrderId) -> Order? {
   book = try @books.get(try @month_of(id))
   book.order(id)
+}
+
+// The book that an event is about, once the event is recorded and before any new request is made.
+// Only claims call this.
+fn Keeper.book_once_heard(self, event: Event) -> Book fails Refusal {
+  var keeper = copy self
+  month = keeper.record(event)
+  keeper.books[month]
 }
 
 // How an order stands after an event, before any new request is made.

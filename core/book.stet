@@ -5,8 +5,9 @@ must only panic explicitly
 import ./messages { Instruction, Limits, Month, OrderId, Outcome, Price, Refusal, Side, Status }
 import ./order { Contracts, Order, max_contracts }
 import ./rules {
-  allowed, is_cut_short, is_in_step, is_oldest_first, is_stray, has_no_stray_order,
-  has_one_for_each, has_ordered_enough, is_safe, open_on, same_contracts, stuck_in, traded_by,
+  allowed, asked_before, has_revised_all, is_revised, share_of, still_asked, is_cut_short,
+  is_in_step, is_oldest_first, is_stray, has_no_stray_order, has_one_for_each, has_ordered_enough,
+  is_safe, open_on, same_contracts, stuck_in, traded_by,
 }
 import ./tonnage { ContractSize, NetContracts, NetTonnes, Tonnes }
 
@@ -100,6 +101,7 @@ pub fn Book.revise_orders(edit self) -> List<Instruction> {
 
   claim same_contracts(old @live, @live)
   claim has_no_stray_order(self)
+  claim has_revised_all(old self, self)
   claim has_one_for_each(result)
   claim every id, before in old @live {
     @live.get(id) is some(after)
@@ -111,8 +113,31 @@ pub fn Book.revise_orders(edit self) -> List<Instruction> {
 
   // An order that the exchange wouldn't cancel has most likely filled, so the others make way.
   var room = max((need?.contracts else 0) - @uncancelable(), 0)
+  spec entries = @live.entry_list()
+  spec spare = room
+  spec var at = 0
   for id, edit order in @live {
+    invariant 0 <= at <= entries.size
+    invariant every i, entry in entries { _rest.has(entry.key) == (i >= at) }
+    invariant room
+      == if need is some(n) and open_on(old @live, n.side.opposite()) == 0 {
+        max(spare - entries[..at].sum(entry => still_asked(entry.value)), 0)
+      } else {
+        spare
+      }
+
+    invariant every done, before in old @live {
+      _rest.has(done)
+        or (@live.get(done) is some(revised)
+          and is_revised(before, share_of(old self, done, before), @limits, revised))
+    }
+
     invariant 0 <= room <= (need?.contracts else 0)
+    invariant every done, before in old @live {
+      @live.get(done) is some(revised)
+        and is_in_step(before, before.stage, instructions.any(sent => sent.order == done), revised)
+    }
+
     invariant has_one_for_each(instructions)
     invariant every sent in instructions { @live.has(sent.order) and not _rest.has(sent.order) }
     invariant every done, revised in @live {
@@ -120,6 +145,10 @@ pub fn Book.revise_orders(edit self) -> List<Instruction> {
     }
 
     keep = if need?.side == order.side { min(order.wanted(), room) } else { 0 }
+    prove entries[at].key == id
+    proof older_come_first(old @live, at)
+    prove keep == share_of(old self, id, order)
+    spec at += 1
     room -= keep
     if order.revise(keep, need?.price else order.price) is some(action) {
       instructions.push(order.instruction(action, id, @month))
@@ -193,4 +222,12 @@ fn Book.uncancelable(self) -> Contracts {
   }
 
   total
+}
+
+proof fn older_come_first(orders: Map<OrderId, Order>, at: Int) {
+  require is_oldest_first(orders), 0 <= at < orders.size
+
+  spec entries = orders.entry_list()
+  claim asked_before(orders, entries[at].key)
+    == entries[..at].sum(entry => still_asked(entry.value))
 }

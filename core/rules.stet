@@ -73,6 +73,52 @@ pub spec fn is_stray(order: Order, limits: Limits, most: Int) -> Bool {
     and (limit != order.price or order.quantity - order.filled > most)
 }
 
+// The most that an order can fill in all, if its latest request is granted.
+pub spec fn asked_quantity(order: Order) -> Int {
+  match order.stage {
+    :placing | :working | :amend_rejected => order.quantity
+    :amending(terms) => min(terms.quantity, order.quantity)
+    :canceling | :cancel_rejected => 0
+  }
+}
+
+// The contracts that an order would then have open.
+pub spec fn still_asked(order: Order) -> Int { max(asked_quantity(order) - order.filled, 0) }
+
+// The same, for all the orders that are older than one.
+pub spec fn asked_before(orders: Map<OrderId, Order>, id: OrderId) -> Int {
+  orders.entry_list().sum(entry => if entry.key < id { still_asked(entry.value) } else { 0 })
+}
+
+// The contracts that an order may keep open. Of those that are allowed, the orders that can't be
+// canceled take theirs first, and then the others do, oldest first.
+pub spec fn share_of(book: Book, id: OrderId, order: Order) -> Int {
+  left = allowed(book, order.side) - stuck_in(book.live) - asked_before(book.live, id)
+  min(max(left, 0), still_asked(order))
+}
+
+// Whether an order was asked for just what leaves it `share` contracts at the traders' price.
+pub spec fn is_revised(before: Order, share: Int, limits: Limits, after: Order) -> Bool {
+  limit = if before.side is :buy { limits.buy_price } else { limits.sell_price }
+  is_right = share == before.quantity - before.filled and limit == before.price
+  if is_right or before.stage is not :working | :amend_rejected {
+    return after.stage == before.stage and after.revision == before.revision
+  }
+
+  if share == 0 or before.stage is :amend_rejected { return after.stage is :canceling }
+  after.stage is :amending(terms)
+    and terms.quantity == before.filled + share
+    and limit == terms.price
+}
+
+// **The hedge keeps up.** What's no longer needed is withdrawn, and nothing else is.
+pub spec fn has_revised_all(before: Book, after: Book) -> Bool {
+  every id, order in before.live {
+    after.live.get(id) is some(revised)
+      and is_revised(order, share_of(before, id, order), before.limits, revised)
+  }
+}
+
 // Whether an instruction is safe to send. `book` is as it stands once the instruction is counted.
 pub spec fn is_safe(instruction: Instruction, book: Book) -> Bool {
   order = book.live.get(instruction.order) else return false
@@ -162,13 +208,7 @@ pub spec fn is_in_step(before: Order, stage: Stage, is_sent: Bool, after: Order)
 pub spec fn is_cut_short(order: Order, outcome: Outcome) -> Bool {
   has_ended =
     outcome is :canceled(_) or (outcome == :rejected(order.revision) and order.stage is :placing)
-  asked = match order.stage {
-    :placing | :working | :amend_rejected => order.quantity
-    :amending(terms) => min(terms.quantity, order.quantity)
-    :canceling | :cancel_rejected => 0
-  }
-
-  has_ended and max(order.filled, outcome.total_filled()) < asked
+  has_ended and max(order.filled, outcome.total_filled()) < asked_quantity(order)
 }
 
 // The limits that an event sets for one month, if any.
