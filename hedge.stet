@@ -10,8 +10,9 @@ import ./core/messages {
 }
 import ./core/order { Order }
 import ./core/rules {
-  follows, grams_in, has_no_stray_order, has_one_for_each, has_revised_all, has_ordered_enough,
-  is_cut_short, is_in_step, is_safe, limits_for, open_on, outcome_for, stage_after,
+  follows, grams_in, has_no_excess, spares_what_is_needed, has_no_stray_order, has_one_for_each,
+  has_revised_all, has_ordered_enough, is_cut_short, is_in_step, is_safe, limits_for, open_on,
+  outcome_for, stage_after,
 }
 import ./core/tonnage { ContractSize, Tonnes }
 
@@ -119,12 +120,14 @@ export fn Keeper.handle(edit self, event: Event) -> List<Instruction> fails Refu
   // **The hedge keeps up,** in each month that the event changed.
   claim every month, book in @books {
     identical(some(book), (old @books).get(month))
-      or (has_ordered_enough(book) and has_no_stray_order(book))
+      or (has_ordered_enough(book) and has_no_stray_order(book) and has_no_excess(book))
   }
 
   claim if succeeds {
     heard = (old self).book_once_heard(event)
-    @books.get(heard.month) is some(book) and has_revised_all(heard, book)
+    @books.get(heard.month) is some(book)
+      and has_revised_all(heard, book)
+      and spares_what_is_needed(heard, book)
   }
 
   // An event is only refused for a reason, and then changes nothing.
@@ -258,6 +261,8 @@ fn Keeper.rebalance(edit self, month: Month) -> List<Instruction> {
 
   claim has_one_for_each(result)
   claim has_revised_all((old @books)[month], @books[month])
+  claim has_no_excess(@books[month])
+  claim spares_what_is_needed((old @books)[month], @books[month])
   claim @books.get(month) is some(book) and has_ordered_enough(book) and has_no_stray_order(book)
   claim every other: Month {
     other == month or identical(@books.get(other), (old @books).get(other))

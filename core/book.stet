@@ -2,12 +2,15 @@
 
 must only panic explicitly
 
+part proofs/book
+
 import ./messages { Instruction, Limits, Month, OrderId, Outcome, Price, Refusal, Side, Status }
 import ./order { Contracts, Order, max_contracts }
 import ./rules {
-  allowed, asked_before, has_revised_all, is_revised, share_of, still_asked, is_cut_short,
-  is_in_step, is_oldest_first, is_stray, has_no_stray_order, has_one_for_each, has_ordered_enough,
-  is_safe, open_on, same_contracts, stuck_in, traded_by,
+  allowed, asked_before, has_no_excess, left_resting, spares_what_is_needed, has_revised_all,
+  is_revised, share_of, still_asked, is_cut_short, is_in_step, is_oldest_first, is_stray,
+  has_no_stray_order, has_one_for_each, has_ordered_enough, is_safe, open_on, same_contracts,
+  stuck_in, traded_by,
 }
 import ./tonnage { ContractSize, NetContracts, NetTonnes, Tonnes }
 
@@ -102,6 +105,8 @@ pub fn Book.revise_orders(edit self) -> List<Instruction> {
   claim same_contracts(old @live, @live)
   claim has_no_stray_order(self)
   claim has_revised_all(old self, self)
+  claim has_no_excess(self)
+  claim spares_what_is_needed(old self, self) by { shares_spare_what_is_needed(old self, self) }
   claim has_one_for_each(result)
   claim every id, before in old @live {
     @live.get(id) is some(after)
@@ -115,17 +120,17 @@ pub fn Book.revise_orders(edit self) -> List<Instruction> {
   var room = max((need?.contracts else 0) - @uncancelable(), 0)
   spec entries = @live.entry_list()
   spec spare = room
+  spec is_needed_side = need is some(some_need) and open_on(@live, some_need.side.opposite()) == 0
+  prove every _, each in @live {
+    (need?.side == each.side) == is_needed_side
+      and allowed(self, each.side) == if is_needed_side { need?.contracts else 0 } else { 0 }
+  }
+
   spec var at = 0
   for id, edit order in @live {
     invariant 0 <= at <= entries.size
     invariant every i, entry in entries { _rest.has(entry.key) == (i >= at) }
-    invariant room
-      == if need is some(n) and open_on(old @live, n.side.opposite()) == 0 {
-        max(spare - entries[..at].sum(entry => still_asked(entry.value)), 0)
-      } else {
-        spare
-      }
-
+    invariant if is_needed_side { room == max(spare - asked_of_first(old @live, at), 0) }
     invariant every done, before in old @live {
       _rest.has(done)
         or (@live.get(done) is some(revised)
@@ -138,6 +143,9 @@ pub fn Book.revise_orders(edit self) -> List<Instruction> {
         and is_in_step(before, before.stage, instructions.any(sent => sent.order == done), revised)
     }
 
+    invariant stuck_in(@live) == stuck_in(old @live)
+    invariant @live.values().sum(each => left_resting(each))
+      <= spare - room + entries[at..].sum(entry => left_resting(entry.value))
     invariant has_one_for_each(instructions)
     invariant every sent in instructions { @live.has(sent.order) and not _rest.has(sent.order) }
     invariant every done, revised in @live {
@@ -145,7 +153,10 @@ pub fn Book.revise_orders(edit self) -> List<Instruction> {
     }
 
     keep = if need?.side == order.side { min(order.wanted(), room) } else { 0 }
-    prove entries[at].key == id
+    prove entries[at].key == id and entries[at].value == order
+    prove order.wanted() == still_asked(order)
+    prove (need?.side == order.side) == is_needed_side
+    prove allowed(old self, order.side) == if is_needed_side { need?.contracts else 0 } else { 0 }
     proof older_come_first(old @live, at)
     prove keep == share_of(old self, id, order)
     spec at += 1
@@ -165,6 +176,7 @@ pub fn Book.place_order(edit self, id: OrderId) -> Instruction? {
   claim if result is some(placement) { placement.action is :place and is_safe(placement, self) }
   claim has_ordered_enough(self)
   claim if has_no_stray_order(old self) { has_no_stray_order(self) }
+  claim if has_no_excess(old self) { has_no_excess(self) }
 
   if @is_paused { return none }
   need = try @need()
@@ -222,12 +234,4 @@ fn Book.uncancelable(self) -> Contracts {
   }
 
   total
-}
-
-proof fn older_come_first(orders: Map<OrderId, Order>, at: Int) {
-  require is_oldest_first(orders), 0 <= at < orders.size
-
-  spec entries = orders.entry_list()
-  claim asked_before(orders, entries[at].key)
-    == entries[..at].sum(entry => still_asked(entry.value))
 }

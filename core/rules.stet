@@ -73,6 +73,30 @@ pub spec fn is_stray(order: Order, limits: Limits, most: Int) -> Bool {
     and (limit != order.price or order.quantity - order.filled > most)
 }
 
+// The contracts of an order that the keeper is free to withdraw, and has left on the exchange.
+pub spec fn left_resting(order: Order) -> Int {
+  if order.stage is :working | :amend_rejected { order.quantity - order.filled } else { 0 }
+}
+
+// The orders that are left alone don't pass the target or the cap together, even if those that
+// couldn't be canceled fill too.
+pub spec fn has_no_excess(book: Book) -> Bool {
+  book.live.values().sum(order => left_resting(order))
+    <= max(allowed(book, :buy) + allowed(book, :sell) - stuck_in(book.live), 0)
+}
+
+// A working order only gives up contracts that the target and the cap have no use for, given the
+// other orders. So one that's still needed keeps its place in the queue.
+pub spec fn spares_what_is_needed(before: Book, after: Book) -> Bool {
+  every id, order in before.live {
+    open = order.quantity - order.filled
+    others = open_on(before.live, order.side) - open
+    order.stage is not :working
+      or (after.live.get(id) is some(revised)
+        and still_asked(revised) >= min(open, allowed(before, order.side) - others))
+  }
+}
+
 // The most that an order can fill in all, if its latest request is granted.
 pub spec fn asked_quantity(order: Order) -> Int {
   match order.stage {
