@@ -165,6 +165,17 @@ export fn Keeper.status(self, month: Month) -> Status {
 // Returns the orders that might still fill, oldest first. The keeper has no clock, so use this to
 // find the requests that have gone unanswered, and to check against the exchange after a break.
 export fn Keeper.open_orders(self) -> List<OpenOrder> {
+  claim every listed in result { @is_open(listed) }
+  claim every _, book in @books {
+    every id, _ in book.live { result.any(listed => listed.order == id) }
+  }
+
+  claim every j in 0..result.size {
+    every i in 0..j { result[i].order <= result[j].order }
+  }
+
+  claim result.size == @books.values().sum(book => book.live.size)
+
   var orders = List<OpenOrder>()
   for month, book in @books {
     for id, order in book.live { orders.push(order.describe(id, month)) }
@@ -322,6 +333,18 @@ spec fn Keeper.stage_once_heard(self, id: OrderId, order: Order, event: Event) -
 
 spec fn Keeper.limits(self, month: Month) -> Limits {
   @books.get(month)?.limits else Limits { month, sell_price: none, buy_price: none, max_working: 0 }
+}
+
+// Whether this is a true account of an order that might still fill.
+spec fn Keeper.is_open(self, listed: OpenOrder) -> Bool {
+  book = @books.get(listed.month) else return false
+  order = book.live.get(listed.order) else return false
+  listed.side == order.side
+    and listed.terms.quantity == order.quantity
+    and listed.terms.price == order.price
+    and listed.filled == order.filled
+    and listed.revision == order.revision
+    and listed.stage == order.stage
 }
 
 spec fn Keeper.is_paused(self, month: Month) -> Bool { @books.get(month)?.is_paused else false }
