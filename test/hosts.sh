@@ -11,7 +11,9 @@ compile() {
     -pthread -o "dist/$name"
 }
 
-compile keeper_test -fsanitize=undefined -fno-sanitize-recover=all
+# The address sanitizer also fails the run if the wrapper leaks what the library gave it.
+cc -O2 -fsanitize=address -c dist/c/hedge_rt.c -o dist/hedge_rt.o
+compile keeper_test -fsanitize=address,undefined -fno-sanitize-recover=all dist/hedge_rt.o
 dist/keeper_test
 
 compile gateway

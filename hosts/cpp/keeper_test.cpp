@@ -61,6 +61,25 @@ void a_fill_that_crosses_a_cancel_is_bought_back() {
   CHECK(keeper.filled(1, 8).empty() && keeper.status(may).hedged == -8);
 }
 
+void a_fill_that_only_an_acceptance_reports_is_counted() {
+  Keeper keeper(100 * tonne);
+  CHECK(keeper.limits(sell_only).empty());
+  CHECK(keeper.deal({1, may, 1000 * tonne}).size() == 1 && keeper.accepted(1, 0, 2).empty());
+  CHECK(keeper.status(may).hedged == -2 && keeper.status(may).selling == 8);
+
+  CHECK(keeper.deal({2, may, -400 * tonne}).size() == 1 && keeper.accepted(1, 1, 5).empty());
+  CHECK(keeper.status(may).hedged == -5 && keeper.status(may).selling == 1);
+}
+
+void a_side_with_no_price_is_not_traded() {
+  Keeper keeper(100 * tonne);
+  CHECK(keeper.limits(sell_only).empty() && keeper.deal({1, may, -300 * tonne}).empty());
+
+  hedge::Instructions sent = keeper.limits({may, hedge::no_price, hedge::at(price), 1000});
+  CHECK(sent.size() == 1 && sent[0].side == hedge_Side_buy && sent[0].quantity == 3);
+  CHECK(sent[0].price == 10'500'000);
+}
+
 void bad_input_is_refused_without_a_crash() {
   CHECK(is_refused(hedge_Refusal_bad_contract_size, [] { Keeper keeper(0); }));
 
@@ -78,5 +97,7 @@ int main() {
   leftover_tonnage_is_exact();
   a_purchase_is_hedged_by_a_sale();
   a_fill_that_crosses_a_cancel_is_bought_back();
+  a_fill_that_only_an_acceptance_reports_is_counted();
+  a_side_with_no_price_is_not_traded();
   bad_input_is_refused_without_a_crash();
 }
