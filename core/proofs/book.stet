@@ -39,6 +39,4 @@ proof fn others_are_open(book: Book, id: OrderId) {
   claim order.stage is not :working
     or stuck_in(book.live) + asked_before(book.live, id) + order.open()
       <= open_on(book.live, order.side)
-
-  prove every _, other in book.live { other.side == order.side }
 }
