@@ -10,9 +10,9 @@ import ./core/messages {
 }
 import ./core/order { Order }
 import ./core/rules {
-  follows, grams_in, has_no_excess, spares_what_is_needed, has_no_stray_order, has_one_for_each,
-  has_revised_all, has_ordered_enough, is_cut_short, is_in_step, is_safe, limits_for, open_on,
-  outcome_for, stage_after,
+  follows, grams_in, has_no_excess, has_no_stray_order, has_one_for_each, has_ordered_enough,
+  has_revised_all, is_cut_short, is_in_step, is_safe, limits_for, open_on, outcome_for,
+  spares_what_is_needed, stage_after,
 }
 import ./core/tonnage { ContractSize, Tonnes }
 
@@ -123,6 +123,7 @@ export fn Keeper.handle(edit self, event: Event) -> List<Instruction> fails Refu
       or (has_ordered_enough(book) and has_no_stray_order(book) and has_no_excess(book))
   }
 
+  // Orders are amended or canceled just as far as they have to be.
   claim if succeeds {
     heard = (old self).book_once_heard(event)
     @books.get(heard.month) is some(book)

@@ -7,10 +7,10 @@ part proofs/book
 import ./messages { Instruction, Limits, Month, OrderId, Outcome, Price, Refusal, Side, Status }
 import ./order { Contracts, Order, max_contracts }
 import ./rules {
-  allowed, asked_before, has_no_excess, left_resting, spares_what_is_needed, has_revised_all,
-  is_revised, share_of, still_asked, is_cut_short, is_in_step, is_oldest_first, is_stray,
-  has_no_stray_order, has_one_for_each, has_ordered_enough, is_safe, open_on, same_contracts,
-  stuck_in, traded_by,
+  allowed, asked_before, has_no_excess, has_no_stray_order, has_one_for_each, has_ordered_enough,
+  has_revised_all, is_cut_short, is_in_step, is_oldest_first, is_revised, is_safe, is_stray,
+  left_resting, open_on, same_contracts, share_of, spares_what_is_needed, still_asked, stuck_in,
+  traded_by,
 }
 import ./tonnage { ContractSize, NetContracts, NetTonnes, Tonnes }
 
@@ -118,6 +118,8 @@ pub fn Book.revise_orders(edit self) -> List<Instruction> {
 
   // An order that the exchange wouldn't cancel has most likely filled, so the others make way.
   var room = max((need?.contracts else 0) - @uncancelable(), 0)
+
+  // The orders are all on one side, so either they all share the room or none does.
   spec entries = @live.entry_list()
   spec spare = room
   spec is_needed_side = need is some(some_need) and open_on(@live, some_need.side.opposite()) == 0
@@ -128,8 +130,10 @@ pub fn Book.revise_orders(edit self) -> List<Instruction> {
 
   spec var at = 0
   for id, edit order in @live {
+    // The first `at` orders are done, and have taken their shares.
     invariant 0 <= at <= entries.size
     invariant every i, entry in entries { _rest.has(entry.key) == (i >= at) }
+    invariant 0 <= room <= (need?.contracts else 0)
     invariant if is_needed_side { room == max(spare - asked_of_first(old @live, at), 0) }
     invariant every done, before in old @live {
       _rest.has(done)
@@ -137,17 +141,18 @@ pub fn Book.revise_orders(edit self) -> List<Instruction> {
           and is_revised(before, share_of(old self, done, before), @limits, revised))
     }
 
-    invariant 0 <= room <= (need?.contracts else 0)
+    // Each request that has been made has one instruction.
+    invariant has_one_for_each(instructions)
+    invariant every sent in instructions { @live.has(sent.order) and not _rest.has(sent.order) }
     invariant every done, before in old @live {
       @live.get(done) is some(revised)
         and is_in_step(before, before.stage, instructions.any(sent => sent.order == done), revised)
     }
 
+    // What they leave resting fits in the room that they took.
     invariant stuck_in(@live) == stuck_in(old @live)
     invariant @live.values().sum(each => left_resting(each))
       <= spare - room + entries[at..].sum(entry => left_resting(entry.value))
-    invariant has_one_for_each(instructions)
-    invariant every sent in instructions { @live.has(sent.order) and not _rest.has(sent.order) }
     invariant every done, revised in @live {
       _rest.has(done) or not is_stray(revised, @limits, allowed(old self, revised.side))
     }

@@ -11,6 +11,7 @@ spec fn asked_of_first(orders: Map<OrderId, Order>, count: Int) -> Int {
   orders.entry_list()[..count.clamp(0, orders.size)].sum(entry => still_asked(entry.value))
 }
 
+// The orders that are older than one are those that the loop has passed.
 proof fn older_come_first(orders: Map<OrderId, Order>, at: Int) {
   require is_oldest_first(orders), 0 <= at < orders.size
 
@@ -32,6 +33,7 @@ proof fn shares_spare_what_is_needed(before: Book, after: Book) {
   }
 }
 
+// What comes out of a working order's share is all open in other orders.
 proof fn others_are_open(book: Book, id: OrderId) {
   require book.live.has(id)
 
