@@ -19,8 +19,10 @@
 - Tonnage is rounded toward zero, so the hedge is never larger than the beans. Selling enough beans to drop below a whole contract buys one back.
 - A deal can't be edited. A correction is a new deal for the difference.
 - A larger target gets a new order, and the old ones keep their place in the queue. A smaller one withdraws the newest orders first.
+- An order that's still wanted is amended, and not replaced. Contracts that it has been asked to give up don't push out a newer order.
+- A fill counts as the acceptance of an order that hasn't had one yet.
 - An order has one request at a time. Until that's answered it isn't amended or canceled, even if the limits are withdrawn.
 - An order whose amendment was rejected is canceled and replaced, if it still needs to change.
-- An order whose cancel was rejected is taken as likely to fill, so other orders shrink to make way for it.
-- A paused month still amends and cancels its orders.
+- An order whose cancel was rejected is taken as likely to fill, so other orders shrink to make way for it. When limits are sent, it's only canceled again if it's still unwanted.
+- A paused month still amends and cancels its orders. An unasked cancel doesn't pause a month if the order had already filled all that its amendment asked for.
 - A fill that comes after the exchange confirmed that it couldn't is still counted, up to the quantity that the order was placed with. Any excess over the target is traded back.

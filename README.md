@@ -8,7 +8,7 @@ stet release hedge.stet --lib c -o dist/c
 c++ -std=c++20 -Idist/c -Ihosts/cpp hosts/cpp/gateway.cpp dist/c/libhedge.a -pthread -o dist/gateway
 dist/gateway
 ```
-That plays one morning on the desk, and prints [this](hosts/cpp/gateway.txt). `test/hosts.sh` builds and runs the C++ tests. Your own program builds in the same way:
+That plays one morning on the desk, and prints [this](hosts/cpp/gateway.txt). `test/hosts.sh` builds and runs the C++ tests, with the compiler's address and undefined-behavior sanitizers. Your own program builds in the same way:
 ```cpp
 #include <cassert>
 
@@ -51,21 +51,37 @@ Each of these returns the instructions to send. An impossible event throws `hedg
 A keeper remembers every deal and order, at about 150 MB for a million of each. An event takes about 0.2 µs with one order open in its month, and 20 µs on average in a test that opens 5,000.
 
 ## What's proved
-These hold for any sequence of events. [NOTES.md](NOTES.md) has the rules, and the open questions about the spec.
-- A new order can't take the hedge past its current target, even if all that's outstanding fills. An amendment never enlarges an order.
-- An order's contracts count as able to fill until the exchange reports them filled or canceled, rejects the order, or accepts the amendment that removes them.
+These hold for any sequence of events, when buying and when selling. [NOTES.md](NOTES.md) has the rules, and the open questions about the spec.
+
+**The position**
+- Each deal counts once. A month's deals add up, to the gram, to its target in whole contracts plus less than one contract that's carried. The target is never larger than the beans.
 - Each order counts for the highest total reported for it, and a month's hedge is the sum of those.
-- Each deal counts once. A month's deals add up, to the gram, to its target in whole contracts plus less than one contract that's carried.
+- An order's contracts count as able to fill until the exchange reports them filled or canceled, rejects the order, or accepts the amendment that removes them.
+
+**New orders**
+- A new order can't take the hedge past its current target, even if all that's outstanding fills.
 - Every new order and amendment is at the traders' latest price, and no new order takes the month over their cap.
 - A month never has a buy and a sell outstanding together.
-- All that the target and the limits allow is on order, unless the month is paused or is waiting for the other side to be canceled. Only a rejection or a cancellation pauses it.
-- No order is left on the wrong side, at the wrong price, or larger by itself than what's allowed, unless it's waiting for an answer or its cancel was rejected.
+- All that the target and the limits allow is on order, unless the month is paused or is waiting for the other side to be canceled.
+- A month pauses exactly when the exchange rejects or cancels an order that's short of the quantity last asked for. It then places nothing until its limits are sent again.
+
+**Amendments and cancels**
+- What the target and the limits allow goes first to orders whose cancel was rejected, and then to the others, oldest first. Each order that can take a request is left alone if it's at its share and the traders' price, and is otherwise amended to them. It's only canceled if its share is nothing, or if it has to change and an amendment was rejected.
+- So the orders that are left alone are on the right side, at the right price, and together fit in what's allowed, less any whose cancel was rejected. That leaves out orders that are waiting for an answer, which are revised when it comes.
+- An order only gives up contracts that aren't needed, given the other open orders, unless its amendment was rejected. An amendment never enlarges an order.
+- Each request is returned to the gateway exactly once, under its own order and revision, and an order has one request at a time. An answer to an older request never settles a newer one.
+
+**Reading and refusing**
+- `status` gives the figures above. `open_orders` lists each order that might still fill once, oldest first, with its confirmed terms and what it's waiting for.
 - An event is only refused if it has a bad month or bad limits, reuses a deal's id, doesn't fit an order that was placed, or takes a month past 10^12 tonnes or 10^18 contracts. It then changes nothing.
 
+The proofs stop at the library's exports. They're about what the keeper has been told, so they rely on the gateway to report truly and to send what it's told, and on the exchange to keep its word.
+
 ## What's only tested
-- That each answer is matched to the right request, that every amendment and cancel reaches the gateway, and that several orders together are trimmed to the target. A simulated exchange tests these with crossing, repeated and reordered messages, and checks that the hedge ends on target.
-- Which orders are withdrawn first, when a month does pause, `open_orders`, and replay.
-- The C++ wrapper. The proofs also rely on the gateway to report truly and to send what it's told.
+- That the keeper and an exchange come to agree. A simulated one has messages cross, repeat and come out of order. Whenever it goes quiet, what rests on it is compared with `open_orders` and with what's allowed, and at the end the hedge has to be on target.
+- That replaying the events rebuilds a keeper, and that repeating the latest deal or report sends nothing.
+- Which reason a refusal gives.
+- The C++ wrapper, including that it frees its memory, and the library at a million orders.
 
 The library's arithmetic is proved not to overflow, apart from its count of an order's requests. It ends the process if memory runs out, or if an event built by hand has an invalid `kind`.
 
@@ -73,6 +89,6 @@ The library's arithmetic is proved not to overflow, apart from its count of an o
 | Path | What it has |
 |-|-|
 | hedge.stet | The exports, and the claims about them |
-| core/ | The messages, tonnage, one order, one month's book, and the terms that the claims use |
+| core/ | The messages, tonnage, one order, one month's book, and the terms and lemmas that the claims use |
 | tests/market.tests | The simulated exchange |
 | hosts/cpp/ | The wrapper (keeper.hpp), the small gateway and the C++ tests |
