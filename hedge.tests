@@ -259,6 +259,15 @@ test "an order that's rejected or dropped pauses its month until limits are sent
   expect keeper.handle(ending) == [] and not keeper.status(may).is_paused
 }
 
+test "a total of 0 isn't an acceptance, so the order can still be rejected" {
+  var keeper = keeper_with_limits()
+  _ = keeper.handle(deal(1, 1000))
+  _ = keeper.handle(report(1, :filled(0)))
+  _ = keeper.handle(report(1, :rejected(0)))
+  expect keeper.status(may) is Status { is_paused: true, selling: 0, .. }
+  expect keeper.handle(limits()) == [place(2, :sell, 10, 1050)]
+}
+
 test "a paused month still withdraws orders" {
   var keeper = keeper_selling_ten()
   _ = keeper.handle(deal(2, 100))
