@@ -100,6 +100,9 @@ pub fn Order.after(self, outcome: Outcome) -> Order fails Refusal {
   // **Each fill counts once.** That includes one that the exchange had said could no longer come.
   claim if succeeds { result.filled == max(@filled, outcome.total_filled()) }
 
+  // A total that brings no new contracts is no news of any kind.
+  claim if succeeds and outcome is :filled(reported) and reported <= @filled { result == self }
+
   // **Live until confirmed.**
   claim if succeeds { result.quantity >= confirmed_quantity(self, outcome) }
 

@@ -166,6 +166,12 @@ fn Market.expire_one(edit self) {
   @send(id, :canceled(@orders[id].filled))
 }
 
+// The gateway asks how much of an order has filled, even if that order hasn't arrived yet.
+fn Market.ask_about_one(edit self) {
+  listed = @rng.choice(@keeper.open_orders()) else return
+  @send(listed.order, :filled(@orders[listed.order].filled))
+}
+
 fn Market.deliver_one(edit self) {
   if @reports.is_empty() { return }
   at = @rng.below(@reports.size)
@@ -192,7 +198,7 @@ fn Market.set_limits(edit self, limits: Limits) {
 }
 
 fn Market.step(edit self) {
-  match @rng.below(40) {
+  match @rng.below(42) {
     0..=4 => {
       tonnes = Tonnes.units(@rng.between(-10 * contract_grams, 10 * contract_grams))
       deal = Deal { id: DealId(@deals.size), month: @pick_month(), tonnes }
@@ -209,6 +215,7 @@ fn Market.step(edit self) {
     9 => @expire_one()
     10..=14 => @fill_some()
     15..=24 => @answer(@rng.chance(0.15))
+    25..=26 => @ask_about_one()
     else => @deliver_one()
   }
 }
