@@ -20,7 +20,7 @@
 - A deal can't be edited. A correction is a new deal for the difference.
 - A larger target gets a new order, and the old ones keep their place in the queue. A smaller one withdraws the newest orders first.
 - An order that's still wanted is amended, and not replaced. Contracts that it has been asked to give up don't push out a newer order.
-- A fill counts as the acceptance of an order that hasn't had one yet.
+- A fill counts as the acceptance of an order that hasn't had one yet. A total of 0 doesn't.
 - An order has one request at a time. Until that's answered it isn't amended or canceled, even if the limits are withdrawn.
 - An order whose amendment was rejected is canceled and replaced, if it still needs to change.
 - An order whose cancel was rejected is taken as likely to fill, so other orders shrink to make way for it. When limits are sent, it's only canceled again if it's still unwanted.

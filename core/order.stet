@@ -126,7 +126,7 @@ pub fn Order.after(self, outcome: Outcome) -> Order fails Refusal {
   is_latest = outcome.revision() == @revision
   match outcome {
     // Only an order that was accepted can fill, even if the acceptance is still on its way.
-    :filled(_) => if @stage is :placing { order.accepted() } else { order }
+    :filled(_) => if @stage is :placing and total > @filled { order.accepted() } else { order }
     :canceled(_) => order.closed()
     :accepted(_) => if is_latest { order.accepted() } else { order }
     :rejected(_) => if is_latest { order.rejected() } else { order }

@@ -209,8 +209,9 @@ pub spec fn confirmed_price(order: Order, outcome: Outcome) -> Price {
 pub spec fn stage_after(order: Order, outcome: Outcome) -> Stage {
   is_accepted = outcome is :accepted(answer) and answer.revision == order.revision
   is_rejected = outcome == :rejected(order.revision)
+  is_new_fill = outcome is :filled(total) and total > order.filled
   match order.stage {
-    :placing if is_accepted or outcome is :filled(_) => :working
+    :placing if is_accepted or is_new_fill => :working
     :amending(_) if is_accepted => :working
     :amending(_) if is_rejected => :amend_rejected
     :canceling if is_rejected => :cancel_rejected
