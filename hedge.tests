@@ -268,6 +268,18 @@ test "a total of 0 isn't an acceptance, so the order can still be rejected" {
   expect keeper.handle(limits()) == [place(2, :sell, 10, 1050)]
 }
 
+test "an order's rejection isn't ignored when it comes after the acceptance" {
+  var keeper = keeper_selling_ten()
+  _ = keeper.handle(limits(sell_price: each(1050, 1051)))  // The second starts an amendment.
+  expect keeper.handle(report(1, :rejected(0))) fails _
+  expect keeper.status(may).selling == 10
+
+  // A person finds that the order is really gone.
+  expect keeper.handle(report(1, :canceled(0))) == [] and keeper.status(may).is_paused
+  expect keeper.handle(report(1, :rejected(0))) == []
+  expect keeper.handle(limits()) == [place(2, :sell, 10, 1050)]
+}
+
 test "a paused month still withdraws orders" {
   var keeper = keeper_selling_ten()
   _ = keeper.handle(deal(2, 100))
