@@ -65,6 +65,11 @@ export fn Keeper.handle(edit self, event: Event) -> List<Instruction> fails Refu
     }
   }
 
+  // The keeper never quietly goes on relying on an order that the exchange says is dead.
+  claim if succeeds and event is :report(report) and report.outcome is :canceled(_) | :rejected(0) {
+    @order(report.order) is some(order) and order.filled == order.quantity
+  }
+
   // An order is new exactly when the gateway is told to place it, so no id is used twice.
   claim if succeeds {
     every id: OrderId {
