@@ -5,6 +5,7 @@
 - **Which limits do traders set?** SPEC.md only names price limits. Each month has a selling price, a buying price and a cap on the contracts that may be working at once. The library has no defaults.
 - **Does the gateway have each order's running total of fills?** It has to give that (CumQty in FIX), and not the size of one fill. That's what makes a repeated, late or missing fill harmless.
 - **What about futures that the keeper didn't order, or a trade that the exchange busts?** SPEC.md has no report for either, so the keeper can't be told. A desk that starts with a hedge should report only its unhedged tonnage.
+- **Should a rejection end an order that the exchange has already accepted?** FIX allows that, but SPEC.md only lets a confirmed cancellation free an order, and the rejection may be of a second copy. So the report is refused, and the order still counts. Believing it would save a person's check, at the risk of hedging twice.
 
 ## Rules that must always hold
 1. **No overshoot.** No new order could take the hedge past its current target, even if everything outstanding fills.

@@ -45,6 +45,7 @@ Each of these returns the instructions to send. An impossible event throws `hedg
 - **An amendment's quantity includes what has filled,** so the exchange has to count fills that cross it. At CME, that's in-flight mitigation.
 - **Send each instruction once. A timeout isn't a rejection.** `open_orders()` shows what each order is waiting for. Ask the exchange about it, and report the answer.
 - **Watch `status(month).is_paused`.** If the exchange rejects an order or cancels one unasked, that month places no more until you send its limits again. Sending them also retries the cancels that were rejected.
+- **An order that was accepted can't then be rejected.** While it's open, `rejected(order, 0)` is refused with `already_accepted`. Ask the exchange, and if the order is really gone, report it as `canceled`.
 - **To survive a restart,** save each event before you send its instructions. Replay them into a new keeper without sending anything, and then check `open_orders()` against the exchange.
 - **Use a keeper from one thread at a time.** It's for one product, so all its contracts are the same size.
 
@@ -57,6 +58,7 @@ These hold for any sequence of events, when buying and when selling. [NOTES.md](
 - Each deal counts once. A month's deals add up, to the gram, to its target in whole contracts plus less than one contract that's carried. The target is never larger than the beans.
 - Each order counts for the highest total reported for it, and a month's hedge is the sum of those.
 - An order's contracts count as able to fill until the exchange reports them filled or canceled, rejects the order, or accepts the amendment that removes them.
+- A report that an order was rejected or canceled is never ignored. Either none of the order counts as open afterward, or the report is refused.
 
 **New orders**
 - A new order can't take the hedge past its current target, even if all that's outstanding fills.
@@ -73,7 +75,7 @@ These hold for any sequence of events, when buying and when selling. [NOTES.md](
 
 **Reading and refusing**
 - `status` gives the figures above. `open_orders` lists each order that might still fill once, oldest first, with its confirmed terms and what it's waiting for.
-- An event is only refused if it has a bad month or bad limits, reuses a deal's id, doesn't fit an order that was placed, or takes a month past 10^12 tonnes or 10^18 contracts. It then changes nothing.
+- An event is only refused if it has a bad month or bad limits, reuses a deal's id, doesn't fit an order that was placed, rejects an open order that was accepted, or takes a month past 10^12 tonnes or 10^18 contracts. It then changes nothing.
 
 The proofs stop at the library's exports. They're about what the keeper has been told, so they rely on the gateway to report truly and to send what it's told, and on the exchange to keep its word.
 

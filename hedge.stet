@@ -12,7 +12,7 @@ import ./core/order { Order }
 import ./core/rules {
   follows, grams_in, has_no_excess, has_no_stray_order, has_one_for_each, has_ordered_enough,
   has_revised_all, is_cut_short, is_in_step, is_safe, limits_for, open_on, outcome_for,
-  spares_what_is_needed, stage_after,
+  rejects_accepted_order, spares_what_is_needed, stage_after,
 }
 import ./core/tonnage { ContractSize, Tonnes }
 
@@ -380,6 +380,7 @@ spec fn Keeper.is_possible(self, event: Event) -> Bool {
       new_fills = max(outcome.total_filled() - order.filled, 0)
       0 <= outcome.total_filled() <= order.placed
         and 0 <= (outcome.revision() else 0) <= order.revision
+        and not rejects_accepted_order(order, outcome)
         and -most <= book.hedged + (if order.side is :buy { new_fills } else { -new_fills }) <= most
     }
   }

@@ -271,7 +271,7 @@ test "a total of 0 isn't an acceptance, so the order can still be rejected" {
 test "an order's rejection isn't ignored when it comes after the acceptance" {
   var keeper = keeper_selling_ten()
   _ = keeper.handle(limits(sell_price: each(1050, 1051)))  // The second starts an amendment.
-  expect keeper.handle(report(1, :rejected(0))) fails _
+  expect keeper.handle(report(1, :rejected(0))) fails :already_accepted
   expect keeper.status(may).selling == 10
 
   // A person finds that the order is really gone.

@@ -82,6 +82,7 @@ pub type Refusal =
   | unknown_order
   | unknown_revision
   | impossible_fill
+  | already_accepted
 
 Refusal is Shown {
   fn text(self) -> Text {
@@ -94,6 +95,7 @@ Refusal is Shown {
       :unknown_order => "this keeper placed no order with that id"
       :unknown_revision => "the order has had no request with that revision"
       :impossible_fill => "the total filled is negative, or more than the order was placed for"
+      :already_accepted => "the order was accepted, so it counts as open until it's canceled"
     }
   }
 }

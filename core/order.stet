@@ -5,7 +5,7 @@ must only panic explicitly
 import ./messages {
   Action, Instruction, Month, OpenOrder, OrderId, Outcome, Price, Refusal, Side, Stage, Terms,
 }
-import ./rules { confirmed_quantity, stage_after }
+import ./rules { confirmed_quantity, rejects_accepted_order, stage_after }
 
 // This is the widest gap between two NetContracts.
 pub const max_contracts = 2_000_000_000_000_000_000
@@ -24,6 +24,7 @@ pub type Order {
   pub readonly revision: Int = 0,
   pub readonly stage: Stage = :placing,
 } where filled <= quantity <= placed and revision >= 0
+  claim if @stage is :placing { @revision == 0 }
 
 pub fn Order.new(side: Side, quantity: Contracts, price: Price) -> Order {
   Order { side, price, placed: quantity, quantity }
@@ -95,7 +96,10 @@ pub fn Order.describe(self, id: OrderId, month: Month) -> OpenOrder {
 
 // Returns the order as it stands after a report, which may be late or a repeat.
 pub fn Order.after(self, outcome: Outcome) -> Order fails Refusal {
-  claim fails == (not 0 <= outcome.total_filled() <= @placed or not @has_sent(outcome.revision()))
+  claim fails
+    == (not 0 <= outcome.total_filled() <= @placed
+      or not @has_sent(outcome.revision())
+      or rejects_accepted_order(self, outcome))
 
   // **Each fill counts once.** That includes one that the exchange had said could no longer come.
   claim if succeeds { result.filled == max(@filled, outcome.total_filled()) }
@@ -120,6 +124,10 @@ pub fn Order.after(self, outcome: Outcome) -> Order fails Refusal {
   total = outcome.total_filled()
   if not 0 <= total <= @placed { fail :impossible_fill }
   if not @has_sent(outcome.revision()) { fail :unknown_revision }
+
+  // If the order is dead, ignoring this would leave its beans unhedged. If it's live, as when the
+  // exchange rejects a second copy of it, closing it would hedge them twice. A person has to look.
+  if outcome is :rejected(0) and @stage is not :placing and @open() > 0 { fail :already_accepted }
 
   filled = max(@filled, total)
   order = Order { ..self, filled, quantity: max(@quantity, filled) }

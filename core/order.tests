@@ -32,7 +32,8 @@ test "an order that's rejected can't fill" {
 }
 
 test "a cancel frees nothing until it's confirmed" {
-  expect canceling().after(each(accepted(1), :rejected(1), :rejected(0))).open() == 10
+  expect canceling().after(each(accepted(1), :rejected(1))).open() == 10
+  expect canceling().after(:rejected(0)) fails :already_accepted
   expect canceling().after(:canceled(0)).open() == 0
 }
 

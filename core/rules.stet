@@ -219,6 +219,11 @@ pub spec fn stage_after(order: Order, outcome: Outcome) -> Stage {
   }
 }
 
+// Whether a report rejects the placing of an order that was accepted, and might still fill.
+pub spec fn rejects_accepted_order(order: Order, outcome: Outcome) -> Bool {
+  outcome == :rejected(0) and order.stage is not :placing and order.filled < order.quantity
+}
+
 // Whether an order got one more request if the gateway was told to send one, and none otherwise.
 // `stage` is how it stood beforehand, and it has to be done with its last request to get another.
 pub spec fn is_in_step(before: Order, stage: Stage, is_sent: Bool, after: Order) -> Bool {

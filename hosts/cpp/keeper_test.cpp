@@ -80,6 +80,15 @@ void a_side_with_no_price_is_not_traded() {
   CHECK(sent[0].price == 10'500'000);
 }
 
+void a_rejection_after_an_acceptance_is_refused() {
+  Keeper keeper(100 * tonne);
+  CHECK(keeper.limits(sell_only).empty());
+  CHECK(keeper.deal({1, may, 1000 * tonne}).size() == 1 && keeper.accepted(1, 0, 0).empty());
+  CHECK(is_refused(hedge_Refusal_already_accepted, [&] { return keeper.rejected(1, 0); }));
+  CHECK(keeper.status(may).selling == 10 && !keeper.status(may).is_paused);
+  CHECK(keeper.canceled(1, 0).empty() && keeper.status(may).is_paused);
+}
+
 void bad_input_is_refused_without_a_crash() {
   CHECK(is_refused(hedge_Refusal_bad_contract_size, [] { Keeper keeper(0); }));
 
@@ -99,5 +108,6 @@ int main() {
   a_fill_that_crosses_a_cancel_is_bought_back();
   a_fill_that_only_an_acceptance_reports_is_counted();
   a_side_with_no_price_is_not_traded();
+  a_rejection_after_an_acceptance_is_refused();
   bad_input_is_refused_without_a_crash();
 }
