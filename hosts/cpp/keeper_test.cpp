@@ -89,6 +89,18 @@ void a_rejection_after_an_acceptance_is_refused() {
   CHECK(keeper.canceled(1, 0).empty() && keeper.status(may).is_paused);
 }
 
+template <typename Number>
+constexpr bool is_taken_as_price = requires(Number number) { hedge::at(number); };
+
+template <typename Number>
+constexpr bool is_taken_as_size = requires(Number number) { Keeper(number); };
+
+void a_fraction_is_not_taken_as_a_price_or_a_size() {
+  CHECK(is_taken_as_price<int> && is_taken_as_size<int>);
+  CHECK(!is_taken_as_price<double> && !is_taken_as_price<float>);
+  CHECK(!is_taken_as_size<double> && !is_taken_as_size<float>);
+}
+
 void bad_input_is_refused_without_a_crash() {
   CHECK(is_refused(hedge_Refusal_bad_contract_size, [] { Keeper keeper(0); }));
 
@@ -109,5 +121,6 @@ int main() {
   a_fill_that_only_an_acceptance_reports_is_counted();
   a_side_with_no_price_is_not_traded();
   a_rejection_after_an_acceptance_is_refused();
+  a_fraction_is_not_taken_as_a_price_or_a_size();
   bad_input_is_refused_without_a_crash();
 }
