@@ -41,6 +41,7 @@ Each of these returns the instructions to send. An impossible event throws `hedg
 | `canceled(order, total)` | The order was canceled or has expired. |
 | `rejected(order, revision)` | The exchange says that a request had no effect. |
 
+- **Every number is an integer.** Tonnage is in grams, and prices are in ten-thousandths, so multiply by `hedge::tonne` and `hedge::price_unit`. Round a `double` after that, with `std::llround`.
 - **`total` is all that the order has filled so far** (CumQty in FIX), and not one fill's size. Reports may then come late, twice or in any order.
 - **An amendment's quantity includes what has filled,** so the exchange has to count fills that cross it. At CME, that's in-flight mitigation.
 - **Send each instruction once. A timeout isn't a rejection.** `open_orders()` shows what each order is waiting for. Ask the exchange about it, and report the answer.

@@ -1,6 +1,7 @@
 // A C++20 wrapper around the generated hedge.h, which frees what the library returns.
 #pragma once
 
+#include <concepts>
 #include <cstdint>
 #include <memory>
 #include <stdexcept>
@@ -22,6 +23,9 @@ constexpr int64_t price_unit = 10'000;
 // A side's price in hedge_Limits, and the value for a side that mustn't be traded.
 constexpr hedge_Decimal4OrNone at(int64_t price) { return {.is_some = true, .value = price}; }
 constexpr hedge_Decimal4OrNone no_price{};
+
+// C++ would silently drop the fraction, and 10.04 * price_unit is just under 100,400.
+void at(std::floating_point auto) = delete;
 
 using Instructions = std::vector<hedge_Instruction>;
 
@@ -55,6 +59,9 @@ class Keeper {
     if (made.kind == hedge_KeeperOrRefusal_failed) throw Refused(made.failed);
     keeper_ = made.ok;
   }
+
+  // A size in tonnes, such as 136.077711, would silently become 136 grams.
+  explicit Keeper(std::floating_point auto) = delete;
 
   ~Keeper() { hedge_drop_Keeper(&keeper_); }
   Keeper(const Keeper&) = delete;
