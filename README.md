@@ -76,14 +76,13 @@ These hold for any sequence of events, when buying and when selling. [NOTES.md](
 
 **Reading and refusing**
 - `status` gives the figures above. `open_orders` lists each order that might still fill once, oldest first, with its confirmed terms and what it's waiting for.
-- An event is only refused if it has a bad month or bad limits, reuses a deal's id, doesn't fit an order that was placed, rejects an open order that was accepted, or takes a month past 10^12 tonnes or 10^18 contracts. It then changes nothing.
+- An event is only refused if it has a bad month or bad limits, reuses a deal's id, doesn't fit an order that was placed, rejects an open order that was accepted, or takes a month past 10^12 tonnes or 10^18 contracts. The refusal says which, and changes nothing.
 
 The proofs stop at the library's exports. They're about what the keeper has been told, so they rely on the gateway to report truly and to send what it's told, and on the exchange to keep its word.
 
 ## What's only tested
 - That the keeper and an exchange come to agree. A simulated one has messages cross, repeat and come out of order. Whenever it goes quiet, what rests on it is compared with `open_orders` and with what's allowed, and at the end the hedge has to be on target.
 - That replaying the events rebuilds a keeper, and that repeating the latest deal or report sends nothing.
-- Which reason a refusal gives.
 - The C++ wrapper, including that it frees its memory, and the library at a million orders.
 
 The library's arithmetic is proved not to overflow, apart from its count of an order's requests. It ends the process if memory runs out, or if an event built by hand has an invalid `kind`.

@@ -136,8 +136,9 @@ export fn Keeper.handle(edit self, event: Event) -> List<Instruction> fails Refu
       and spares_what_is_needed(heard, book)
   }
 
-  // An event is only refused for a reason, and then changes nothing.
-  claim fails == not (old self).is_possible(event)
+  // An event is only refused for the reason that's given, and then changes nothing.
+  claim fails == ((old self).refusal_for(event) is not none)
+  claim if fails Refusal(reason) { reason == (old self).refusal_for(event) }
   claim if fails { identical(self, old self) }
 
   month = @record(event)
@@ -193,7 +194,8 @@ export fn Keeper.open_orders(self) -> List<OpenOrder> {
 
 // Returns the month that the event is about.
 fn Keeper.record(edit self, event: Event) -> Month fails Refusal {
-  claim fails == not (old self).is_possible(event)
+  claim fails == ((old self).refusal_for(event) is not none)
+  claim if fails Refusal(reason) { reason == (old self).refusal_for(event) }
   claim if fails { identical(self, old self) }
   claim if succeeds { @books.has(result) }
   claim if succeeds {
@@ -364,26 +366,35 @@ spec fn Keeper.is_paused_after(self, month: Month, event: Event) -> Bool {
   @is_paused(month)
 }
 
-spec fn Keeper.is_possible(self, event: Event) -> Bool {
+// What's wrong with an event, if anything.
+spec fn Keeper.refusal_for(self, event: Event) -> Refusal? {
   most = 1_000_000_000_000_000_000
   match event {
     :deal(deal) => {
-      if not is_valid_month(deal.month) { return false }
-      if @deals.get(deal.id) is some(known) { return known == deal }
-      -most <= grams_in(@deals, deal.month) + deal.tonnes.units <= most
+      if not is_valid_month(deal.month) { return :bad_month }
+      if @deals.get(deal.id) == deal { return none }
+      if @deals.has(deal.id) { return :deal_id_reused }
+      grams = grams_in(@deals, deal.month) + deal.tonnes.units
+      if not -most <= grams <= most { return :position_too_large }
     }
-    :limits(limits) => is_valid_month(limits.month) and limits.is_valid()
+    :limits(limits) => {
+      if not is_valid_month(limits.month) { return :bad_month }
+      if not limits.is_valid() { return :bad_limits }
+    }
     :report(Report { order: id, outcome }) => {
-      month = @month_of(id) else return false
-      book = @books.get(month) else return false
-      order = book.order(id) else return false
+      month = @month_of(id) else return :unknown_order
+      book = @books.get(month) else return :unknown_order
+      order = book.order(id) else return :unknown_order
+      if not 0 <= outcome.total_filled() <= order.placed { return :impossible_fill }
+      if not 0 <= (outcome.revision() else 0) <= order.revision { return :unknown_revision }
+      if rejects_accepted_order(order, outcome) { return :already_accepted }
       new_fills = max(outcome.total_filled() - order.filled, 0)
-      0 <= outcome.total_filled() <= order.placed
-        and 0 <= (outcome.revision() else 0) <= order.revision
-        and not rejects_accepted_order(order, outcome)
-        and -most <= book.hedged + (if order.side is :buy { new_fills } else { -new_fills }) <= most
+      hedged = book.hedged + (if order.side is :buy { new_fills } else { -new_fills })
+      if not -most <= hedged <= most { return :position_too_large }
     }
   }
+
+  none
 }
 
 // Returns a sentence for a log or an alert.
