@@ -82,7 +82,7 @@ The proofs stop at the library's exports. They're about what the keeper has been
 
 ## What's only tested
 - That the keeper and an exchange come to agree. A simulated one has messages cross, repeat and come out of order. Whenever it goes quiet, what rests on it is compared with `open_orders` and with what's allowed, and at the end the hedge has to be on target.
-- That replaying the events rebuilds a keeper, and that repeating the latest deal or report sends nothing.
+- That replaying the events rebuilds a keeper, and that repeating any earlier deal or report sends nothing.
 - The C++ wrapper, including that it frees its memory, and the library at a million orders.
 
 The library's arithmetic is proved not to overflow, apart from its count of an order's requests. It ends the process if memory runs out, or if an event built by hand has an invalid `kind`.

@@ -1,3 +1,5 @@
+import random
+
 import ./core/messages { Acceptance, Action, Outcome, Price, Side, Terms }
 
 const may = Month(202705)
@@ -411,4 +413,32 @@ test "the newest order is still withdrawn first after an older one has filled" {
   var desk = Desk(each(Side.all), [1, 2, 3, 4])
   expect desk.hear(report(1, :filled(1))) == []
   expect desk.need(-4) == [(:cancel, 4, 4)]
+}
+
+// Any event about the first few orders, whether or not an honest exchange could send it.
+fn wild_event(edit rng: random.Rng) -> Event {
+  order = rng.between(1, 6)
+  match rng.below(12) {
+    0..=2 => deal(rng.below(40), Tonnes.units(rng.between(-900_000_000, 900_000_000)))
+    3..=4 => limits(Price.units(rng.between(1, 2)), Price.units(rng.between(1, 2)), rng.below(20))
+    5..=7 => accepted(order, rng.below(3), rng.below(2))
+    8..=9 => report(order, :rejected(rng.below(3)))
+    10 => report(order, :filled(rng.below(4)))
+    else => report(order, :canceled(rng.below(4)))
+  }
+}
+
+test "an old deal or report does nothing if it comes again, even when reports conflict" (
+  seed: u64,
+) {
+  var rng = random.new(seed), keeper = keeper_with_limits(), heard = List<Event>()
+  for _ in 0..100 {
+    event = wild_event(edit rng)
+    _ = keeper.handle(event) catch _ { continue }
+    if event is not :limits(_) { heard.push(event) }
+
+    before = copy keeper
+    for earlier in heard { expect keeper.handle(earlier) == [] }
+    expect keeper == before
+  }
 }
