@@ -85,7 +85,7 @@ The proofs stop at the library's exports. They're about what the keeper has been
 - That replaying the events rebuilds a keeper, and that repeating any earlier deal or report sends nothing.
 - The C++ wrapper, including that it frees its memory, and the library at a million orders.
 
-The library's arithmetic is proved not to overflow, apart from its count of an order's requests. It ends the process if memory runs out, or if an event built by hand has an invalid `kind`.
+No call on a keeper can overflow or panic, short of an order's 2^63rd request, and that's proved. The library still ends the process if memory runs out, or if an event built by hand has an invalid `kind`.
 
 ## Where things are
 | Path | What it has |

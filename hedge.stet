@@ -8,7 +8,7 @@ import ./core/messages {
   Deal, DealId, Event, Instruction, Limits, Month, OpenOrder, OrderId, Refusal, Report, Stage,
   Status, is_valid_month,
 }
-import ./core/order { Order }
+import ./core/order { Order, out_of_revisions }
 import ./core/rules {
   follows, grams_in, has_no_excess, has_no_stray_order, has_one_for_each, has_ordered_enough,
   has_revised_all, is_cut_short, is_in_step, is_safe, limits_for, open_on, outcome_for,
@@ -42,6 +42,8 @@ export fn Keeper.new(contract_size: Tonnes) -> Keeper fails Refusal {
   claim if succeeds {
     result.contract_size == contract_size and result.books.is_empty()
   }
+
+  claim never panics
 
   Keeper { contract_size: ContractSize.of(contract_size) else fail :bad_contract_size }
 }
@@ -141,6 +143,9 @@ export fn Keeper.handle(edit self, event: Event) -> List<Instruction> fails Refu
   claim if fails Refusal(reason) { reason == (old self).refusal_for(event) }
   claim if fails { identical(self, old self) }
 
+  // No event ends the gateway's process, short of an order's 2^63rd request.
+  claim never panics except [out_of_revisions]
+
   month = @record(event)
   @rebalance(month)
 }
@@ -165,6 +170,8 @@ export fn Keeper.status(self, month: Month) -> Status {
     result.hedged == 0 and result.selling == 0 and result.buying == 0 and not result.is_paused
   }
 
+  claim never panics
+
   book = @books.get(month) else return Book.new(month, @contract_size).status()
   book.status()
 }
@@ -182,6 +189,8 @@ export fn Keeper.open_orders(self) -> List<OpenOrder> {
   }
 
   claim result.size == @books.values().sum(book => book.live.size)
+
+  claim never panics
 
   var orders = List<OpenOrder>()
   for month, book in @books {

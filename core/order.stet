@@ -59,7 +59,7 @@ pub fn Order.revise(edit self, keep: Contracts, price: Price) -> Action? {
   claim identical(self, Order { ..old self, revision: @revision, stage: @stage })
 
   if not @takes_requests() or (keep == @open() and price == @price) { return none }
-  @revision += 1
+  @revision = @revision.checked_add(1) else out_of_revisions()
 
   // Another amendment would only be rejected again, so the order is replaced.
   if keep == 0 or @stage is :amend_rejected {
@@ -70,6 +70,9 @@ pub fn Order.revise(edit self, keep: Contracts, price: Price) -> Action? {
   @stage = :amending(Terms { quantity: @filled + keep, price })
   :amend
 }
+
+// This has a name so that a claim can allow it, and no other panic.
+pub fn out_of_revisions() -> never { panic("an order has had 2^63 requests") }
 
 // Lets an order whose cancel was rejected be revised again.
 pub fn Order.allow_retry(edit self) {
