@@ -44,16 +44,19 @@ Each of these returns the instructions to send. An impossible event throws `hedg
 - **Every number is an integer.** Tonnage is in grams, and prices are in ten-thousandths, so multiply by `hedge::tonne` and `hedge::price_unit`. Round a `double` after that, with `std::llround`.
 - **`total` is all that the order has filled so far** (CumQty in FIX), and not one fill's size. Reports may then come late, twice or in any order.
 - **An amendment's quantity includes what has filled,** so the exchange has to count fills that cross it. At CME, that's in-flight mitigation.
+- **Only report a final answer as `accepted`,** and not a pending one. An accepted amendment frees contracts for good.
+- **Send limits in the order that traders set them.** The last to arrive are in force.
 - **Send each instruction once. A timeout isn't a rejection.** `open_orders()` shows what each order is waiting for. Ask the exchange about it, and report the answer.
-- **Watch `status(month).is_paused`.** If the exchange rejects an order or cancels one unasked, that month places no more until you send its limits again. Sending them also retries the cancels that were rejected.
+- **Watch `status(month).is_paused`.** If the exchange rejects an order or cancels one unasked, that month places no more until you send its limits again.
+- **Watch `open_orders()` for the stage `cancel_rejected`.** Such an order can still fill, and holds up the other side, without pausing its month. Send the limits again to retry the cancel.
 - **An order that was accepted can't then be rejected.** While it's open, `rejected(order, 0)` is refused with `already_accepted`. Ask the exchange, and if the order is really gone, report it as `canceled`.
-- **To survive a restart,** save each event before you send its instructions. Replay them into a new keeper without sending anything, and then check `open_orders()` against the exchange.
-- **Use a keeper from one thread at a time.** It's for one product, so all its contracts are the same size.
+- **To survive a restart,** save each event that isn't refused, before you send its instructions. Replay them into a new keeper of the same version without sending anything, and then check `open_orders()` against the exchange.
+- **Use a keeper from one thread at a time.** It's for one product, so all its contracts are the same size. Every keeper numbers its orders from 1, so give each a prefix at the exchange.
 
 A keeper remembers every deal and order, at about 150 MB for a million of each. An event takes about 0.2 µs with one order open in its month, and 20 µs on average in a test that opens 5,000.
 
 ## What's proved
-These hold for any sequence of events, when buying and when selling. [NOTES.md](NOTES.md) has the rules, and the open questions about the spec.
+These hold for any sequence of events, when buying and when selling. A refused event counts as never reported. [NOTES.md](NOTES.md) has the rules, and the open questions about the spec.
 
 **The position**
 - Each deal counts once. A month's deals add up, to the gram, to its target in whole contracts plus less than one contract that's carried. The target is never larger than the beans.
@@ -66,7 +69,7 @@ These hold for any sequence of events, when buying and when selling. [NOTES.md](
 - Every new order and amendment is at the traders' latest price, and no new order takes the month over their cap.
 - A month never has a buy and a sell outstanding together.
 - All that the target and the limits allow is on order, unless the month is paused or is waiting for the other side to be canceled.
-- A month pauses exactly when the exchange rejects or cancels an order that's short of the quantity last asked for. It then places nothing until its limits are sent again.
+- A month pauses exactly when the exchange rejects or cancels an order that's short of the quantity last asked for, which is 0 after a cancel. It then places nothing until its limits are sent again.
 
 **Amendments and cancels**
 - What the target and the limits allow goes first to orders whose cancel was rejected, and then to the others, oldest first. Each order that can take a request is left alone if it's at its share and the traders' price, and is otherwise amended to them. It's only canceled if its share is nothing, or if it has to change and an amendment was rejected.
@@ -78,7 +81,7 @@ These hold for any sequence of events, when buying and when selling. [NOTES.md](
 - `status` gives the figures above. `open_orders` lists each order that might still fill once, oldest first, with its confirmed terms and what it's waiting for.
 - An event is only refused if it has a bad month or bad limits, reuses a deal's id, doesn't fit an order that was placed, rejects an open order that was accepted, or takes a month past 10^12 tonnes or 10^18 contracts. The refusal says which, and changes nothing.
 
-The proofs stop at the library's exports. They're about what the keeper has been told, so they rely on the gateway to report truly and to send what it's told, and on the exchange to keep its word.
+The proofs stop at the library's exports. They're about what the keeper has been told, so they rely on the gateway to report truly and to send what it's told, and on the exchange to keep its word and give each request one answer.
 
 ## What's only tested
 - That the keeper and an exchange come to agree. A simulated one has messages cross, repeat and come out of order. Whenever it goes quiet, what rests on it is compared with `open_orders` and with what's allowed, and at the end the hedge has to be on target.

@@ -306,6 +306,40 @@ test "a cancel that's rejected is tried again when limits are sent" {
   expect keeper.handle(report(1, :canceled(0))) == [] and not keeper.status(may).is_paused
 }
 
+test "an order that can't be canceled holds up the other side, and only open_orders says why" {
+  var keeper = keeper_selling_ten()
+  expect keeper.handle(deal(2, -2000)) == [cancel(1, 1, 10)]
+  expect keeper.handle(report(1, :rejected(1))) == [] and keeper.handle(report(1, :filled(1))) == []
+  expect keeper.status(may) is Status { target: 10, selling: 9, buying: 0, is_paused: false, .. }
+  expect keeper.open_orders().map(listed => listed.stage) == [:cancel_rejected]
+}
+
+test "an order that could be neither amended nor canceled starts afresh when limits are sent" {
+  var keeper = keeper_selling_ten()
+  _ = keeper.handle(limits(sell_price: 1051))
+  for revision in [1, 2] { _ = keeper.handle(report(1, :rejected(revision))) }
+  expect keeper.handle(limits(sell_price: 1051)) == [amend(1, 3, 10, 1051)]
+}
+
+test "an acceptance doesn't reopen a rejected order, but its fills count" {
+  var keeper = keeper_with_limits()
+  for event in [deal(1, 1000), report(1, :rejected(0)), accepted(1, 0, 3)] {
+    _ = keeper.handle(event)
+  }
+
+  expect keeper.status(may) is Status { hedged: -3, selling: 0, is_paused: true, .. }
+}
+
+test "if an amendment is both accepted and rejected, the first answer stands" {
+  var taken = keeper_selling_ten()
+  _ = taken.handle(deal(2, -400))
+  var turned_down = copy taken
+  answers = [accepted(1, 1), report(1, :rejected(1))]
+  for answer in answers { _ = taken.handle(answer) }
+  for answer in reverse answers { _ = turned_down.handle(answer) }
+  expect taken.status(may).selling == 6 and turned_down.status(may).selling == 10
+}
+
 test "open orders are listed across months, with what each is waiting for" {
   var keeper = keeper_selling_ten()
   events = [

@@ -20,7 +20,7 @@ const char* verb(hedge_Action action) {
   return action == hedge_Action_amend ? "amend" : "cancel";
 }
 
-// "order.revision" is unique, so it can be the request's id at the exchange (ClOrdID in FIX).
+// "order.revision" is unique within a keeper, so it can be the request's id (ClOrdID in FIX).
 void send(const hedge_Instruction& request) {
   std::printf("  -> %s %" PRId64 ".%" PRId64 ": %s %" PRId64 " of %" PRId64 " at %.2f\n",
               verb(request.action), request.order, request.revision,
