@@ -382,6 +382,80 @@ test "a fill that would take the hedge past 10^18 contracts is refused" {
   expect keeper.handle(deal(2, Tonnes.units(-2 * most))) == [place(3, :buy, 2 * most, 1040)]
 }
 
+fn desk_limits(sell_price: Price = 1050) -> Event { limits(sell_price, max_working: 50) }
+
+// Returns a keeper that has 1,000 t, and whose order 1 to sell 10 has had no answer.
+fn keeper_placing_ten() -> Keeper {
+  var keeper = new_keeper()
+  keeper.takes(desk_limits())
+  expect keeper.handle(deal(1, 1000)) == [place(1, :sell, 10, 1050)]
+  keeper
+}
+
+fn Keeper.takes(edit self, event: Event) { expect @handle(event) == [] }
+
+fn Keeper.finds_conflict(edit self, event: Event) {
+  before = copy self
+  expect @handle(event) fails :conflicting_answer
+  expect self == before
+}
+
+test "a rejected order's acceptance is refused, even once the order has been replaced" {
+  var keeper = keeper_placing_ten()
+  keeper.takes(report(1, :rejected(0)))
+  keeper.finds_conflict(accepted(1))
+  expect keeper.status(may) is Status { is_paused: true, selling: 0, .. }
+  keeper.takes(report(1, :rejected(0)))
+  expect keeper.handle(desk_limits()) == [place(2, :sell, 10, 1050)]
+  keeper.finds_conflict(accepted(1))
+}
+
+test "a rejected order's fills count, but not the total in its acceptance" {
+  var keeper = keeper_placing_ten()
+  keeper.takes(report(1, :rejected(0)))
+  expect keeper.handle(accepted(1, 0, 11)) fails :impossible_fill
+  keeper.finds_conflict(accepted(1, 0, 3))
+  expect keeper.status(may).hedged == 0
+  keeper.takes(report(1, :filled(3)))
+  expect keeper.status(may) is Status { hedged: -3, selling: 0, is_paused: true, .. }
+  keeper.finds_conflict(accepted(1, 0, 3))
+  keeper.takes(report(1, :canceled(4)))
+  expect keeper.status(may).hedged == -4
+  expect keeper.handle(desk_limits()) == [place(2, :sell, 6, 1050)]
+}
+
+test "an accepted order's rejection is harmless once the order has ended" {
+  var keeper = keeper_placing_ten()
+  keeper.takes(accepted(1))
+  expect keeper.handle(report(1, :rejected(0))) fails :already_accepted
+  for event in [report(1, :filled(10)), report(1, :rejected(0)), accepted(1)] {
+    keeper.takes(event)
+  }
+
+  expect keeper.status(may) is Status { hedged: -10, is_paused: false, .. }
+}
+
+test "an order that's canceled before any answer can still be rejected, unless it had filled" {
+  var keeper = keeper_placing_ten()
+  total = each(0, 3)
+  keeper.takes(report(1, :canceled(total)))
+  keeper.takes(report(1, :rejected(0)))
+  if total == 0 { keeper.finds_conflict(accepted(1)) } else { keeper.takes(accepted(1)) }
+}
+
+test "an acceptance that conflicts and would pass 10^18 contracts is refused for its size" {
+  most = 1_000_000_000_000_000_000
+  var keeper = Keeper.new(0.000001)
+  no_cap = limits(max_working: Int.max_value())
+  for event in [no_cap, deal(1, Tonnes.units(most)), report(1, :rejected(0)), no_cap] {
+    _ = keeper.handle(event)
+  }
+
+  keeper.takes(report(2, :filled(most)))
+  expect keeper.handle(accepted(1, 0, 1)) fails :position_too_large
+  keeper.finds_conflict(accepted(1))
+}
+
 // The tests from here on run once for each side. A deal is given as the contracts that it adds to
 // that side's target, so 10 is a purchase of 1,000 t when selling, and a sale of it when buying.
 type Desk { side: Side, keeper: Keeper, deals: Int = 0 }

@@ -83,6 +83,7 @@ pub type Refusal =
   | unknown_revision
   | impossible_fill
   | already_accepted
+  | conflicting_answer
 
 Refusal is Shown {
   fn text(self) -> Text {
@@ -96,6 +97,7 @@ Refusal is Shown {
       :unknown_revision => "the order has had no request with that revision"
       :impossible_fill => "the total filled is negative, or more than the order was placed for"
       :already_accepted => "the order was accepted, so it counts as open until it's canceled"
+      :conflicting_answer => "the exchange has already given that request the opposite answer"
     }
   }
 }
