@@ -5,8 +5,8 @@ must only panic explicitly
 
 import ./core/book { Book }
 import ./core/messages {
-  Deal, DealId, Event, Instruction, Limits, Month, OpenOrder, OrderId, Refusal, Report, Stage,
-  Status, is_valid_month,
+  Acceptance, Action, Deal, DealId, Event, Instruction, Limits, Month, OpenOrder, OrderId, Outcome,
+  Refusal, Report, Stage, Status, is_valid_month,
 }
 import ./core/order { Order, out_of_revisions }
 import ./core/rules {
@@ -70,6 +70,18 @@ export fn Keeper.handle(edit self, event: Event) -> List<Instruction> fails Refu
   // The keeper never quietly goes on relying on an order that the exchange says is dead.
   claim if succeeds and event is :report(report) and report.outcome is :canceled(_) | :rejected(0) {
     @order(report.order) is some(order) and order.filled == order.quantity
+  }
+
+  // **The first answer stands.** Its opposite is refused from then on, and never before.
+  claim if succeeds {
+    every id: OrderId {
+      every revision: Int {
+        @bars_acceptance(id, revision)
+          == ((old self).bars_acceptance(id, revision)
+            or (outcome_for(id, event) == :rejected(revision)
+              and (old self).awaited(id, revision) is some(:place)))
+      }
+    }
   }
 
   // An order is new exactly when the gateway is told to place it, so no id is used twice.
@@ -373,6 +385,24 @@ spec fn Keeper.is_paused_after(self, month: Month, event: Event) -> Bool {
   }
 
   @is_paused(month)
+}
+
+// What a request asked for, if it's waiting for its answer. A fill answers a placement.
+spec fn Keeper.awaited(self, id: OrderId, revision: Int) -> Action? {
+  order = try @order(id)
+  if revision != order.revision { return none }
+  match order.stage {
+    :placing if order.filled == 0 => :place
+    :amending(_) => :amend
+    :canceling => :cancel
+    else => none
+  }
+}
+
+// Whether the acceptance of a request would be refused as a conflicting answer.
+spec fn Keeper.bars_acceptance(self, id: OrderId, revision: Int) -> Bool {
+  outcome: Outcome = :accepted(Acceptance { revision, total_filled: 0 })
+  @refusal_for(:report(Report { order: id, outcome })) == :conflicting_answer
 }
 
 // What's wrong with an event, if anything.
