@@ -73,16 +73,7 @@ export fn Keeper.handle(edit self, event: Event) -> List<Instruction> fails Refu
   }
 
   // **The first answer stands.** Its opposite is refused from then on, and never before.
-  claim if succeeds {
-    every id: OrderId {
-      every revision: Int {
-        @bars_acceptance(id, revision)
-          == ((old self).bars_acceptance(id, revision)
-            or (outcome_for(id, event) == :rejected(revision)
-              and (old self).awaited(id, revision) is some(:place)))
-      }
-    }
-  }
+  claim if succeeds { @bars_second_answers(old self, event) }
 
   // An order is new exactly when the gateway is told to place it, so no id is used twice.
   claim if succeeds {
@@ -249,6 +240,8 @@ fn Keeper.record(edit self, event: Event) -> Month fails Refusal {
     }
   }
 
+  claim if succeeds { @bars_second_answers(old self, event) }
+
   match event {
     :deal(deal) => {
       @record_deal(deal)
@@ -325,6 +318,16 @@ fn Keeper.rebalance(edit self, month: Month) -> List<Instruction> {
       == result.any(sent => sent.action is :place and sent.order == id)
   }
 
+  claim every id: OrderId {
+    every revision: Int {
+      @rejection(id, revision) == (old self).rejection(id, revision)
+    }
+  }
+
+  // No rejection is on file under the id that a new order would get.
+  spec next = OrderId(@order_months.size + 1)
+  prove every revision: Int { @books[month].rejected.get((next, revision)) is none }
+
   edit book = @books[month]
   var instructions = book.revise_orders()
   if book.place_order(OrderId(@order_months.size + 1)) is some(placement) {
@@ -399,10 +402,33 @@ spec fn Keeper.awaited(self, id: OrderId, revision: Int) -> Action? {
   }
 }
 
+// What a request asked for, if its first answer was a rejection.
+spec fn Keeper.rejection(self, id: OrderId, revision: Int) -> Action? {
+  book = try @books.get(try @month_of(id))
+  book.rejected.get((id, revision))
+}
+
 // Whether the acceptance of a request would be refused as a conflicting answer.
 spec fn Keeper.bars_acceptance(self, id: OrderId, revision: Int) -> Bool {
+  opaque
+
+  claim result == (@rejection(id, revision) is some(:place))
+
   outcome: Outcome = :accepted(Acceptance { revision, total_filled: 0 })
   @refusal_for(:report(Report { order: id, outcome })) == :conflicting_answer
+}
+
+// Whether the answers that are barred are those that were before an event, and the opposite of any
+// first answer that it gave to a placement.
+spec fn Keeper.bars_second_answers(self, before: Keeper, event: Event) -> Bool {
+  every id: OrderId {
+    every revision: Int {
+      is_rejected = outcome_for(id, event) == :rejected(revision)
+      @bars_acceptance(id, revision)
+        == (before.bars_acceptance(id, revision)
+          or (is_rejected and before.awaited(id, revision) is some(:place)))
+    }
+  }
 }
 
 // What's wrong with an event, if anything.
@@ -430,6 +456,9 @@ spec fn Keeper.refusal_for(self, event: Event) -> Refusal? {
       new_fills = max(outcome.total_filled() - order.filled, 0)
       hedged = book.hedged + (if order.side is :buy { new_fills } else { -new_fills })
       if not -most <= hedged <= most { return :position_too_large }
+      if outcome is :accepted(answer) and book.rejected.get((id, answer.revision)) == :place {
+        return :conflicting_answer
+      }
     }
   }
 

@@ -321,15 +321,6 @@ test "an order that could be neither amended nor canceled starts afresh when lim
   expect keeper.handle(limits(sell_price: 1051)) == [amend(1, 3, 10, 1051)]
 }
 
-test "an acceptance doesn't reopen a rejected order, but its fills count" {
-  var keeper = keeper_with_limits()
-  for event in [deal(1, 1000), report(1, :rejected(0)), accepted(1, 0, 3)] {
-    _ = keeper.handle(event)
-  }
-
-  expect keeper.status(may) is Status { hedged: -3, selling: 0, is_paused: true, .. }
-}
-
 test "if an amendment is both accepted and rejected, the first answer stands" {
   var taken = keeper_selling_ten()
   _ = taken.handle(deal(2, -400))

@@ -4,13 +4,15 @@ must only panic explicitly
 
 part proofs/book
 
-import ./messages { Instruction, Limits, Month, OrderId, Outcome, Price, Refusal, Side, Status }
+import ./messages {
+  Action, Instruction, Limits, Month, OrderId, Outcome, Price, Refusal, Side, Status,
+}
 import ./order { Contracts, Order, max_contracts }
 import ./rules {
   allowed, asked_before, has_no_excess, has_no_stray_order, has_one_for_each, has_ordered_enough,
-  has_revised_all, is_cut_short, is_in_step, is_oldest_first, is_revised, is_safe, is_stray,
-  left_resting, open_on, same_contracts, share_of, spares_what_is_needed, still_asked, stuck_in,
-  traded_by,
+  has_revised_all, has_settled, is_cut_short, is_in_step, is_oldest_first, is_revised, is_safe,
+  is_stray, left_resting, open_on, same_contracts, share_of, spares_what_is_needed, still_asked,
+  stuck_in, traded_by,
 }
 import ./tonnage { ContractSize, NetContracts, NetTonnes, Tonnes }
 
@@ -25,6 +27,8 @@ pub type Book {
   pub readonly live: Map<OrderId, Order> = Map(),
   // The others are kept so that a late report can be told from a new fill.
   pub readonly closed: Map<OrderId, Order> = Map(),
+  // What each request asked for, by its order and revision, if its first answer was a rejection.
+  pub readonly rejected: Map<(OrderId, Int), Action> = Map(),
   // No order here has a higher id.
   pub readonly last_id: OrderId = OrderId(0),
 }
@@ -35,6 +39,15 @@ pub type Book {
   }
   claim every id, order in @closed { order.filled == order.quantity and id <= @last_id }
   claim is_oldest_first(@live)
+  claim every id: OrderId {
+    every revision: Int {
+      if @rejected.get((id, revision)) is some(action) {
+        (@live.get(id) else @closed.get(id)) is some(order)
+          and has_settled(order, revision)
+          and (action is :place) == (revision == 0)
+      }
+    }
+  }
   // **The desk never trades with itself.**
   claim open_on(@live, :buy) == 0 or open_on(@live, :sell) == 0
   claim open_on(@live, :buy) <= max_contracts and open_on(@live, :sell) <= max_contracts
@@ -76,8 +89,15 @@ pub fn Book.record(edit self, id: OrderId, outcome: Outcome) fails Refusal {
 
   before = @order(id) else fail :unknown_order
   after = before.after(outcome)
-  @hedged =
-    NetContracts.of(@hedged + after.traded() - before.traded()) else fail :position_too_large
+  hedged = NetContracts.of(@hedged + after.traded() - before.traded()) else fail :position_too_large
+
+  // Either answer could be the true one, so a person has to look.
+  if @conflicts(id, outcome) { fail :conflicting_answer }
+
+  @hedged = hedged
+  if outcome is :rejected(revision) and before.awaited(revision) is some(action) {
+    @rejected[(id, revision)] = action
+  }
 
   // The exchange took away contracts that were still wanted. Ordering them again at once would
   // most likely end the same way, and go on in a loop.
@@ -207,6 +227,11 @@ pub fn Book.status(self) -> Status {
     buying: @outstanding(:buy),
     is_paused: @is_paused,
   }
+}
+
+// Whether a report contradicts the first answer to a placement.
+fn Book.conflicts(self, id: OrderId, outcome: Outcome) -> Bool {
+  outcome is :accepted(answer) and @rejected.get((id, answer.revision)) is some(:place)
 }
 
 // Returns none if the hedge is on target, or if the limits allow no trade toward it.

@@ -25,6 +25,7 @@ pub type Order {
   pub readonly stage: Stage = :placing,
 } where filled <= quantity <= placed and revision >= 0
   claim if @stage is :placing { @revision == 0 }
+  claim if @stage is :amending(_) | :canceling { @revision > 0 }
 
 pub fn Order.new(side: Side, quantity: Contracts, price: Price) -> Order {
   Order { side, price, placed: quantity, quantity }
@@ -49,6 +50,18 @@ pub fn Order.wanted(self) -> Contracts {
 
 // An order has one request at a time, so that it's always clear which terms are in force.
 pub fn Order.takes_requests(self) -> Bool { @stage is :working | :amend_rejected }
+
+// Returns what a request asked for, if a rejection could still settle it. One can't settle the
+// placing of an order that has filled.
+pub fn Order.awaited(self, revision: Int) -> Action? {
+  if revision != @revision { return none }
+  match @stage {
+    :placing => if @filled == 0 { :place } else { none }
+    :amending(_) => :amend
+    :canceling => :cancel
+    :working | :amend_rejected | :cancel_rejected => none
+  }
+}
 
 // Asks for whatever would leave `keep` contracts open at `price`, if that can be asked now. An
 // order is never enlarged, since that would cost it its place in the exchange's queue.

@@ -224,6 +224,12 @@ pub spec fn rejects_accepted_order(order: Order, outcome: Outcome) -> Bool {
   outcome == :rejected(0) and order.stage is not :placing and order.filled < order.quantity
 }
 
+// Whether an order has had this request, and it's not an amendment or a cancel that's under way.
+pub spec fn has_settled(order: Order, revision: Int) -> Bool {
+  is_under_way = revision == order.revision and order.stage is :amending(_) | :canceling
+  0 <= revision <= order.revision and not is_under_way
+}
+
 // Whether an order got one more request if the gateway was told to send one, and none otherwise.
 // `stage` is how it stood beforehand, and it has to be done with its last request to get another.
 pub spec fn is_in_step(before: Order, stage: Stage, is_sent: Bool, after: Order) -> Bool {
