@@ -447,6 +447,57 @@ test "an acceptance that conflicts and would pass 10^18 contracts is refused for
   keeper.finds_conflict(accepted(1))
 }
 
+test "an accepted amendment's rejection is refused, even once the order has filled" {
+  var keeper = keeper_placing_ten()
+  keeper.takes(accepted(1))
+  expect keeper.handle(deal(2, -400)) == [amend(1, 1, 6, 1050)]
+  keeper.takes(accepted(1, 1))
+  keeper.finds_conflict(report(1, :rejected(1)))
+  expect keeper.status(may).selling == 6
+  keeper.takes(report(1, :filled(6)))
+  keeper.finds_conflict(report(1, :rejected(1)))
+  expect keeper.handle(report(1, :filled(8))) == [place(2, :buy, 2, 1040)]
+  expect keeper.status(may).hedged == -8
+}
+
+test "a rejected amendment's acceptance is refused" {
+  var keeper = keeper_placing_ten()
+  keeper.takes(accepted(1))
+  expect keeper.handle(desk_limits(1045)) == [amend(1, 1, 10, 1045)]
+  keeper.takes(desk_limits(1050))
+  keeper.takes(report(1, :rejected(1)))
+  keeper.finds_conflict(accepted(1, 1))
+  expect keeper.open_orders().map(listed => (Int(listed.order), listed.terms, listed.stage))
+    == [(1, Terms { quantity: 10, price: 1050 }, :amend_rejected)]
+}
+
+test "each amendment's first answer stands after newer requests, and after the order is canceled" {
+  var keeper = keeper_placing_ten()
+  keeper.takes(accepted(1))
+  expect keeper.handle(desk_limits(1051)) == [amend(1, 1, 10, 1051)]
+  keeper.takes(accepted(1, 1))
+  expect keeper.handle(desk_limits(1052)) == [amend(1, 2, 10, 1052)]
+  expect keeper.handle(report(1, :rejected(2))) == [Instruction { ..cancel(1, 3, 10), price: 1051 }]
+
+  second_answers = [report(1, :rejected(1)), accepted(1, 2)]
+  for answer in second_answers { keeper.finds_conflict(answer) }
+  for answer in [accepted(1), accepted(1, 1), report(1, :rejected(2))] { keeper.takes(answer) }
+  expect keeper.handle(report(1, :canceled(0))) == [place(2, :sell, 10, 1052)]
+  for answer in second_answers { keeper.finds_conflict(answer) }
+}
+
+test "a cancel can be both accepted and rejected" {
+  var keeper = keeper_placing_ten()
+  keeper.takes(accepted(1))
+  expect keeper.handle(deal(2, -1000)) == [cancel(1, 1, 10)]
+  for answer in [accepted(1, 1), report(1, :rejected(1)), accepted(1, 1)] { keeper.takes(answer) }
+  expect keeper.open_orders().map(listed => listed.stage) == [:cancel_rejected]
+
+  expect keeper.handle(desk_limits()) == [cancel(1, 2, 10)]
+  for answer in [accepted(1, 1), report(1, :rejected(1))] { keeper.takes(answer) }
+  expect keeper.status(may).selling == 10
+}
+
 // The tests from here on run once for each side. A deal is given as the contracts that it adds to
 // that side's target, so 10 is a purchase of 1,000 t when selling, and a sale of it when buying.
 type Desk { side: Side, keeper: Keeper, deals: Int = 0 }
