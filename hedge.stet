@@ -418,15 +418,25 @@ spec fn Keeper.bars_acceptance(self, id: OrderId, revision: Int) -> Bool {
   @refusal_for(:report(Report { order: id, outcome })) == :conflicting_answer
 }
 
-// Whether the answers that are barred are those that were before an event, and the opposite of any
-// first answer that it gave to a placement.
+// The same for its rejection.
+spec fn Keeper.bars_rejection(self, id: OrderId, revision: Int) -> Bool {
+  @refusal_for(:report(Report { order: id, outcome: :rejected(revision) })) == :conflicting_answer
+}
+
+// Whether an event left the same answers barred, and added only the opposite of a first answer that
+// it gave. Neither answer to a cancel is ever barred, and nor is a placement's rejection.
 spec fn Keeper.bars_second_answers(self, before: Keeper, event: Event) -> Bool {
   every id: OrderId {
     every revision: Int {
-      is_rejected = outcome_for(id, event) == :rejected(revision)
+      said = outcome_for(id, event)
+      is_accepted = said is some(:accepted(answer)) and answer.revision == revision
+      is_rejected = said == :rejected(revision)
+      request = before.awaited(id, revision)
       @bars_acceptance(id, revision)
-        == (before.bars_acceptance(id, revision)
-          or (is_rejected and before.awaited(id, revision) is some(:place)))
+          == (before.bars_acceptance(id, revision)
+            or (is_rejected and request is some(:place | :amend)))
+        and @bars_rejection(id, revision)
+          == (before.bars_rejection(id, revision) or (is_accepted and request is some(:amend)))
     }
   }
 }
