@@ -11,7 +11,7 @@ import ./core/messages {
 import ./core/order { Order, out_of_revisions }
 import ./core/rules {
   follows, grams_in, has_no_excess, has_no_stray_order, has_one_for_each, has_ordered_enough,
-  has_revised_all, is_cut_short, is_in_step, is_safe, limits_for, open_on, outcome_for,
+  has_revised_all, has_settled, is_cut_short, is_in_step, is_safe, limits_for, open_on, outcome_for,
   rejects_accepted_order, spares_what_is_needed, stage_after,
 }
 import ./core/tonnage { ContractSize, Tonnes }
@@ -240,6 +240,27 @@ fn Keeper.record(edit self, event: Event) -> Month fails Refusal {
     }
   }
 
+  claim if succeeds {
+    every id: OrderId {
+      every revision: Int {
+        is_rejected = outcome_for(id, event) == :rejected(revision)
+        settled = if is_rejected { (old self).awaited(id, revision) } else { none }
+        @rejection(id, revision) == ((old self).rejection(id, revision) else settled)
+      }
+    }
+  }
+
+  claim if succeeds {
+    every id: OrderId {
+      every revision: Int {
+        is_accepted =
+          outcome_for(id, event) is some(:accepted(answer)) and answer.revision == revision
+        is_granted = is_accepted and (old self).awaited(id, revision) is some(:amend)
+        @was_amended(id, revision) == ((old self).was_amended(id, revision) or is_granted)
+      }
+    }
+  }
+
   claim if succeeds { @bars_second_answers(old self, event) }
 
   match event {
@@ -321,6 +342,7 @@ fn Keeper.rebalance(edit self, month: Month) -> List<Instruction> {
   claim every id: OrderId {
     every revision: Int {
       @rejection(id, revision) == (old self).rejection(id, revision)
+        and @was_amended(id, revision) == (old self).was_amended(id, revision)
     }
   }
 
@@ -408,11 +430,17 @@ spec fn Keeper.rejection(self, id: OrderId, revision: Int) -> Action? {
   book.rejected.get((id, revision))
 }
 
+// Whether a request was an amendment whose first answer was an acceptance.
+spec fn Keeper.was_amended(self, id: OrderId, revision: Int) -> Bool {
+  order = @order(id) else return false
+  revision > 0 and has_settled(order, revision) and @rejection(id, revision) is none
+}
+
 // Whether the acceptance of a request would be refused as a conflicting answer.
 spec fn Keeper.bars_acceptance(self, id: OrderId, revision: Int) -> Bool {
   opaque
 
-  claim result == (@rejection(id, revision) is some(:place))
+  claim result == (@rejection(id, revision) is some(:place | :amend))
 
   outcome: Outcome = :accepted(Acceptance { revision, total_filled: 0 })
   @refusal_for(:report(Report { order: id, outcome })) == :conflicting_answer
@@ -420,6 +448,10 @@ spec fn Keeper.bars_acceptance(self, id: OrderId, revision: Int) -> Bool {
 
 // The same for its rejection.
 spec fn Keeper.bars_rejection(self, id: OrderId, revision: Int) -> Bool {
+  opaque
+
+  claim result == @was_amended(id, revision)
+
   @refusal_for(:report(Report { order: id, outcome: :rejected(revision) })) == :conflicting_answer
 }
 
@@ -466,7 +498,11 @@ spec fn Keeper.refusal_for(self, event: Event) -> Refusal? {
       new_fills = max(outcome.total_filled() - order.filled, 0)
       hedged = book.hedged + (if order.side is :buy { new_fills } else { -new_fills })
       if not -most <= hedged <= most { return :position_too_large }
-      if outcome is :accepted(answer) and book.rejected.get((id, answer.revision)) == :place {
+      if outcome is :accepted(answer) and @rejection(id, answer.revision) is some(:place | :amend) {
+        return :conflicting_answer
+      }
+
+      if outcome is :rejected(revision) and @was_amended(id, revision) {
         return :conflicting_answer
       }
     }

@@ -326,8 +326,10 @@ test "if an amendment is both accepted and rejected, the first answer stands" {
   _ = taken.handle(deal(2, -400))
   var turned_down = copy taken
   answers = [accepted(1, 1), report(1, :rejected(1))]
-  for answer in answers { _ = taken.handle(answer) }
-  for answer in reverse answers { _ = turned_down.handle(answer) }
+  _ = taken.handle(answers[0])
+  _ = turned_down.handle(answers[1])
+  taken.finds_conflict(answers[1])
+  turned_down.finds_conflict(answers[0])
   expect taken.status(may).selling == 6 and turned_down.status(may).selling == 10
 }
 

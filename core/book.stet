@@ -92,7 +92,7 @@ pub fn Book.record(edit self, id: OrderId, outcome: Outcome) fails Refusal {
   hedged = NetContracts.of(@hedged + after.traded() - before.traded()) else fail :position_too_large
 
   // Either answer could be the true one, so a person has to look.
-  if @conflicts(id, outcome) { fail :conflicting_answer }
+  if @conflicts(id, before, outcome) { fail :conflicting_answer }
 
   @hedged = hedged
   if outcome is :rejected(revision) and before.awaited(revision) is some(action) {
@@ -229,9 +229,16 @@ pub fn Book.status(self) -> Status {
   }
 }
 
-// Whether a report contradicts the first answer to a placement.
-fn Book.conflicts(self, id: OrderId, outcome: Outcome) -> Bool {
-  outcome is :accepted(answer) and @rejected.get((id, answer.revision)) is some(:place)
+// Whether a report contradicts a placement's rejection, or an amendment's first answer.
+fn Book.conflicts(self, id: OrderId, order: Order, outcome: Outcome) -> Bool {
+  match outcome {
+    :accepted(answer) => @rejected.get((id, answer.revision)) is some(:place | :amend)
+    // Only a rejection settles a cancel, so a later request that was settled without one is an
+    // amendment that was accepted. Those are common, and this saves remembering them.
+    :rejected(revision) =>
+      revision > 0 and order.awaited(revision) is none and not @rejected.has((id, revision))
+    :filled(_) | :canceled(_) => false
+  }
 }
 
 // Returns none if the hedge is on target, or if the limits allow no trade toward it.
