@@ -594,3 +594,64 @@ test "an old deal or report does nothing if it comes again, even when reports co
     expect keeper == before
   }
 }
+
+// What a gateway has seen, from which it can tell a conflicting answer without asking the keeper.
+type Logbook { sent: List<Instruction> = [], taken: List<Report> = [] }
+
+fn Logbook.request(self, order: OrderId, revision: Int) -> Instruction? {
+  @sent.first_where(request => request.order == order and request.revision == revision)
+}
+
+// Returns none if the request has had no answer. An order that has filled was accepted.
+fn Logbook.was_accepted_first(self, order: OrderId, revision: Int) -> Bool? {
+  for earlier in @taken.filter(each => each.order == order) {
+    if earlier.outcome.revision() == revision { return earlier.outcome is :accepted(_) }
+    if revision == 0 and earlier.outcome.total_filled() > 0 { return true }
+  }
+
+  none
+}
+
+fn Logbook.is_conflicting(self, event: Event) -> Bool {
+  :report(Report { order, outcome }) = event else return false
+  revision = outcome.revision() else return false
+  request = @request(order, revision) else return false
+  placement = @request(order, 0) else panic("an order was revised and never placed")
+  if outcome.total_filled() > placement.quantity { return false }  // That's an impossible fill.
+
+  was_accepted = @was_accepted_first(order, revision) else return false
+  match request.action {
+    :place => outcome is :accepted(_) and not was_accepted
+    :amend => (outcome is :accepted(_)) != was_accepted
+    :cancel => false
+  }
+}
+
+// Half of these answer a request that was sent, most often a recent one.
+fn Logbook.next_event(self, edit rng: random.Rng) -> Event {
+  if rng.chance(0.5) { return wild_event(edit rng) }
+  reach = if rng.chance(0.7) { 3 } else { @sent.size }
+  request = rng.choice(@sent.last_items(reach)) else return wild_event(edit rng)
+  order = Int(request.order)
+  if rng.chance(0.3) { return report(order, :rejected(request.revision)) }
+  accepted(order, request.revision, rng.below(2))
+}
+
+test "an answer is refused as conflicting just when the gateway's log shows that it is" (
+  seed: u64,
+) {
+  var rng = random.new(seed), keeper = keeper_with_limits(), log = Logbook {}
+  for _ in 0..200 {
+    event = log.next_event(edit rng)
+    before = copy keeper
+    sent = keeper.handle(event) catch reason {
+      expect (reason is :conflicting_answer) == log.is_conflicting(event)
+      expect keeper == before
+      continue
+    }
+
+    expect not log.is_conflicting(event)
+    log.sent.append(sent)
+    if event is :report(taken) { log.taken.push(taken) }
+  }
+}
