@@ -4,6 +4,8 @@
 #include <cstdio>
 #include <cstdlib>
 
+#include "keeper.hpp"
+
 #define CHECK(condition)                                                           \
   do {                                                                             \
     if (!(condition)) {                                                            \
@@ -11,3 +13,13 @@
       std::exit(1);                                                                \
     }                                                                              \
   } while (false)
+
+template <typename Call>
+bool is_refused(hedge_Refusal reason, Call call) {
+  try {
+    call();
+  } catch (const hedge::Refused& refused) {
+    return refused.reason == reason && *refused.what() != '\0';
+  }
+  return false;
+}

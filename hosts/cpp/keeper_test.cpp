@@ -12,16 +12,6 @@ constexpr int64_t may = 202705;
 constexpr int64_t price = 1050 * hedge::price_unit;
 constexpr hedge_Limits sell_only{may, hedge::at(price), hedge::no_price, 1000};
 
-template <typename Call>
-bool is_refused(hedge_Refusal reason, Call call) {
-  try {
-    call();
-  } catch (const hedge::Refused& refused) {
-    return refused.reason == reason && *refused.what() != '\0';
-  }
-  return false;
-}
-
 void leftover_tonnage_is_exact() {
   Keeper keeper(136'077'711);
   CHECK(keeper.deal({.id = 1, .month = may, .tonnes = 60'000 * tonne}).empty());
@@ -89,6 +79,19 @@ void a_rejection_after_an_acceptance_is_refused() {
   CHECK(keeper.canceled(1, 0).empty() && keeper.status(may).is_paused);
 }
 
+void a_conflicting_answer_is_refused() {
+  Keeper keeper(100 * tonne);
+  CHECK(keeper.limits(sell_only).empty());
+  CHECK(keeper.deal({1, may, 1000 * tonne}).size() == 1 && keeper.rejected(1, 0).empty());
+  CHECK(is_refused(hedge_Refusal_conflicting_answer, [&] { return keeper.accepted(1, 0, 3); }));
+  CHECK(keeper.status(may).hedged == 0 && keeper.status(may).selling == 0);
+
+  CHECK(keeper.limits(sell_only).size() == 1 && keeper.accepted(2, 0, 0).empty());
+  CHECK(keeper.deal({2, may, -400 * tonne}).size() == 1 && keeper.accepted(2, 1, 0).empty());
+  CHECK(is_refused(hedge_Refusal_conflicting_answer, [&] { return keeper.rejected(2, 1); }));
+  CHECK(keeper.status(may).selling == 6);
+}
+
 template <typename Number>
 constexpr bool is_taken_as_price = requires(Number number) { hedge::at(number); };
 
@@ -121,6 +124,7 @@ int main() {
   a_fill_that_only_an_acceptance_reports_is_counted();
   a_side_with_no_price_is_not_traded();
   a_rejection_after_an_acceptance_is_refused();
+  a_conflicting_answer_is_refused();
   a_fraction_is_not_taken_as_a_price_or_a_size();
   bad_input_is_refused_without_a_crash();
 }

@@ -42,6 +42,31 @@ void thousands_of_orders_rest() {
   CHECK(keeper.open_orders().empty());
 }
 
+// Every first answer is remembered, however many requests an order has had.
+void one_order_has_a_million_requests() {
+  constexpr int64_t requests = 1'000'002;
+  Keeper keeper(contract);
+  CHECK(keeper.limits(limits).empty());
+  CHECK(keeper.deal({1, may, contract}).size() == 1 && keeper.accepted(1, 0, 0).empty());
+  auto reprice = [&](int64_t price) {
+    return keeper.limits({may, hedge::at(price), hedge::no_price, 1});
+  };
+
+  // One amendment is accepted, the next is rejected, and so is the cancel that follows it.
+  for (int64_t revision = 1; revision <= requests; revision += 3) {
+    CHECK(reprice(2000 + revision).size() == 1 && keeper.accepted(1, revision, 0).empty());
+    CHECK(reprice(1050).size() == 1 && keeper.rejected(1, revision + 1).size() == 1);
+    CHECK(keeper.rejected(1, revision + 2).empty());
+  }
+
+  constexpr hedge_Refusal conflict = hedge_Refusal_conflicting_answer;
+  for (int64_t revision : {int64_t{1}, requests - 2}) {
+    CHECK(is_refused(conflict, [&] { return keeper.rejected(1, revision); }));
+    CHECK(is_refused(conflict, [&] { return keeper.accepted(1, revision + 1, 0); }));
+    CHECK(keeper.accepted(1, revision + 2, 0).empty());
+  }
+}
+
 void timed(const char* what, void (*run)()) {
   auto start = std::chrono::steady_clock::now();
   run();
@@ -54,4 +79,5 @@ void timed(const char* what, void (*run)()) {
 int main() {
   timed("3,000,000 events with 1 open order", a_million_orders_fill);
   timed("15,000 events with up to 5,000 open orders", thousands_of_orders_rest);
+  timed("1,000,000 requests for 1 order", one_order_has_a_million_requests);
 }
