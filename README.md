@@ -50,10 +50,24 @@ Each of these returns the instructions to send. An impossible event throws `hedg
 - **Watch `status(month).is_paused`.** If the exchange rejects an order or cancels one unasked, that month places no more until you send its limits again.
 - **Watch `open_orders()` for the stage `cancel_rejected`.** Such an order can still fill, and holds up the other side, without pausing its month. Send the limits again to retry the cancel.
 - **An order that was accepted can't then be rejected.** While it's open, `rejected(order, 0)` is refused with `already_accepted`. Ask the exchange, and if the order is really gone, report it as `canceled`.
+- **The keeper can't be told of futures that it didn't order, or of a trade that the exchange busts.** It takes a lower total as a late report. A desk that starts with a hedge should report only its unhedged tonnage. If it then sells beans, its whole hedge can be larger than the beans by less than one contract.
 - **To survive a restart,** save each event that isn't refused, before you send its instructions. Replay them into a new keeper of the same version without sending anything, and then check `open_orders()` against the exchange.
 - **Use a keeper from one thread at a time.** It's for one product, so all its contracts are the same size. Every keeper numbers its orders from 1, so give each a prefix at the exchange.
 
-A keeper remembers every deal and order, at about 150 MB for a million of each. An event takes about 0.2 µs with one order open in its month, and 20 µs on average in a test that opens 5,000.
+A keeper remembers every deal and order, at about 150 MB for a million of each, and every rejected request, at about 40 MB for a million. An event takes about 0.2 µs with one order open in its month, and 20 µs on average in a test that opens 5,000.
+
+## When a request gets two answers
+The first answer to a placement or an amendment stands, and a repeat of it is taken. These are refused with `conflicting_answer`, however late they come:
+- the acceptance of a placement or an amendment that was rejected first
+- the rejection of an amendment that was accepted first
+
+**The keeper can't know which answer is true.** It goes on by the first, and the refusal doesn't pause the month. If the first was false, contracts may be resting that it doesn't count, or at a price that traders have withdrawn, and the hedge can overshoot. So a person has to:
+1. Stop the month's new orders, by sending its limits with a `max_working` of 0. That also withdraws the orders that the keeper counts as open.
+2. Ask the exchange how the order stands. It may be resting even if `open_orders()` doesn't list it.
+3. Have the order canceled there, if it's still resting.
+4. Report `canceled` with its final total. The total in a refused acceptance isn't counted, but `filled` and `canceled` are still taken.
+
+Then send the traders' limits again.
 
 ## What's proved
 These hold for any sequence of events, when buying and when selling. A refused event counts as never reported. [NOTES.md](NOTES.md) has the rules, and the open questions about the spec.
@@ -77,16 +91,21 @@ These hold for any sequence of events, when buying and when selling. A refused e
 - An order only gives up contracts that aren't needed, given the other open orders, unless its amendment was rejected. An amendment never enlarges an order.
 - Each request is returned to the gateway exactly once, under its own order and revision, and an order has one request at a time. An answer to an older request never settles a newer one.
 
+**Conflicting answers**
+- Once a placement or an amendment has had a rejection as its first answer, its acceptance is refused for good. So is the rejection of an amendment that was accepted first. The reason is `conflicting_answer`, unless another applies too.
+- Nothing else gets that reason. So a first answer, a repeat of it and an answer to a cancel never do.
+
 **Reading and refusing**
 - `status` gives the figures above. `open_orders` lists each order that might still fill once, oldest first, with its confirmed terms and what it's waiting for.
-- An event is only refused if it has a bad month or bad limits, reuses a deal's id, doesn't fit an order that was placed, rejects an open order that was accepted, or takes a month past 10^12 tonnes or 10^18 contracts. The refusal says which, and changes nothing.
+- An event is only refused if it has a bad month or bad limits, reuses a deal's id, doesn't fit an order that was placed, rejects an open order that was accepted, is a conflicting answer, or takes a month past 10^12 tonnes or 10^18 contracts. The refusal says which, and changes nothing.
 
-The proofs stop at the library's exports. They're about what the keeper has been told, so they rely on the gateway to report truly and to send what it's told, and on the exchange to keep its word and give each request one answer.
+The proofs stop at the library's exports. They're about what the keeper has been told, so they rely on the gateway to report truly and to send what it's told, and on the exchange to keep its word. If it gives a request two answers, they go by the first.
 
 ## What's only tested
 - That the keeper and an exchange come to agree. A simulated one has messages cross, repeat and come out of order. Whenever it goes quiet, what rests on it is compared with `open_orders` and with what's allowed, and at the end the hedge has to be on target.
+- That the refusals for conflicting answers agree with a plain log of the instructions and reports, and the steps for settling a conflict.
 - That replaying the events rebuilds a keeper, and that repeating any earlier deal or report sends nothing.
-- The C++ wrapper, including that it frees its memory, and the library at a million orders.
+- The C++ wrapper, including that it frees its memory, and the library at a million orders, and at a million requests for one order.
 
 No call on a keeper can overflow or panic, short of an order's 2^63rd request, and that's proved. The library still ends the process if memory runs out, or if an event built by hand has an invalid `kind`.
 

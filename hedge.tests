@@ -500,6 +500,20 @@ test "a cancel can be both accepted and rejected" {
   expect keeper.status(may).selling == 10
 }
 
+test "a person can settle a conflict as README.md says, and nothing is ordered meanwhile" {
+  var keeper = keeper_placing_ten()
+  keeper.takes(report(1, :rejected(0)))
+  expect keeper.handle(desk_limits()) == [place(2, :sell, 10, 1050)]
+  keeper.takes(accepted(2))
+  keeper.finds_conflict(accepted(1))
+  expect not keeper.status(may).is_paused
+
+  expect keeper.handle(limits(max_working: 0)) == [cancel(2, 1, 10)]
+  keeper.takes(report(2, :canceled(1)))
+  keeper.takes(report(1, :canceled(4)))
+  expect keeper.handle(desk_limits()) == [place(3, :sell, 5, 1050)]
+}
+
 // The tests from here on run once for each side. A deal is given as the contracts that it adds to
 // that side's target, so 10 is a purchase of 1,000 t when selling, and a sale of it when buying.
 type Desk { side: Side, keeper: Keeper, deals: Int = 0 }
