@@ -70,7 +70,7 @@ The first answer to a placement or an amendment stands, and a repeat of it is ta
 Then send the traders' limits again.
 
 ## What's proved
-These hold for any sequence of events, when buying and when selling. A refused event counts as never reported. [NOTES.md](NOTES.md) has the rules, and the open questions about the spec.
+These hold for any sequence of events, when buying and when selling. A refused event counts as never reported. [NOTES.md](NOTES.md) has the rules.
 
 **The position**
 - Each deal counts once. A month's deals add up, to the gram, to its target in whole contracts plus less than one contract that's carried. The target is never larger than the beans.

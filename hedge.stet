@@ -72,7 +72,7 @@ export fn Keeper.handle(edit self, event: Event) -> List<Instruction> fails Refu
     @order(report.order) is some(order) and order.filled == order.quantity
   }
 
-  // **The first answer stands.** Its opposite is refused from then on, and never before.
+  // **The first answer stands** and **No false alarm.**
   claim if succeeds { @bars_second_answers(old self, event) }
 
   // An order is new exactly when the gateway is told to place it, so no id is used twice.

@@ -39,6 +39,7 @@ pub type Book {
   }
   claim every id, order in @closed { order.filled == order.quantity and id <= @last_id }
   claim is_oldest_first(@live)
+  // Each rejection is of a request that was made, and is no longer under way.
   claim every id: OrderId {
     every revision: Int {
       if @rejected.get((id, revision)) is some(action) {
@@ -233,8 +234,8 @@ pub fn Book.status(self) -> Status {
 fn Book.conflicts(self, id: OrderId, order: Order, outcome: Outcome) -> Bool {
   match outcome {
     :accepted(answer) => @rejected.get((id, answer.revision)) is some(:place | :amend)
-    // Only a rejection settles a cancel, so a later request that was settled without one is an
-    // amendment that was accepted. Those are common, and this saves remembering them.
+    // Only a rejection settles a cancel. So a request after the placement that's settled, and
+    // wasn't rejected, is an accepted amendment. Those are common, and this saves remembering them.
     :rejected(revision) =>
       revision > 0 and order.awaited(revision) is none and not @rejected.has((id, revision))
     :filled(_) | :canceled(_) => false
