@@ -1,26 +1,34 @@
 # Notes
 
 ## Open questions
-None.
+- Should `explain` mention busts and bookings? The ticket says that today's calls keep their answers, so its sentences are as they were. A bust that's negative or above its total is therefore explained as if the total were wrong, and `deal_id_reused` calls a booking a deal.
 
 ## Rules that must always hold
-1. **No overshoot.** No new order could take the hedge past its current target, even if everything outstanding fills.
+1. **No overshoot.** No new order could take the whole hedge, booked contracts included, past its current target, even if everything outstanding fills.
 2. **Live until confirmed.** An order counts as able to fill until the exchange confirms that it can't. Asking to cancel or reduce it frees nothing.
-3. **Each fill counts once,** however late or often it's reported.
-4. **No tonnage is lost.** Each deal counts once, and what's too small for a contract carries forward exactly.
+3. **Each fill counts once,** and so does each bust, however late or often it's reported. A month's hedge is exactly its booked contracts plus its fills less its busts.
+4. **No tonnage is lost.** Each deal and booking counts once, and what's too small for a contract carries forward exactly.
 5. **Traders set the limits.** Every order and amendment is at the traders' price, and no new order goes over their cap.
 6. **The desk never trades with itself.** A month never has a buy and a sell outstanding together.
 7. **The hedge keeps up.** Whatever the limits allow is on order, and what's no longer needed is withdrawn.
 8. **The first answer stands.** The gateway gets `conflicting_answer` for the acceptance of a placement or an amendment that was rejected first, and for the rejection of an amendment that was accepted first, however late it comes. If another reason also applies, it gets that one.
 9. **No false alarm.** An exchange that gives each request one answer never gets `conflicting_answer`, however late, repeated or out of order its reports are.
 10. **A refusal changes nothing,** even if the report carries a higher total.
+11. **A booking counts whole or not at all,** and no instruction ever rests on part of one.
 
 ## Other rules
-- Tonnage is rounded toward zero, so the hedge is never larger than the beans. Selling enough beans to drop below a whole contract buys one back.
-- Leftover tonnage stays in its delivery month, and is added to that month's next deal. To roll it, report a sale in one month and a purchase in the other.
+- Tonnage is rounded toward zero, so the target is never larger than the beans. Selling enough beans to drop below a whole contract buys one back.
+- Leftover tonnage stays in its delivery month, and is added to that month's next deal. To roll it, book a sale in one month and a purchase in the other.
 - Traders set a selling price, a buying price and a cap for each month. There are no defaults.
 - A report gives its order's running total of fills. A lower total is taken as a late report.
-- A deal can't be edited. A correction is a new deal for the difference.
+- A deal or a booking can't be edited. A correction is a new one for the difference.
+- Bookings and deals share their ids, and a deal is the same as a booking of one leg with no contracts. A repeat, with its legs in any order, is taken and changes nothing. A leg whose amounts are both 0 is still a leg, so adding one makes a different booking.
+- A booking is a fact. It's taken with no limits set, in a paused month, and when it takes the hedge past its target. Any excess is traded back within the traders' limits, and its contracts don't use up the cap.
+- A booking's new orders are numbered earliest month first, and its instructions come lowest order number first.
+- A booking is refused for the first of these that applies to any leg: `bad_booking` (no legs, or a month named twice), `bad_month`, `deal_id_reused`, `position_too_large`. The limit of 10^18 contracts applies to `booked` as well as to `hedged`.
+- An order counts in the hedge for its highest total less its highest bust, even after it has ended. Busted contracts don't go back on the order, and whatever is then needed is ordered afresh.
+- A bust's report counts as a fill of its total too. It's refused with `impossible_fill` if the bust is negative or above that total. The limit on contracts is judged on the hedge after the whole report.
+- Neither a booking nor a bust starts or ends a pause.
 - A larger target gets a new order, and the old ones keep their place in the queue. A smaller one withdraws the newest orders first.
 - An order that's still wanted is amended, and not replaced. Contracts that it has been asked to give up don't push out a newer order.
 - An amendment isn't a "new order" for the rule against overshoot. So an order is repriced even while unconfirmed cancels leave more outstanding than the target needs.
