@@ -493,10 +493,16 @@ spec fn Keeper.refusal_for(self, event: Event) -> Refusal? {
       book = @books.get(month) else return :unknown_order
       order = book.order(id) else return :unknown_order
       if not 0 <= outcome.total_filled() <= order.placed { return :impossible_fill }
+      if outcome is :busted(bust) and not 0 <= bust.total_busted <= bust.total_filled {
+        return :impossible_fill
+      }
+
       if not 0 <= (outcome.revision() else 0) <= order.revision { return :unknown_revision }
       if rejects_accepted_order(order, outcome) { return :already_accepted }
       new_fills = max(outcome.total_filled() - order.filled, 0)
-      hedged = book.hedged + (if order.side is :buy { new_fills } else { -new_fills })
+      new_busts = max(outcome.total_busted() - order.busted, 0)
+      gained = new_fills - new_busts
+      hedged = book.hedged + (if order.side is :buy { gained } else { -gained })
       if not -most <= hedged <= most { return :position_too_large }
       if outcome is :accepted(answer) and @rejection(id, answer.revision) is some(:place | :amend) {
         return :conflicting_answer

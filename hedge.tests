@@ -1,6 +1,6 @@
 import random
 
-import ./core/messages { Acceptance, Action, Outcome, Price, Side, Terms }
+import ./core/messages { Acceptance, Action, Bust, Outcome, Price, Side, Terms }
 
 const may = Month(202705)
 const july = Month(202707)
@@ -27,6 +27,10 @@ fn report(order: Int, outcome: Outcome) -> Event {
 
 fn accepted(order: Int, revision: Int = 0, total_filled: Int = 0) -> Event {
   report(order, :accepted(Acceptance { revision, total_filled }))
+}
+
+fn busted(order: Int, total_filled: Int, total_busted: Int) -> Event {
+  report(order, :busted(Bust { total_filled, total_busted }))
 }
 
 fn place(order: Int, side: Side, quantity: Int, price: Price, month: Month = may) -> Instruction {
@@ -387,11 +391,23 @@ fn keeper_placing_ten() -> Keeper {
 
 fn Keeper.takes(edit self, event: Event) { expect @handle(event) == [] }
 
-fn Keeper.finds_conflict(edit self, event: Event) {
+fn Keeper.ignores(edit self, event: Event) {
   before = copy self
-  expect @handle(event) fails :conflicting_answer
+  @takes(event)
   expect self == before
 }
+
+fn Keeper.refuses(edit self, event: Event, reason: Refusal) {
+  before = copy self
+  sent = @handle(event) catch given {
+    expect given == reason and self == before
+    return
+  }
+
+  panic("the event was taken, and sent {sent}")
+}
+
+fn Keeper.finds_conflict(edit self, event: Event) { @refuses(event, :conflicting_answer) }
 
 test "a rejected order's acceptance is refused, even once the order has been replaced" {
   var keeper = keeper_placing_ten()
@@ -512,6 +528,78 @@ test "a person can settle a conflict as README.md says, and nothing is ordered m
   keeper.takes(report(2, :canceled(1)))
   keeper.takes(report(1, :canceled(4)))
   expect keeper.handle(desk_limits()) == [place(3, :sell, 5, 1050)]
+}
+
+test "busted contracts are ordered again, once, however late or often they're reported" {
+  var keeper = keeper_placing_ten()
+  keeper.takes(report(1, :filled(10)))
+  expect keeper.handle(busted(1, 10, 4)) == [place(2, :sell, 4, 1050)]
+  expect keeper.status(may).hedged == -6
+  for late in [
+    busted(1, 10, 4),
+    busted(1, 7, 2),
+    report(1, :filled(10)),
+    report(1, :canceled(10)),
+  ] {
+    keeper.ignores(late)
+  }
+
+  expect keeper.status(may) is Status { hedged: -6, is_paused: false, .. }
+  for impossible in [busted(1, 3, 4), busted(1, 11, 4), busted(1, 10, -1)] {
+    keeper.refuses(impossible, :impossible_fill)
+  }
+
+  keeper.refuses(busted(3, 1, 2), :unknown_order)
+}
+
+test "a bust can come before its fill, and its contracts don't go back on the order" {
+  var keeper = keeper_placing_ten()
+  expect keeper.handle(busted(1, 5, 2)) == [place(2, :sell, 2, 1050)]
+  expect keeper.status(may).hedged == -3
+  listed = keeper.open_orders()[0]
+  expect listed.stage == :working and listed.terms.quantity == 10 and listed.filled == 5
+
+  keeper.ignores(report(1, :filled(5)))
+  keeper.takes(accepted(2))
+  expect keeper.handle(deal(2, -300)) == [amend(1, 1, 9, 1050), cancel(2, 1, 2)]
+}
+
+test "the highest total and the highest bust can come in different reports" {
+  var keeper = keeper_placing_ten()
+  keeper.takes(report(1, :filled(10)))
+  expect keeper.handle(busted(1, 3, 3)) == [place(2, :sell, 3, 1050)]
+  expect keeper.status(may).hedged == -7
+}
+
+test "a bust is only an acceptance if its total is above 0" {
+  var keeper = keeper_placing_ten()
+  keeper.ignores(busted(1, 0, 0))
+  expect keeper.handle(busted(1, 1, 1)) == [place(2, :sell, 1, 1050)]
+  keeper.refuses(report(1, :rejected(0)), :already_accepted)
+}
+
+test "the bust of a purchase shrinks the sale that followed it" {
+  var keeper = keeper_with_limits()
+  for event in [deal(1, -400), report(1, :filled(4)), deal(2, 1000), accepted(2)] {
+    _ = keeper.handle(event)
+  }
+
+  expect keeper.handle(busted(1, 4, 3)) == [amend(2, 1, 7, 1050)]
+  expect keeper.status(may).hedged == 1
+}
+
+test "a bust is judged on the hedge after the whole report" {
+  most = 1_000_000_000_000_000_000
+  var keeper = Keeper.new(0.000001)
+  no_cap = limits(max_working: Int.max_value())
+  for event in [no_cap, deal(1, Tonnes.units(most)), report(1, :canceled(0)), no_cap] {
+    _ = keeper.handle(event)
+  }
+
+  keeper.takes(report(2, :filled(most)))
+  keeper.refuses(busted(1, 5, 4), :position_too_large)
+  keeper.takes(busted(1, 5, 5))
+  expect keeper.status(may).hedged == -most
 }
 
 // The tests from here on run once for each side. A deal is given as the contracts that it adds to

@@ -238,7 +238,7 @@ fn Book.conflicts(self, id: OrderId, order: Order, outcome: Outcome) -> Bool {
     // wasn't rejected, is an accepted amendment. Those are common, and this saves remembering them.
     :rejected(revision) =>
       revision > 0 and order.awaited(revision) is none and not @rejected.has((id, revision))
-    :filled(_) | :canceled(_) => false
+    :filled(_) | :canceled(_) | :busted(_) => false
   }
 }
 

@@ -38,7 +38,7 @@ pub data Terms { quantity: Int, price: Price }
 
 // What the exchange said about an order. A revision says which of the order's requests is being
 // answered. A total is all that the order has filled so far (CumQty in FIX), and never one fill's
-// size.
+// size. It includes any contracts that were busted.
 pub type Outcome =
   // The request was accepted. If it was a cancel, the order isn't gone until it's `canceled`.
   | accepted(Acceptance)
@@ -48,8 +48,13 @@ pub type Outcome =
   | filled(Int)
   // The order was canceled or has expired, with this final total.
   | canceled(Int)
+  // The exchange annulled some of the order's fills. This counts as a fill of its total too.
+  | busted(Bust)
 
 pub data Acceptance { revision: Int, total_filled: Int }
+
+// Both of these are running totals for the order.
+pub data Bust { total_filled: Int, total_busted: Int }
 
 pub data Report { order: OrderId, outcome: Outcome }
 
@@ -110,7 +115,7 @@ pub data Status {
   carried: Tonnes,
   // The futures position that would offset the rest. It's negative when it's short.
   target: Int,
-  // The futures position that has filled.
+  // The futures position that has filled, less what was busted.
   hedged: Int,
   // Contracts that might still be sold, including those whose cancellation isn't confirmed.
   selling: Int,
@@ -163,12 +168,24 @@ pub fn Limits.price(self, side: Side) -> Price? {
 pub fn Outcome.total_filled(self) -> Int {
   claim if self is :accepted(answer) { result == answer.total_filled }
   claim if self is :filled(total) | :canceled(total) { result == total }
+  claim if self is :busted(bust) { result == bust.total_filled }
   claim if self is :rejected(_) { result == 0 }
 
   match self {
     :accepted(answer) => answer.total_filled
     :filled(total) | :canceled(total) => total
+    :busted(bust) => bust.total_filled
     :rejected(_) => 0
+  }
+}
+
+// Returns how much of that the exchange says it has annulled. Only a bust says.
+pub fn Outcome.total_busted(self) -> Int {
+  claim result == if self is :busted(bust) { bust.total_busted } else { 0 }
+
+  match self {
+    :busted(bust) => bust.total_busted
+    :accepted(_) | :rejected(_) | :filled(_) | :canceled(_) => 0
   }
 }
 
@@ -176,11 +193,11 @@ pub fn Outcome.total_filled(self) -> Int {
 pub fn Outcome.revision(self) -> Int? {
   claim if self is :accepted(answer) { result == answer.revision }
   claim if self is :rejected(revision) { result == revision }
-  claim if self is :filled(_) | :canceled(_) { result is none }
+  claim if self is :filled(_) | :canceled(_) | :busted(_) { result is none }
 
   match self {
     :accepted(answer) => answer.revision
     :rejected(revision) => revision
-    :filled(_) | :canceled(_) => none
+    :filled(_) | :canceled(_) | :busted(_) => none
   }
 }

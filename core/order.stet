@@ -20,10 +20,12 @@ pub type Order {
   // The most that it can fill in all, going by what the exchange has confirmed.
   pub readonly quantity: Contracts,
   pub readonly filled: Contracts = 0,
+  // The part of `filled` that the exchange has annulled. It doesn't go back on the order.
+  pub readonly busted: Contracts = 0,
   // The number of its latest request, where placing it was 0.
   pub readonly revision: Int = 0,
   pub readonly stage: Stage = :placing,
-} where filled <= quantity <= placed and revision >= 0
+} where busted <= filled <= quantity <= placed and revision >= 0
   claim if @stage is :placing { @revision == 0 }
   claim if @stage is :amending(_) | :canceling { @revision > 0 }
 
@@ -34,9 +36,9 @@ pub fn Order.new(side: Side, quantity: Contracts, price: Price) -> Order {
 // Returns the contracts that might still fill.
 pub fn Order.open(self) -> Contracts { @quantity - @filled }
 
-// Returns what its fills have added to the futures position.
+// Returns what its fills have added to the futures position, less those that were busted.
 pub fn Order.traded(self) -> Int {
-  if @side is :buy { @filled } else { -@filled }
+  if @side is :buy { @filled - @busted } else { @busted - @filled }
 }
 
 // Returns the contracts that will be open once its latest request is granted.
@@ -113,12 +115,13 @@ pub fn Order.describe(self, id: OrderId, month: Month) -> OpenOrder {
 // Returns the order as it stands after a report, which may be late or a repeat.
 pub fn Order.after(self, outcome: Outcome) -> Order fails Refusal {
   claim fails
-    == (not 0 <= outcome.total_filled() <= @placed
+    == (not 0 <= outcome.total_busted() <= outcome.total_filled() <= @placed
       or not @has_sent(outcome.revision())
       or rejects_accepted_order(self, outcome))
 
   // **Each fill counts once.** That includes one that the exchange had said could no longer come.
   claim if succeeds { result.filled == max(@filled, outcome.total_filled()) }
+  claim if succeeds { result.busted == max(@busted, outcome.total_busted()) }
 
   // A total that brings no new contracts is no news of any kind.
   claim if succeeds and outcome is :filled(reported) and reported <= @filled { result == self }
@@ -138,7 +141,8 @@ pub fn Order.after(self, outcome: Outcome) -> Order fails Refusal {
   claim if succeeds { result.side == @side and result.open() <= @open() }
 
   total = outcome.total_filled()
-  if not 0 <= total <= @placed { fail :impossible_fill }
+  busted = outcome.total_busted()
+  if not 0 <= busted <= total <= @placed { fail :impossible_fill }
   if not @has_sent(outcome.revision()) { fail :unknown_revision }
 
   // If the order is dead, ignoring this would leave its beans unhedged. If it's live, as when the
@@ -146,11 +150,15 @@ pub fn Order.after(self, outcome: Outcome) -> Order fails Refusal {
   if outcome is :rejected(0) and @stage is not :placing and @open() > 0 { fail :already_accepted }
 
   filled = max(@filled, total)
-  order = Order { ..self, filled, quantity: max(@quantity, filled) }
+  order = Order { ..self, filled, busted: max(@busted, busted), quantity: max(@quantity, filled) }
   is_latest = outcome.revision() == @revision
   match outcome {
     // Only an order that was accepted can fill, even if the acceptance is still on its way.
-    :filled(_) => if @stage is :placing and total > @filled { order.accepted() } else { order }
+    :filled(_) | :busted(_) => if @stage is :placing and total > @filled {
+      order.accepted()
+    } else {
+      order
+    }
     :canceled(_) => order.closed()
     :accepted(_) => if is_latest { order.accepted() } else { order }
     :rejected(_) => if is_latest { order.rejected() } else { order }

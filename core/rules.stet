@@ -25,9 +25,13 @@ pub spec fn stuck_in(orders: Map<OrderId, Order>) -> Int {
     .sum(order => if order.stage is :cancel_rejected { order.quantity - order.filled } else { 0 })
 }
 
-// The futures position that some orders' fills add up to.
+// The futures position that some orders' fills add up to, less their busts.
 pub spec fn traded_by(orders: Map<OrderId, Order>) -> Int {
-  orders.values().sum(order => if order.side is :buy { order.filled } else { -order.filled })
+  orders.values().sum(order => if order.side is :buy {
+    order.filled - order.busted
+  } else {
+    order.busted - order.filled
+  })
 }
 
 // What a month's deals add up to.
@@ -209,7 +213,7 @@ pub spec fn confirmed_price(order: Order, outcome: Outcome) -> Price {
 pub spec fn stage_after(order: Order, outcome: Outcome) -> Stage {
   is_accepted = outcome is :accepted(answer) and answer.revision == order.revision
   is_rejected = outcome == :rejected(order.revision)
-  is_new_fill = outcome is :filled(total) and total > order.filled
+  is_new_fill = outcome is :filled(_) | :busted(_) and outcome.total_filled() > order.filled
   match order.stage {
     :placing if is_accepted or is_new_fill => :working
     :amending(_) if is_accepted => :working
@@ -263,16 +267,18 @@ pub spec fn follows(before: Order, said: Outcome?, after: Order) -> Bool {
   if after.side != before.side or after.placed != before.placed { return false }
   outcome = said
     else return after.filled == before.filled
+      and after.busted == before.busted
       and after.quantity == before.quantity
       and after.price == before.price
 
   // **Each fill counts once** and **Live until confirmed.**
   after.filled == max(before.filled, outcome.total_filled())
+    and after.busted == max(before.busted, outcome.total_busted())
     and after.quantity == max(confirmed_quantity(before, outcome), after.filled)
     and after.price == confirmed_price(before, outcome)
 }
 
-// Whether these are the same orders, with the same contracts filled and open.
+// Whether these are the same orders, with the same contracts filled, busted and open.
 pub spec fn same_contracts(before: Map<OrderId, Order>, after: Map<OrderId, Order>) -> Bool {
   every id: OrderId {
     if before.get(id) is some(was) {

@@ -179,6 +179,7 @@ fn Market.deliver_one(edit self) {
   total = match report.outcome {
     :accepted(Acceptance { total_filled, .. }) => total_filled
     :filled(total_filled) | :canceled(total_filled) => total_filled
+    :busted(bust) => bust.total_filled
     :rejected(_) => 0
   }
 
