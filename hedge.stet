@@ -5,14 +5,15 @@ must only panic explicitly
 
 import ./core/book { Book }
 import ./core/messages {
-  Acceptance, Action, Deal, DealId, Event, Instruction, Limits, Month, OpenOrder, OrderId, Outcome,
-  Refusal, Report, Stage, Status, is_valid_month,
+  Acceptance, Action, Booking, Deal, DealId, Event, Instruction, Leg, Limits, Month, OpenOrder,
+  OrderId, Outcome, Refusal, Report, Stage, Status, is_valid_month,
 }
 import ./core/order { Order, out_of_revisions }
 import ./core/rules {
-  follows, grams_in, has_no_excess, has_no_stray_order, has_one_for_each, has_ordered_enough,
-  has_revised_all, has_settled, is_cut_short, is_in_step, is_safe, limits_for, open_on, outcome_for,
-  rejects_accepted_order, spares_what_is_needed, stage_after,
+  deal_in, follows, grams_in, has_no_excess, has_no_stray_order, has_one_for_each,
+  has_ordered_enough, has_revised_all, has_settled, is_cut_short, is_in_step, is_safe, leg_in,
+  leg_of, limits_for, names_a_month_twice, open_on, outcome_for, rejects_accepted_order,
+  spares_what_is_needed, stage_after,
 }
 import ./core/tonnage { ContractSize, Tonnes }
 
@@ -21,12 +22,15 @@ pub type Keeper {
   contract_size: ContractSize,
   books: Map<Month, Book> = Map(),
   deals: Map<DealId, Deal> = Map(),
+  // Each booking's legs. One that's the same as a deal is kept as that deal instead.
+  bookings: Map<DealId, Map<Month, Leg>> = Map(),
   // The month of each order that has been placed. Order 1 is first.
   order_months: List<Month> = [],
 }
   // **No tonnage is lost.**
   claim every month: Month {
-    grams_in(@deals, month) == if @books.get(month) is some(book) { book.physical.units } else { 0 }
+    grams_in(@deals, @bookings, month)
+      == if @books.get(month) is some(book) { book.physical.units } else { 0 }
   }
   claim every month, book in @books { book.month == month and book.contract_size == @contract_size }
   claim every _, book in @books { Int(book.last_id) <= @order_months.size }
@@ -35,6 +39,9 @@ pub type Keeper {
   }
   claim every month in @order_months { @books.has(month) }
   claim every _, deal in @deals { @books.has(deal.month) }
+
+// The months that an event is about. Only a booking needs a list, so other events don't make one.
+type Months = one(Month) | several(List<Month>)
 
 // Returns a keeper with no position and no limits.
 export fn Keeper.new(contract_size: Tonnes) -> Keeper fails Refusal {
@@ -103,7 +110,11 @@ export fn Keeper.handle(edit self, event: Event) -> List<Instruction> fails Refu
   claim if succeeds {
     every id: DealId {
       @deals.get(id)
-        == if event is :deal(deal) and deal.id == id { some(deal) } else { (old @deals).get(id) }
+        == if deal_in(event) is some(deal) and deal.id == id {
+          some(deal)
+        } else {
+          (old @deals).get(id)
+        }
     }
   }
 
@@ -135,10 +146,15 @@ export fn Keeper.handle(edit self, event: Event) -> List<Instruction> fails Refu
 
   // Orders are amended or canceled just as far as they have to be.
   claim if succeeds {
-    heard = (old self).book_once_heard(event)
-    @books.get(heard.month) is some(book)
-      and has_revised_all(heard, book)
-      and spares_what_is_needed(heard, book)
+    (heard, months) = (old self).once_heard(event)
+    every month: Month {
+      if months.has(month) {
+        heard.books.get(month) is some(before)
+          and @books.get(month) is some(book)
+          and has_revised_all(before, book)
+          and spares_what_is_needed(before, book)
+      }
+    }
   }
 
   // An event is only refused for the reason that's given, and then changes nothing.
@@ -149,14 +165,16 @@ export fn Keeper.handle(edit self, event: Event) -> List<Instruction> fails Refu
   // No event ends the gateway's process, short of an order's 2^63rd request.
   claim never panics except [out_of_revisions]
 
-  month = @record(event)
-  @rebalance(month)
+  match @record(event) {
+    :one(month) => @rebalance(month)
+    :several(months) => @rebalance_all(months)
+  }
 }
 
 // Returns where a month stands. One that no event has named has nothing in it.
 export fn Keeper.status(self, month: Month) -> Status {
   // **No tonnage is lost.**
-  claim result.physical.units == grams_in(@deals, month)
+  claim result.physical.units == grams_in(@deals, @bookings, month)
   claim result.physical.units == -result.target * @contract_size.units + result.carried.units
   claim -@contract_size < result.carried < @contract_size
 
@@ -204,15 +222,19 @@ export fn Keeper.open_orders(self) -> List<OpenOrder> {
   orders
 }
 
-// Returns the month that the event is about.
-fn Keeper.record(edit self, event: Event) -> Month fails Refusal {
+fn Keeper.record(edit self, event: Event) -> Months fails Refusal {
   claim fails == ((old self).refusal_for(event) is not none)
   claim if fails Refusal(reason) { reason == (old self).refusal_for(event) }
   claim if fails { identical(self, old self) }
-  claim if succeeds { @books.has(result) }
+  claim if succeeds {
+    every month: Month {
+      if result.has(month) { @books.has(month) }
+    }
+  }
+
   claim if succeeds {
     every other: Month {
-      other == result or identical(@books.get(other), (old @books).get(other))
+      result.has(other) or identical(@books.get(other), (old @books).get(other))
     }
   }
 
@@ -266,16 +288,27 @@ fn Keeper.record(edit self, event: Event) -> Month fails Refusal {
   match event {
     :deal(deal) => {
       @record_deal(deal)
-      deal.month
+      :one(deal.month)
     }
     :limits(limits) => {
       @record_limits(limits)
-      limits.month
+      :one(limits.month)
     }
     :report(report) => {
       month = @month_of(report.order) else fail :unknown_order
       @books[month].record(report.order, report.outcome)
-      month
+      :one(month)
+    }
+    :booking(booking) => {
+      legs = by_month(booking.legs) else fail :bad_booking
+      months = legs.keys()
+      if booking.legs is [Leg { month, tonnes, contracts: 0 }] {
+        @record_deal(Deal { id: booking.id, month, tonnes })
+      } else {
+        @record_booking(booking.id, legs)
+      }
+
+      :several(months)
     }
   }
 }
@@ -287,11 +320,48 @@ fn Keeper.record_deal(edit self, deal: Deal) fails Refusal {
     return
   }
 
+  if @bookings.has(deal.id) { fail :deal_id_reused }
+
   // The sum comes first, so that a refusal doesn't leave an empty book behind.
   physical =
     tonnage.add(@books.get(deal.month)?.physical else 0, deal.tonnes) else fail :position_too_large
   @books.get_or_insert(deal.month, Book.new(deal.month, @contract_size)).set_physical(physical)
   @deals[deal.id] = deal
+}
+
+// Returns none if there are no legs, or if two have the same month.
+fn by_month(legs: [Leg]) -> Map<Month, Leg>? {
+  if legs.is_empty() { return none }
+  var found = Map<Month, Leg>()
+  for leg in legs {
+    if found.has(leg.month) { return none }
+    found[leg.month] = leg
+  }
+
+  found
+}
+
+fn Keeper.record_booking(edit self, id: DealId, take legs: Map<Month, Leg>) fails Refusal {
+  if not legs.all((month, _) => is_valid_month(month)) { fail :bad_month }
+  if @bookings.get(id) is some(known) {
+    if known != legs { fail :deal_id_reused }
+    return
+  }
+
+  if @deals.has(id) { fail :deal_id_reused }
+
+  // Every leg is tested before any is added, so that a refusal changes nothing.
+  if not legs.all((month, leg) => @has_room_for(month, leg)) { fail :position_too_large }
+  for month, leg in legs {
+    @books.get_or_insert(month, Book.new(month, @contract_size)).add_leg(leg)
+  }
+
+  @bookings[id] = legs
+}
+
+fn Keeper.has_room_for(self, month: Month, leg: Leg) -> Bool {
+  book = @books.get(month) else return Book.new(month, @contract_size).has_room_for(leg)
+  book.has_room_for(leg)
 }
 
 fn Keeper.record_limits(edit self, limits: Limits) fails Refusal {
@@ -360,6 +430,16 @@ fn Keeper.rebalance(edit self, month: Month) -> List<Instruction> {
   instructions
 }
 
+// New orders are numbered earliest month first, and instructions come lowest order number first.
+fn Keeper.rebalance_all(edit self, months: [Month]) -> List<Instruction> {
+  proved require every month in months { @books.has(month) }
+
+  var instructions = List<Instruction>()
+  for month in months.sorted() { instructions.append(@rebalance(month)) }
+  instructions.sort_by(sent => sent.order)
+  instructions
+}
+
 fn Keeper.month_of(self, order: OrderId) -> Month? {
   if Int(order) < 1 { none } else { @order_months.get(Int(order) - 1) }
 }
@@ -369,12 +449,19 @@ spec fn Keeper.order(self, id: OrderId) -> Order? {
   book.order(id)
 }
 
-// The book that an event is about, once the event is recorded and before any new request is made.
-// Only claims call this.
-fn Keeper.book_once_heard(self, event: Event) -> Book fails Refusal {
+spec fn Months.has(self, month: Month) -> Bool {
+  match self {
+    :one(only) => month == only
+    :several(months) => months.has(month)
+  }
+}
+
+// The keeper once an event is recorded and before any new request is made, and the months that the
+// event is about. Only claims call this.
+fn Keeper.once_heard(self, event: Event) -> (Keeper, Months) fails Refusal {
   var keeper = copy self
-  month = keeper.record(event)
-  keeper.books[month]
+  months = keeper.record(event)
+  (keeper, months)
 }
 
 // How an order stands after an event, before any new request is made.
@@ -480,8 +567,8 @@ spec fn Keeper.refusal_for(self, event: Event) -> Refusal? {
     :deal(deal) => {
       if not is_valid_month(deal.month) { return :bad_month }
       if @deals.get(deal.id) == deal { return none }
-      if @deals.has(deal.id) { return :deal_id_reused }
-      grams = grams_in(@deals, deal.month) + deal.tonnes.units
+      if @has_used(deal.id) { return :deal_id_reused }
+      grams = grams_in(@deals, @bookings, deal.month) + deal.tonnes.units
       if not -most <= grams <= most { return :position_too_large }
     }
     :limits(limits) => {
@@ -512,9 +599,45 @@ spec fn Keeper.refusal_for(self, event: Event) -> Refusal? {
         return :conflicting_answer
       }
     }
+    :booking(booking) => return @refusal_for_booking(booking)
   }
 
   none
+}
+
+spec fn Keeper.refusal_for_booking(self, booking: Booking) -> Refusal? {
+  Booking { id, legs } = booking
+  if legs.is_empty() or names_a_month_twice(legs) { return :bad_booking }
+  if legs.any(leg => not is_valid_month(leg.month)) { return :bad_month }
+  if @has_used(id) {
+    return if @stands_for(id, legs) { none } else { :deal_id_reused }
+  }
+
+  if legs.any(leg => @is_too_large(leg)) { return :position_too_large }
+  none
+}
+
+spec fn Keeper.has_used(self, id: DealId) -> Bool { @deals.has(id) or @bookings.has(id) }
+
+// What a deal or a booking that was taken has in one month.
+spec fn Keeper.leg(self, id: DealId, month: Month) -> Leg? {
+  if @deals.get(id) is some(deal) { return leg_of(deal, month) }
+  legs = try @bookings.get(id)
+  legs.get(month)
+}
+
+// Whether an id stands for just these legs, in any order.
+spec fn Keeper.stands_for(self, id: DealId, legs: [Leg]) -> Bool {
+  every month: Month { @leg(id, month) == leg_in(legs, month) }
+}
+
+// Whether a leg would take its month past 10^12 tonnes or 10^18 contracts.
+spec fn Keeper.is_too_large(self, leg: Leg) -> Bool {
+  most = 1_000_000_000_000_000_000
+  grams = (@books.get(leg.month)?.physical.units else 0) + leg.tonnes.units
+  hedged = (@books.get(leg.month)?.hedged else 0) + leg.contracts
+  booked = (@books.get(leg.month)?.booked else 0) + leg.contracts
+  not (-most <= grams <= most and -most <= hedged <= most and -most <= booked <= most)
 }
 
 // Returns a sentence for a log or an alert.

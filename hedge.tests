@@ -12,6 +12,14 @@ fn deal(id: Int, tonnes: Tonnes, month: Month = may) -> Event {
   :deal(Deal { id: DealId(id), month, tonnes })
 }
 
+// Each leg is a month, its tonnes and its contracts.
+fn booking(id: Int, legs: [(Month, Tonnes, Int)]) -> Event {
+  :booking(Booking {
+    id: DealId(id),
+    legs: legs.map(((month, tonnes, contracts)) => Leg { month, tonnes, contracts }),
+  })
+}
+
 fn limits(
   sell_price: Price? = 1050,
   buy_price: Price? = 1040,
@@ -381,10 +389,15 @@ test "a fill that would take the hedge past 10^18 contracts is refused" {
 
 fn desk_limits(sell_price: Price = 1050) -> Event { limits(sell_price, max_working: 50) }
 
+fn keeper_with_desk_limits() -> Keeper {
+  var keeper = new_keeper()
+  for month in [may, july] { keeper.takes(limits(max_working: 50, month: month)) }
+  keeper
+}
+
 // Returns a keeper that has 1,000 t, and whose order 1 to sell 10 has had no answer.
 fn keeper_placing_ten() -> Keeper {
-  var keeper = new_keeper()
-  keeper.takes(desk_limits())
+  var keeper = keeper_with_desk_limits()
   expect keeper.handle(deal(1, 1000)) == [place(1, :sell, 10, 1050)]
   keeper
 }
@@ -544,7 +557,7 @@ test "busted contracts are ordered again, once, however late or often they're re
     keeper.ignores(late)
   }
 
-  expect keeper.status(may) is Status { hedged: -6, is_paused: false, .. }
+  expect keeper.status(may) is Status { hedged: -6, booked: 0, is_paused: false, .. }
   for impossible in [busted(1, 3, 4), busted(1, 11, 4), busted(1, 10, -1)] {
     keeper.refuses(impossible, :impossible_fill)
   }
@@ -600,6 +613,76 @@ test "a bust is judged on the hedge after the whole report" {
   keeper.refuses(busted(1, 5, 4), :position_too_large)
   keeper.takes(busted(1, 5, 5))
   expect keeper.status(may).hedged == -most
+}
+
+test "an opening position is booked before there are limits, and shares its id with deals" {
+  var keeper = new_keeper()
+  opening = booking(1, [(may, 1250, -10)])
+  keeper.takes(opening)
+  expect keeper.status(may) is Status { target: -12, hedged: -10, booked: -10, .. }
+  expect keeper.status(may).physical == 1250 and keeper.status(may).carried == 50
+  expect keeper.handle(desk_limits()) == [place(1, :sell, 2, 1050)]
+  keeper.ignores(opening)
+  keeper.refuses(deal(1, 1250), :deal_id_reused)
+
+  expect keeper.handle(deal(2, 50)) == [place(2, :sell, 1, 1050)]
+  keeper.ignores(booking(2, [(may, 50, 0)]))
+  expect keeper.status(may).physical == 1300
+}
+
+test "an exchange of futures only trades what the buyer didn't hand over" {
+  var keeper = keeper_placing_ten()
+  keeper.takes(report(1, :filled(10)))
+  keeper.takes(booking(2, [(may, -600, 6)]))
+  expect keeper.status(may) is Status { target: -4, hedged: -4, booked: 6, .. }
+  expect keeper.handle(booking(3, [(may, -400, 5)])) == [place(2, :sell, 1, 1050)]
+  expect keeper.status(may) is Status { hedged: 1, booked: 11, .. }
+}
+
+test "a manual trade that crosses with a fill is traded back" {
+  var keeper = keeper_placing_ten()
+  keeper.takes(accepted(1))
+  expect keeper.handle(booking(2, [(may, 0, -4)])) == [amend(1, 1, 6, 1050)]
+  expect keeper.status(may).selling == 10
+  expect keeper.handle(report(1, :filled(10))) == [place(2, :buy, 4, 1040)]
+  expect keeper.status(may).hedged == -14
+}
+
+test "a roll moves both months at once" {
+  var keeper = keeper_with_desk_limits()
+  expect keeper.handle(deal(1, 1050)) == [place(1, :sell, 10, 1050)]
+  keeper.takes(accepted(1, 0, 6))
+  expect keeper.handle(booking(2, [(july, 1050, -6), (may, -1050, 6)]))
+    == [cancel(1, 1, 10), place(2, :sell, 4, 1050, july)]
+  expect keeper.status(may).physical == 0 and keeper.status(july).carried == 50
+  expect keeper.status(may) is Status { hedged: 0, selling: 4, .. }
+  expect keeper.status(july) is Status { target: -10, hedged: -6, .. }
+  keeper.ignores(booking(2, [(may, -1050, 6), (july, 1050, -6)]))
+  expect keeper.handle(report(1, :canceled(7))) == [place(3, :buy, 1, 1040)]
+}
+
+test "a booking is refused whole, and doesn't use up its id" {
+  var keeper = keeper_with_desk_limits()
+  keeper.refuses(booking(1, []), :bad_booking)
+  keeper.refuses(booking(1, [(may, 500, 0), (may, 0, -5)]), :bad_booking)
+  keeper.refuses(booking(1, [(may, 500, 0), (Month(202713), 0, 1)]), :bad_month)
+  keeper.refuses(
+    booking(1, [(may, 500, 0), (july, 0, 1_000_000_000_000_000_001)]),
+    :position_too_large,
+  )
+  for month in [may, july] { expect keeper.status(month) == new_keeper().status(month) }
+  expect keeper.handle(booking(1, [(july, 200, 0), (may, 500, 0)]))
+    == [place(1, :sell, 5, 1050), place(2, :sell, 2, 1050, july)]
+}
+
+test "neither a bust nor a booking ends a pause" {
+  var keeper = keeper_placing_ten()
+  keeper.takes(report(1, :canceled(4)))
+  keeper.takes(busted(1, 4, 4))
+  expect keeper.status(may) is Status { hedged: 0, is_paused: true, .. }
+  keeper.takes(booking(2, [(may, 0, -3)]))
+  expect keeper.status(may).is_paused
+  expect keeper.handle(desk_limits()) == [place(2, :sell, 7, 1050)]
 }
 
 // The tests from here on run once for each side. A deal is given as the contracts that it adds to

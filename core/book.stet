@@ -5,7 +5,7 @@ must only panic explicitly
 part proofs/book
 
 import ./messages {
-  Action, Instruction, Limits, Month, OrderId, Outcome, Price, Refusal, Side, Status,
+  Action, Instruction, Leg, Limits, Month, OrderId, Outcome, Price, Refusal, Side, Status,
 }
 import ./order { Contracts, Order, max_contracts }
 import ./rules {
@@ -22,6 +22,8 @@ pub type Book {
   pub readonly limits: Limits,
   pub readonly physical: NetTonnes = 0,
   pub readonly hedged: NetContracts = 0,
+  // The part of `hedged` that was traded elsewhere.
+  pub readonly booked: NetContracts = 0,
   pub readonly is_paused: Bool = false,
   // The orders that might still fill, oldest first.
   pub readonly live: Map<OrderId, Order> = Map(),
@@ -33,7 +35,7 @@ pub type Book {
   pub readonly last_id: OrderId = OrderId(0),
 }
   // **Each fill counts once.**
-  claim @hedged == traded_by(@live) + traded_by(@closed)
+  claim @hedged == @booked + traded_by(@live) + traded_by(@closed)
   claim every id, order in @live {
     order.filled < order.quantity and id <= @last_id and not @closed.has(id)
   }
@@ -63,6 +65,20 @@ pub fn Book.new(month: Month, contract_size: ContractSize) -> Book {
 }
 
 pub fn Book.set_physical(edit self, physical: NetTonnes) { @physical = physical }
+
+pub fn Book.has_room_for(self, leg: Leg) -> Bool {
+  tonnage.add(@physical, leg.tonnes) is not none
+    and tonnage.add_contracts(@hedged, leg.contracts) is not none
+    and tonnage.add_contracts(@booked, leg.contracts) is not none
+}
+
+pub fn Book.add_leg(edit self, leg: Leg) {
+  require @has_room_for(leg)
+
+  @physical += leg.tonnes
+  @hedged += leg.contracts
+  @booked += leg.contracts
+}
 
 pub fn Book.set_limits(edit self, limits: Limits) {
   claim same_contracts(old @live, @live) and not @is_paused
@@ -227,6 +243,7 @@ pub fn Book.status(self) -> Status {
     selling: @outstanding(:sell),
     buying: @outstanding(:buy),
     is_paused: @is_paused,
+    booked: @booked,
   }
 }
 

@@ -8,11 +8,19 @@ import ./tonnage { Tonnes }
 // A delivery month as FIX writes it, so May 2027 is 202705.
 pub type Month = distinct Int
 
-// The gateway's number for a deal, which no other deal in any month may have.
+// The gateway's number for a deal or a booking, which no other in any month may have.
 pub type DealId = distinct Int
 
 // A purchase of beans, or a sale if `tonnes` is negative. `month` is the contract that hedges it.
 pub data Deal { id: DealId, month: Month, tonnes: Tonnes }
+
+// One month's part of a booking: tonnes as in a deal, and contracts that were traded elsewhere,
+// which are negative if they were sold. Either may be 0.
+pub data Leg { month: Month, tonnes: Tonnes, contracts: Int }
+
+// Beans and futures that change hands together, as in an opening position, an exchange of futures
+// or a roll. A deal is the same as a booking of one leg with no contracts.
+pub data Booking { id: DealId, legs: List<Leg> }
 
 pub type Side = buy | sell
 
@@ -61,7 +69,7 @@ pub data Report { order: OrderId, outcome: Outcome }
 // How an order's latest request stands.
 pub type Stage = placing | working | amending(Terms) | amend_rejected | canceling | cancel_rejected
 
-pub type Event = deal(Deal) | limits(Limits) | report(Report)
+pub type Event = deal(Deal) | limits(Limits) | report(Report) | booking(Booking)
 
 pub type Action = place | amend | cancel
 
@@ -89,6 +97,7 @@ pub type Refusal =
   | impossible_fill
   | already_accepted
   | conflicting_answer
+  | bad_booking
 
 Refusal is Shown {
   fn text(self) -> Text {
@@ -103,6 +112,7 @@ Refusal is Shown {
       :impossible_fill => "the total filled is negative, or more than the order was placed for"
       :already_accepted => "the order was accepted, so it counts as open until it's canceled"
       :conflicting_answer => "the exchange has already given that request the opposite answer"
+      :bad_booking => "a booking has to have a leg, and can't name a month twice"
     }
   }
 }
@@ -115,7 +125,7 @@ pub data Status {
   carried: Tonnes,
   // The futures position that would offset the rest. It's negative when it's short.
   target: Int,
-  // The futures position that has filled, less what was busted.
+  // The futures position that's held: what was booked and what has filled, less what was busted.
   hedged: Int,
   // Contracts that might still be sold, including those whose cancellation isn't confirmed.
   selling: Int,
@@ -123,6 +133,8 @@ pub data Status {
   buying: Int,
   // The exchange rejected or dropped an order, so no more are placed until limits are sent again.
   is_paused: Bool,
+  // The part of `hedged` that came from bookings.
+  booked: Int,
 }
 
 // An order that might still fill, with the terms that the exchange last accepted. Until it has

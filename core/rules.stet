@@ -2,7 +2,8 @@
 
 import ./book { Book }
 import ./messages {
-  Deal, DealId, Event, Instruction, Limits, Month, OrderId, Outcome, Price, Side, Stage,
+  Booking, Deal, DealId, Event, Instruction, Leg, Limits, Month, OrderId, Outcome, Price, Side,
+  Stage,
 }
 import ./order { Order }
 
@@ -34,9 +35,37 @@ pub spec fn traded_by(orders: Map<OrderId, Order>) -> Int {
   })
 }
 
-// What a month's deals add up to.
-pub spec fn grams_in(deals: Map<DealId, Deal>, month: Month) -> Int {
+// The tonnage that a month's deals and bookings add up to.
+pub spec fn grams_in(
+  deals: Map<DealId, Deal>,
+  bookings: Map<DealId, Map<Month, Leg>>,
+  month: Month,
+) -> Int {
   deals.values().sum(deal => if deal.month == month { deal.tonnes.units } else { 0 })
+    + bookings.values().sum(legs => if legs.get(month) is some(leg) { leg.tonnes.units } else { 0 })
+}
+
+pub spec fn names_a_month_twice(legs: [Leg]) -> Bool {
+  any j in 0..legs.size {
+    any i in 0..j { legs[i].month == legs[j].month }
+  }
+}
+
+pub spec fn leg_in(legs: [Leg], month: Month) -> Leg? {
+  legs.first_where(leg => leg.month == month)
+}
+
+// A deal is the same as a booking of one leg with no contracts.
+pub spec fn leg_of(deal: Deal, month: Month) -> Leg? {
+  if deal.month == month { Leg { month, tonnes: deal.tonnes, contracts: 0 } } else { none }
+}
+
+// The deal that an event is, or is the same as.
+pub spec fn deal_in(event: Event) -> Deal? {
+  if event is :deal(deal) { return deal }
+  :booking(Booking { id, legs }) = event else return none
+  if legs.size != 1 or legs[0].contracts != 0 { return none }
+  Deal { id, month: legs[0].month, tonnes: legs[0].tonnes }
 }
 
 // **No overshoot.** The hedge wouldn't pass its target if everything on this side filled, and

@@ -21,6 +21,11 @@ pub fn add(physical: NetTonnes, tonnes: Tonnes) -> NetTonnes? {
   NetTonnes.of(try physical.checked_add(tonnes))
 }
 
+// The same for contracts.
+pub fn add_contracts(position: NetContracts, contracts: Int) -> NetContracts? {
+  NetContracts.of(try position.checked_add(contracts))
+}
+
 // `physical` is positive when the exporter has bought more than it has sold.
 pub fn cover(physical: NetTonnes, contract_size: ContractSize) -> Cover {
   // **No tonnage is lost.**

@@ -4,8 +4,8 @@
 import random
 
 import /core/messages {
-  Acceptance, Deal, DealId, Event, Instruction, Limits, Month, OrderId, Outcome, Price, Report,
-  Side,
+  Acceptance, Booking, Deal, DealId, Event, Instruction, Leg, Limits, Month, OrderId, Outcome,
+  Price, Report, Side,
 }
 import /core/tonnage { Tonnes }
 import /hedge { Keeper }
@@ -322,6 +322,10 @@ fn mirrored(event: Event) -> Event {
     :limits(limits) =>
       :limits(Limits { ..limits, sell_price: limits.buy_price, buy_price: limits.sell_price })
     :report(_) => event
+    :booking(booking) => {
+      legs = booking.legs.map(leg => Leg { ..leg, tonnes: -leg.tonnes, contracts: -leg.contracts })
+      :booking(Booking { ..booking, legs })
+    }
   }
 }
 
