@@ -685,6 +685,90 @@ test "neither a bust nor a booking ends a pause" {
   expect keeper.handle(desk_limits()) == [place(2, :sell, 7, 1050)]
 }
 
+test "a booking gets the first reason that applies to any of its legs" {
+  var keeper = keeper_placing_ten()
+  too_large: (Month, Tonnes, Int) = (may, 0, Int.max_value())
+  no_month: (Month, Tonnes, Int) = (Month(0), 0, 0)
+  keeper.refuses(booking(1, []), :bad_booking)
+  keeper.refuses(booking(1, [no_month, too_large, no_month]), :bad_booking)
+  keeper.refuses(booking(1, each([too_large, no_month], [no_month, too_large])), :bad_month)
+  keeper.refuses(booking(1, [no_month]), :bad_month)
+  keeper.refuses(booking(1, [too_large]), :deal_id_reused)
+  keeper.refuses(booking(2, [too_large]), :position_too_large)
+}
+
+test "an id stands for just its legs, even those that are empty" {
+  var keeper = new_keeper()
+  keeper.takes(booking(1, [(may, 50, 0)]))
+  keeper.takes(booking(2, [(may, 50, 0), (july, 0, 0)]))
+  keeper.ignores(deal(1, 50))
+  others = [
+    deal(1, 51),
+    booking(1, [(may, 50, 1)]),
+    booking(1, [(may, 50, 0), (july, 0, 0)]),
+    deal(2, 50),
+    booking(2, [(may, 50, 0)]),
+    booking(2, [(may, 0, 0), (july, 50, 0)]),
+    booking(2, [(may, 50, 0), (july, 0, 1)]),
+    booking(2, [(may, 50, 0), (july, 0, 0), (Month(202709), 0, 0)]),
+  ]
+  for other in others { keeper.refuses(other, :deal_id_reused) }
+}
+
+test "a booking's instructions come lowest order number first, across its months" {
+  var keeper = keeper_with_desk_limits()
+  september = Month(202709)
+  keeper.takes(limits(month: september))
+  for at, month in [july, september, july] {
+    _ = keeper.handle(deal(at, 500, month))
+    keeper.takes(accepted(at + 1))
+  }
+
+  sent = keeper.handle(booking(3, [(september, -200, 0), (july, 0, -10), (may, 0, 3)]))
+  expect sent.map(request => (Int(request.order), request.action, request.month))
+    == [(1, :cancel, july), (2, :amend, september), (3, :cancel, july), (4, :place, may)]
+}
+
+test "booked contracts don't use up the cap, and an excess is traded back within it" {
+  var keeper = keeper_with_desk_limits()
+  expect keeper.handle(booking(1, [(may, 10_000, -40), (july, 0, -70)]))
+    == [place(1, :sell, 50, 1050), place(2, :buy, 50, 1040, july)]
+}
+
+test "tonnage, the hedge and the booked contracts each keep to their limits" {
+  most = 1_000_000_000_000_000_000
+  sign = each(1, -1)
+  var keeper = Keeper.new(0.000001)
+  full = booking(1, [(may, 0, sign * most), (july, Tonnes.units(sign * most), 0)])
+  keeper.takes(full)
+  keeper.ignores(full)
+  keeper.refuses(booking(2, [(may, 1, 0), (july, Tonnes.units(sign), 0)]), :position_too_large)
+  for contracts in [Int.max_value(), Int.min_value()] {
+    keeper.refuses(booking(2, [(may, 0, contracts)]), :position_too_large)
+  }
+
+  // Trading the contracts back makes room in the hedge, but not in what's booked.
+  _ = keeper.handle(limits(max_working: 10))
+  _ = keeper.handle(report(1, :filled(10)))
+  keeper.refuses(booking(2, [(may, 0, sign)]), :position_too_large)
+  keeper.refuses(booking(2, [(may, 0, -2 * sign * most)]), :position_too_large)
+
+  _ = keeper.handle(booking(2, [(may, 0, -sign * (2 * most - 10))]))
+  expect keeper.status(may).hedged == -sign * most
+}
+
+test "a bust that would take the hedge past 10^18 contracts is refused" {
+  most = 1_000_000_000_000_000_000
+  var keeper = keeper_placing_ten()
+  keeper.takes(report(1, :filled(10)))
+  expect keeper.handle(deal(2, -400)) == [place(2, :buy, 4, 1040)]
+  keeper.takes(report(2, :filled(4)))
+  _ = keeper.handle(booking(3, [(may, 0, most)]))
+  keeper.refuses(busted(1, 10, 7), :position_too_large)
+  keeper.takes(busted(1, 10, 6))
+  expect keeper.status(may).hedged == most
+}
+
 // The tests from here on run once for each side. A deal is given as the contracts that it adds to
 // that side's target, so 10 is a purchase of 1,000 t when selling, and a sale of it when buying.
 type Desk { side: Side, keeper: Keeper, deals: Int = 0 }
