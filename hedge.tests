@@ -839,17 +839,29 @@ test "the newest order is still withdrawn first after an older one has filled" {
 // Any event about the first few orders, whether or not an honest exchange could send it.
 fn wild_event(edit rng: random.Rng) -> Event {
   order = rng.between(1, 6)
-  match rng.below(12) {
+  match rng.below(14) {
     0..=2 => deal(rng.below(40), Tonnes.units(rng.between(-900_000_000, 900_000_000)))
     3..=4 => limits(Price.units(rng.between(1, 2)), Price.units(rng.between(1, 2)), rng.below(20))
     5..=7 => accepted(order, rng.below(3), rng.below(2))
     8..=9 => report(order, :rejected(rng.below(3)))
     10 => report(order, :filled(rng.below(4)))
-    else => report(order, :canceled(rng.below(4)))
+    11 => report(order, :canceled(rng.below(4)))
+    12 => busted(order, rng.below(4), rng.between(-1, 3))
+    else => {
+      legs = List.filled_by(
+        rng.below(3),
+        _ => (
+          if rng.chance(0.5) { may } else { july },
+          Tonnes.units(rng.between(-3, 3) * 150_000_000),
+          rng.between(-3, 3),
+        ),
+      )
+      booking(rng.below(40), legs)
+    }
   }
 }
 
-test "an old deal or report does nothing if it comes again, even when reports conflict" (
+test "an old deal, booking or report does nothing if it comes again, even when reports conflict" (
   seed: u64,
 ) {
   var rng = random.new(seed), keeper = keeper_with_limits(), heard = List<Event>()

@@ -4,7 +4,7 @@
 import random
 
 import /core/messages {
-  Acceptance, Booking, Deal, DealId, Event, Instruction, Leg, Limits, Month, OrderId, Outcome,
+  Acceptance, Booking, Bust, Deal, DealId, Event, Instruction, Leg, Limits, Month, OrderId, Outcome,
   Price, Report, Side,
 }
 import /core/tonnage { Tonnes }
@@ -20,10 +20,13 @@ data TrueOrder {
   quantity: Int,
   price: Price,
   filled: Int = 0,
+  // The part of `filled` that has been annulled.
+  busted: Int = 0,
   has_arrived: Bool = false,
   is_dead: Bool = false,
-  // The highest total that the keeper has been told of.
+  // The highest totals that the keeper has been told of.
   reported: Int = 0,
+  reported_busted: Int = 0,
 }
 
 fn TrueOrder.left(self) -> Int {
@@ -38,6 +41,7 @@ type Market {
   rng: random.Rng,
   keeper: Keeper,
   deals: List<Deal> = [],
+  bookings: List<Booking> = [],
   limits: Map<Month, Limits> = Map(),
   orders: Map<OrderId, TrueOrder> = Map(),
   requests: Deque<Instruction> = Deque(),
@@ -47,9 +51,16 @@ type Market {
 
 fn new_keeper() -> Keeper { Keeper.new(Tonnes.units(contract_grams)) }
 
+fn Market.legs(self, month: Month) -> List<Leg> {
+  @bookings.flat_map(booking => booking.legs).filter(leg => leg.month == month)
+}
+
 fn Market.grams(self, month: Month) -> Int {
   @deals.filter(deal => deal.month == month).sum(deal => deal.tonnes.units)
+    + @legs(month).sum(leg => leg.tonnes.units)
 }
+
+fn Market.booked(self, month: Month) -> Int { @legs(month).sum(leg => leg.contracts) }
 
 fn Market.target(self, month: Month) -> Int { -(@grams(month) / contract_grams) }
 
@@ -57,8 +68,10 @@ fn Market.total(self, month: Month, of: fn(TrueOrder) -> Int) -> Int {
   @orders.values().filter(order => order.month == month).sum(order => of(order))
 }
 
+// What's really held, but for busts that the keeper hasn't heard of, since nothing warns it of
+// those. Whenever the exchange is quiet, there are none.
 fn Market.position(self, month: Month) -> Int {
-  @total(month, order => order.sign() * order.filled)
+  @booked(month) + @total(month, order => order.sign() * (order.filled - order.reported_busted))
 }
 
 fn Market.might_fill(self, month: Month, side: Side) -> Int {
@@ -79,6 +92,8 @@ fn Market.allowed(self, month: Month, side: Side) -> Int {
 fn Market.tell(edit self, event: Event) {
   instructions = @keeper.handle(event)
   @journal.push((event, copy instructions))
+  expect instructions.map(sent => sent.order).is_sorted()
+  expect instructions.filter(sent => sent.action is :place).map(sent => sent.month).is_sorted()
   for instruction in instructions {
     @check(instruction)
     @requests.push_back(instruction)
@@ -88,7 +103,10 @@ fn Market.tell(edit self, event: Event) {
     status = @keeper.status(month)
     expect status.target == @target(month)
     expect status.carried.units == @grams(month) % contract_grams
-    expect status.hedged == @total(month, order => order.sign() * order.reported)
+    expect status.booked == @booked(month)
+    expect status.hedged
+      == @booked(month)
+        + @total(month, order => order.sign() * (order.reported - order.reported_busted))
     expect status.selling >= @might_fill(month, :sell) and status.buying >= @might_fill(month, :buy)
     expect status.hedged - status.selling <= @position(month) <= status.hedged + status.buying
     expect @might_fill(month, :sell) == 0 or @might_fill(month, :buy) == 0
@@ -166,6 +184,13 @@ fn Market.expire_one(edit self) {
   @send(id, :canceled(@orders[id].filled))
 }
 
+// The exchange annuls some of any order's fills, even if that order has ended.
+fn Market.bust_some(edit self) {
+  id = @rng.choice(@orders.filter((_, order) => order.busted < order.filled).keys()) else return
+  @orders[id].busted = @rng.between(@orders[id].busted + 1, @orders[id].filled)
+  @send(id, :busted(Bust { total_filled: @orders[id].filled, total_busted: @orders[id].busted }))
+}
+
 // The gateway asks how much of an order has filled, even if that order hasn't arrived yet.
 fn Market.ask_about_one(edit self) {
   listed = @rng.choice(@keeper.open_orders()) else return
@@ -184,6 +209,11 @@ fn Market.deliver_one(edit self) {
   }
 
   @orders[report.order].reported = max(@orders[report.order].reported, total)
+  if report.outcome is :busted(bust) {
+    edit order = @orders[report.order]
+    order.reported_busted = max(order.reported_busted, bust.total_busted)
+  }
+
   @tell(:report(report))
 }
 
@@ -198,11 +228,32 @@ fn Market.set_limits(edit self, limits: Limits) {
   @tell(:limits(limits))
 }
 
+fn Market.next_id(self) -> DealId { DealId(@deals.size + @bookings.size) }
+
+fn Market.pick_tonnes(edit self) -> Tonnes {
+  Tonnes.units(@rng.between(-10 * contract_grams, 10 * contract_grams))
+}
+
+fn Market.book_some(edit self) {
+  var legs = List<Leg>()
+  for month in months {
+    tonnes = if @rng.chance(0.3) { 0 } else { @pick_tonnes() }
+    contracts = if @rng.chance(0.3) { 0 } else { @rng.between(-10, 10) }
+    legs.push(Leg { month, tonnes, contracts })
+  }
+
+  @rng.shuffle(edit legs)
+  legs.truncate(@rng.between(1, legs.size))
+  booking = Booking { id: @next_id(), legs }
+  @bookings.push(booking)
+  @tell(:booking(booking))
+}
+
 fn Market.step(edit self) {
-  match @rng.below(42) {
+  match @rng.below(47) {
     0..=4 => {
-      tonnes = Tonnes.units(@rng.between(-10 * contract_grams, 10 * contract_grams))
-      deal = Deal { id: DealId(@deals.size), month: @pick_month(), tonnes }
+      tonnes = @pick_tonnes()
+      deal = Deal { id: @next_id(), month: @pick_month(), tonnes }
       @deals.push(deal)
       @tell(:deal(deal))
     }
@@ -217,6 +268,11 @@ fn Market.step(edit self) {
     10..=14 => @fill_some()
     15..=24 => @answer(@rng.chance(0.15))
     25..=26 => @ask_about_one()
+    27..=28 => @book_some()
+    29 => if @rng.choice(@bookings) is some(booking) {
+      @tell(:booking(Booking { ..booking, legs: booking.legs.reversed() }))
+    }
+    30 => @bust_some()
     else => @deliver_one()
   }
 }
@@ -261,7 +317,7 @@ test "every rule holds while messages cross, and the hedge ends on target" (seed
   for month in months { expect market.position(month) == market.target(month) }
 }
 
-test "replaying the events rebuilds the keeper, and repeating a deal or a report does nothing" (
+test "replaying the events rebuilds the keeper, and repeating any but limits does nothing" (
   seed: u64,
 ) {
   market = busy_market(seed)
@@ -276,6 +332,7 @@ test "replaying the events rebuilds the keeper, and repeating a deal or a report
 
 // Once every message has been dealt with, the keeper knows just what's resting on the exchange.
 fn Market.check_when_quiet(self) {
+  expect @orders.all((_, order) => order.reported_busted == order.busted)
   open = @keeper.open_orders()
   resting = @orders.filter((_, order) => order.left() > 0)
   expect open.map(listed => listed.order) == resting.keys()
