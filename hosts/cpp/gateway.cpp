@@ -70,4 +70,9 @@ int main() {
   } catch (const hedge::Refused& refused) {
     std::printf("A report that order 3 has filled 4 is refused: %s\n", refused.what());
   }
+
+  step("The exchange busts 2 of order 1's fills", keeper.busted(1, 11, 2));
+  step("Order 4 has filled 2", keeper.filled(4, 2));
+  step("The exporter sells 1,100 t, and the buyer hands over 8 contracts",
+       keeper.booking(4, {{.month = may, .tonnes = -1100 * tonne, .contracts = 8}}));
 }

@@ -30,3 +30,10 @@ Traders raise their bid
 Order 3 has filled 3
      target -8, hedged -8, selling 0, buying 0, carrying 11.378312 t
 A report that order 3 has filled 4 is refused: the total filled is negative, or more than the order was placed for
+The exchange busts 2 of order 1's fills
+  -> place 4.0: sell 2 of 202705 at 1050.00
+     target -8, hedged -6, selling 2, buying 0, carrying 11.378312 t
+Order 4 has filled 2
+     target -8, hedged -8, selling 0, buying 0, carrying 11.378312 t
+The exporter sells 1,100 t, and the buyer hands over 8 contracts
+     target 0, hedged 0, selling 0, buying 0, carrying 0.000000 t

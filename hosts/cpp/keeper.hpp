@@ -71,11 +71,18 @@ class Keeper {
     return handle({.kind = hedge_Event_deal, .deal = deal});
   }
 
+  // With a capacity of 0, the library reads the legs in place, and copies what it keeps.
+  [[nodiscard]] Instructions booking(int64_t id, std::vector<hedge_Leg> legs) {
+    hedge_LegList lent{.data = legs.data(), .size = legs.size(), .capacity = 0};
+    return handle({.kind = hedge_Event_booking, .booking = {.id = id, .legs = lent}});
+  }
+
   [[nodiscard]] Instructions limits(hedge_Limits limits) {
     return handle({.kind = hedge_Event_limits, .limits = limits});
   }
 
-  // Each `total` is all that the order has filled so far (CumQty in FIX).
+  // Each `total` is all that the order has filled so far (CumQty in FIX), including any
+  // contracts that were busted.
   [[nodiscard]] Instructions accepted(int64_t order, int64_t revision, int64_t total) {
     return report(order, {.kind = hedge_Outcome_accepted, .accepted = {revision, total}});
   }
@@ -90,6 +97,11 @@ class Keeper {
 
   [[nodiscard]] Instructions canceled(int64_t order, int64_t total) {
     return report(order, {.kind = hedge_Outcome_canceled, .canceled = total});
+  }
+
+  // `busted` is a running total too: all of the order's fills that have been annulled so far.
+  [[nodiscard]] Instructions busted(int64_t order, int64_t total, int64_t busted) {
+    return report(order, {.kind = hedge_Outcome_busted, .busted = {total, busted}});
   }
 
   [[nodiscard]] Instructions handle(const hedge_Event& event) {

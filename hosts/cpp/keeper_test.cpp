@@ -9,6 +9,7 @@ using hedge::Keeper;
 using hedge::tonne;
 
 constexpr int64_t may = 202705;
+constexpr int64_t july = 202707;
 constexpr int64_t price = 1050 * hedge::price_unit;
 constexpr hedge_Limits sell_only{may, hedge::at(price), hedge::no_price, 1000};
 
@@ -92,6 +93,56 @@ void a_conflicting_answer_is_refused() {
   CHECK(keeper.status(may).selling == 6);
 }
 
+// These are the examples in README.md.
+void futures_that_were_traded_elsewhere_are_booked() {
+  Keeper keeper(136'077'711);
+  for (int64_t month : {may, july}) {
+    CHECK(keeper.limits({month, hedge::at(price), hedge::at(price), 1000}).empty());
+  }
+
+  CHECK(keeper.booking(1, {{.month = may, .tonnes = 90'000 * tonne, .contracts = -661}}).empty());
+  CHECK(keeper.booking(2, {{.month = may, .tonnes = -60'000 * tonne, .contracts = 441}}).empty());
+  CHECK(keeper.status(may).hedged == -220 && keeper.status(may).booked == -220);
+  CHECK(keeper.booking(3, {{may, -30'000 * tonne, 220}, {july, 30'000 * tonne, -220}}).empty());
+  CHECK(keeper.status(may).hedged == 0 && keeper.status(july).hedged == -220);
+}
+
+void a_booking_is_taken_once_or_refused_whole() {
+  Keeper keeper(100 * tonne);
+  CHECK(keeper.limits(sell_only).empty());
+  hedge_Leg beans{may, 500 * tonne, -2};
+  CHECK(is_refused(hedge_Refusal_bad_booking, [&] { return keeper.booking(1, {}); }));
+  CHECK(is_refused(hedge_Refusal_bad_booking, [&] { return keeper.booking(1, {beans, beans}); }));
+  CHECK(is_refused(hedge_Refusal_position_too_large,
+                   [&] { return keeper.booking(1, {beans, {july, INT64_MIN, INT64_MIN}}); }));
+  CHECK(keeper.status(may).physical == 0 && keeper.status(may).booked == 0);
+
+  hedge::Instructions sent = keeper.booking(1, {beans, {july, 0, 1}});
+  CHECK(sent.size() == 1 && sent[0].side == hedge_Side_sell && sent[0].quantity == 3);
+
+  // The first call's legs have been freed by now, so this reads the keeper's own copy.
+  CHECK(keeper.booking(1, {{july, 0, 1}, beans}).empty() && keeper.status(july).booked == 1);
+  CHECK(is_refused(hedge_Refusal_deal_id_reused, [&] { return keeper.booking(1, {beans}); }));
+}
+
+void busted_contracts_are_ordered_again() {
+  Keeper keeper(100 * tonne);
+  CHECK(keeper.limits(sell_only).empty());
+  CHECK(keeper.deal({1, may, 1000 * tonne}).size() == 1 && keeper.filled(1, 10).empty());
+  hedge::Instructions sent = keeper.busted(1, 10, 4);
+  CHECK(sent.size() == 1 && sent[0].order == 2 && sent[0].quantity == 4);
+  CHECK(is_refused(hedge_Refusal_impossible_fill, [&] { return keeper.busted(1, 3, 4); }));
+  CHECK(keeper.busted(1, 10, 4).empty() && keeper.status(may).hedged == -6);
+}
+
+// A gateway may have saved or logged these numbers.
+static_assert(hedge_Refusal_bad_contract_size == 0 && hedge_Refusal_bad_month == 1 &&
+              hedge_Refusal_bad_limits == 2 && hedge_Refusal_deal_id_reused == 3 &&
+              hedge_Refusal_position_too_large == 4 && hedge_Refusal_unknown_order == 5 &&
+              hedge_Refusal_unknown_revision == 6 && hedge_Refusal_impossible_fill == 7 &&
+              hedge_Refusal_already_accepted == 8 && hedge_Refusal_conflicting_answer == 9 &&
+              hedge_Refusal_bad_booking == 10);
+
 template <typename Number>
 constexpr bool is_taken_as_price = requires(Number number) { hedge::at(number); };
 
@@ -125,6 +176,9 @@ int main() {
   a_side_with_no_price_is_not_traded();
   a_rejection_after_an_acceptance_is_refused();
   a_conflicting_answer_is_refused();
+  futures_that_were_traded_elsewhere_are_booked();
+  a_booking_is_taken_once_or_refused_whole();
+  busted_contracts_are_ordered_again();
   a_fraction_is_not_taken_as_a_price_or_a_size();
   bad_input_is_refused_without_a_crash();
 }

@@ -1,6 +1,7 @@
 // Runs far more through the built library than a desk would see in a year, and prints the times.
 #include <chrono>
 #include <cstdio>
+#include <vector>
 
 #include "check.hpp"
 #include "keeper.hpp"
@@ -67,6 +68,40 @@ void one_order_has_a_million_requests() {
   }
 }
 
+void a_million_rolls_are_booked() {
+  constexpr int64_t rolls = 1'000'000;
+  constexpr int64_t july = 202707;
+  Keeper keeper(contract);
+  CHECK(keeper.limits(limits).empty());
+  for (int64_t id = 1; id <= rolls; id++) {
+    CHECK(keeper.booking(id, {{july, contract, -1}, {may, -contract, 1}}).empty());
+  }
+
+  CHECK(keeper.booking(1, {{may, -contract, 1}, {july, contract, -1}}).empty());
+  CHECK(keeper.status(may).booked == rolls && keeper.status(july).hedged == -rolls);
+}
+
+// This is the largest booking that can be taken. Then each of its orders fills and is busted.
+void one_booking_names_every_month() {
+  Keeper keeper(contract);
+  std::vector<hedge_Leg> legs;
+  for (int64_t year = 9999; year >= 1000; year--) {
+    for (int64_t month = year * 100 + 12; month > year * 100; month--) {
+      CHECK(keeper.limits({month, hedge::at(1050), hedge::no_price, 1}).empty());
+      legs.push_back({month, 3 * contract, -2});
+    }
+  }
+
+  hedge::Instructions sent = keeper.booking(1, legs);
+  CHECK(sent.size() == legs.size() && keeper.booking(1, legs).empty());
+  int64_t order = 0;
+  for (auto leg = legs.rbegin(); leg != legs.rend(); leg++) {
+    CHECK(sent[order].order == order + 1 && sent[order].month == leg->month);
+    order++;
+    CHECK(keeper.filled(order, 1).empty() && keeper.busted(order, 1, 1).size() == 1);
+  }
+}
+
 void timed(const char* what, void (*run)()) {
   auto start = std::chrono::steady_clock::now();
   run();
@@ -80,4 +115,6 @@ int main() {
   timed("3,000,000 events with 1 open order", a_million_orders_fill);
   timed("15,000 events with up to 5,000 open orders", thousands_of_orders_rest);
   timed("1,000,000 requests for 1 order", one_order_has_a_million_requests);
+  timed("1,000,000 bookings of 2 legs", a_million_rolls_are_booked);
+  timed("1 booking of 108,000 legs, and as many busts", one_booking_names_every_month);
 }
