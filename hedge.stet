@@ -3,6 +3,8 @@
 // A panic would end the gateway's process.
 must only panic explicitly
 
+part proofs/hedge
+
 import ./core/book { Book }
 import ./core/messages {
   Acceptance, Action, Booking, Deal, DealId, Event, Instruction, Leg, Limits, Month, OpenOrder,
@@ -10,10 +12,11 @@ import ./core/messages {
 }
 import ./core/order { Order, out_of_revisions }
 import ./core/rules {
-  deal_in, follows, grams_in, has_no_excess, has_no_stray_order, has_one_for_each,
-  has_ordered_enough, has_revised_all, has_settled, is_cut_short, is_in_step, is_safe, leg_in,
-  leg_of, limits_for, names_a_month_twice, open_on, outcome_for, rejects_accepted_order,
-  spares_what_is_needed, stage_after,
+  has_added, has_revised_all, spares_what_is_needed, contracts_in, deal_id_of, deal_in, leg_for,
+  places_earliest_first, follows, grams_in, has_no_excess, has_no_stray_order, has_one_for_each,
+  has_ordered_enough, has_sent, has_settled, is_rebalanced, is_cut_short, is_in_step, is_safe,
+  leg_in, leg_of, limits_for, names_a_month_twice, open_on, outcome_for, rejects_accepted_order,
+  stage_after, traded_by,
 }
 import ./core/tonnage { ContractSize, Tonnes }
 
@@ -32,13 +35,23 @@ pub type Keeper {
     grams_in(@deals, @bookings, month)
       == if @books.get(month) is some(book) { book.physical.units } else { 0 }
   }
+  // **Each fill counts once,** and so does each contract that's booked.
+  claim every month: Month {
+    contracts_in(@bookings, month) == (@books.get(month)?.booked else 0)
+  }
+  claim every id, legs in @bookings {
+    not @deals.has(id) and (legs.size > 1 or legs.any((_, leg) => leg.contracts != 0))
+  }
   claim every month, book in @books { book.month == month and book.contract_size == @contract_size }
   claim every _, book in @books { Int(book.last_id) <= @order_months.size }
   claim every month, book in @books {
     every id: OrderId { (book.order(id) is not none) == (@month_of(id) == month) }
   }
   claim every month in @order_months { @books.has(month) }
-  claim every _, deal in @deals { @books.has(deal.month) }
+  claim every id, deal in @deals { deal.id == id and @books.has(deal.month) }
+  claim every _, legs in @bookings {
+    every month, _ in legs { @books.has(month) }
+  }
 
 // The months that an event is about. Only a booking needs a list, so other events don't make one.
 type Months = one(Month) | several(List<Month>)
@@ -104,7 +117,7 @@ export fn Keeper.handle(edit self, event: Event) -> List<Instruction> fails Refu
     }
   }
 
-  claim if succeeds { has_one_for_each(result) }
+  claim if succeeds { has_one_for_each(result) and places_earliest_first(result) }
 
   // **No tonnage is lost.** Each deal is kept once, under its id.
   claim if succeeds {
@@ -117,6 +130,12 @@ export fn Keeper.handle(edit self, event: Event) -> List<Instruction> fails Refu
         }
     }
   }
+
+  // **A booking counts whole or not at all.** Its id stands for all of its legs, for good.
+  claim if succeeds { @keeps_legs(old self, event) }
+
+  // Each leg moves its month by just its amounts, unless it's a repeat.
+  claim if succeeds { @adds_legs(old self, event) }
 
   claim @contract_size == old @contract_size
 
@@ -144,15 +163,17 @@ export fn Keeper.handle(edit self, event: Event) -> List<Instruction> fails Refu
       or (has_ordered_enough(book) and has_no_stray_order(book) and has_no_excess(book))
   }
 
-  // Orders are amended or canceled just as far as they have to be.
+  // Orders are amended or canceled just as far as they have to be, going by the whole event. A
+  // month that it isn't about is left alone.
   claim if succeeds {
-    (heard, months) = (old self).once_heard(event)
+    heard = (old self).once_heard(event)
     every month: Month {
-      if months.has(month) {
+      if (old self).is_about(event, month) {
         heard.books.get(month) is some(before)
           and @books.get(month) is some(book)
-          and has_revised_all(before, book)
-          and spares_what_is_needed(before, book)
+          and is_rebalanced(before, book)
+      } else {
+        identical(@books.get(month), (old @books).get(month))
       }
     }
   }
@@ -178,11 +199,14 @@ export fn Keeper.status(self, month: Month) -> Status {
   claim result.physical.units == -result.target * @contract_size.units + result.carried.units
   claim -@contract_size < result.carried < @contract_size
 
-  // The hedge is never larger than the beans.
+  // The target is never larger than the beans.
   claim min(result.physical, 0) <= result.carried <= max(result.physical, 0)
 
+  // **Each fill counts once,** and so does each bust and each contract that's booked.
+  claim result.booked == contracts_in(@bookings, month)
   claim if @books.get(month) is some(book) {
-    result.hedged == book.hedged
+    result.hedged == result.booked + traded_by(book.live) + traded_by(book.closed)
+      and result.hedged == book.hedged
       and result.target == book.target()
       and result.selling == open_on(book.live, :sell)
       and result.buying == open_on(book.live, :buy)
@@ -228,9 +252,19 @@ fn Keeper.record(edit self, event: Event) -> Months fails Refusal {
   claim if fails { identical(self, old self) }
   claim if succeeds {
     every month: Month {
-      if result.has(month) { @books.has(month) }
+      result.has(month) == (old self).is_about(event, month)
+        and (not result.has(month) or @books.has(month))
     }
   }
+
+  claim if succeeds and result is :several(months) {
+    every j in 0..months.size {
+      every i in 0..j { months[i] != months[j] }
+    }
+  }
+
+  claim if succeeds { @keeps_legs(old self, event) }
+  claim if succeeds { @adds_legs(old self, event) }
 
   claim if succeeds {
     every other: Month {
@@ -297,18 +331,35 @@ fn Keeper.record(edit self, event: Event) -> Months fails Refusal {
     :report(report) => {
       month = @month_of(report.order) else fail :unknown_order
       @books[month].record(report.order, report.outcome)
+      prove every id: OrderId {
+        id == report.order
+          or (@order(id) == (old self).order(id) and every revision: Int {
+            @rejection(id, revision) == (old self).rejection(id, revision)
+          })
+      }
+
+      prove every revision: Int {
+        settled = if report.outcome == :rejected(revision) {
+          (old self).awaited(report.order, revision)
+        } else {
+          none
+        }
+
+        @rejection(report.order, revision)
+          == ((old self).rejection(report.order, revision) else settled)
+      }
+
       :one(month)
     }
     :booking(booking) => {
-      legs = by_month(booking.legs) else fail :bad_booking
-      months = legs.keys()
       if booking.legs is [Leg { month, tonnes, contracts: 0 }] {
+        proof is_refused_as_a_deal(self, booking, Deal { id: booking.id, month, tonnes })
         @record_deal(Deal { id: booking.id, month, tonnes })
-      } else {
-        @record_booking(booking.id, legs)
+        return :one(month)
       }
 
-      :several(months)
+      @record_booking(booking)
+      :several(booking.legs.map(leg => leg.month))
     }
   }
 }
@@ -331,9 +382,28 @@ fn Keeper.record_deal(edit self, deal: Deal) fails Refusal {
 
 // Returns none if there are no legs, or if two have the same month.
 fn by_month(legs: [Leg]) -> Map<Month, Leg>? {
+  claim (result is none) == (legs.is_empty() or names_a_month_twice(legs))
+  claim if result is some(found) {
+    found.size == legs.size and every month: Month { found.get(month) == leg_in(legs, month) }
+  }
+
+  claim if result is some(found) {
+    every leg in legs { found.get(leg.month) == leg }
+  }
+
   if legs.is_empty() { return none }
   var found = Map<Month, Leg>()
-  for leg in legs {
+  for at, leg in legs {
+    invariant found.size == at
+    invariant every j in 0..at {
+      every i in 0..j { legs[i].month != legs[j].month }
+    }
+
+    invariant every i in 0..at { found.get(legs[i].month) == legs[i] }
+    invariant every month, _ in found {
+      any i in 0..at { legs[i].month == month }
+    }
+
     if found.has(leg.month) { return none }
     found[leg.month] = leg
   }
@@ -341,7 +411,35 @@ fn by_month(legs: [Leg]) -> Map<Month, Leg>? {
   found
 }
 
-fn Keeper.record_booking(edit self, id: DealId, take legs: Map<Month, Leg>) fails Refusal {
+fn Keeper.record_booking(edit self, booking: Booking) fails Refusal {
+  proved require booking.legs.size != 1 or booking.legs[0].contracts != 0
+
+  claim fails == ((old self).refusal_for_booking(booking) is not none)
+  claim if fails Refusal(reason) { reason == (old self).refusal_for_booking(booking) }
+  claim if fails { identical(self, old self) }
+  claim if succeeds { not names_a_month_twice(booking.legs) }
+  claim if succeeds { @keeps_legs(old self, :booking(booking)) }
+  claim if succeeds { @adds_legs(old self, :booking(booking)) }
+  claim if succeeds {
+    every leg in booking.legs { @books.has(leg.month) }
+  }
+
+  claim every month: Month {
+    leg_in(booking.legs, month) is not none or identical(@books.get(month), (old @books).get(month))
+  }
+
+  claim every month: Month {
+    @limits(month) == (old self).limits(month) and @is_paused(month) == (old self).is_paused(month)
+  }
+
+  claim every id: OrderId {
+    @order(id) == (old self).order(id) and every revision: Int {
+      @rejection(id, revision) == (old self).rejection(id, revision)
+    }
+  }
+
+  id = booking.id
+  legs = by_month(booking.legs) else fail :bad_booking
   if not legs.all((month, _) => is_valid_month(month)) { fail :bad_month }
   if @bookings.get(id) is some(known) {
     if known != legs { fail :deal_id_reused }
@@ -353,6 +451,15 @@ fn Keeper.record_booking(edit self, id: DealId, take legs: Map<Month, Leg>) fail
   // Every leg is tested before any is added, so that a refusal changes nothing.
   if not legs.all((month, leg) => @has_room_for(month, leg)) { fail :position_too_large }
   for month, leg in legs {
+    invariant every other: Month {
+      if legs.get(other) is some(added) and not _rest.has(other) {
+        @books.get(other) is some(book)
+          and has_added((old @books).get(other) else Book.new(other, @contract_size), added, book)
+      } else {
+        identical(@books.get(other), (old @books).get(other))
+      }
+    }
+
     @books.get_or_insert(month, Book.new(month, @contract_size)).add_leg(leg)
   }
 
@@ -379,53 +486,35 @@ fn Keeper.record_limits(edit self, limits: Limits) fails Refusal {
 fn Keeper.rebalance(edit self, month: Month) -> List<Instruction> {
   require @books.has(month)
 
-  claim every instruction in result {
-    @books.get(instruction.month) is some(book) and is_safe(instruction, book)
-  }
-
-  claim has_one_for_each(result)
-  claim has_revised_all((old @books)[month], @books[month])
-  claim has_no_excess(@books[month])
-  claim spares_what_is_needed((old @books)[month], @books[month])
-  claim @books.get(month) is some(book) and has_ordered_enough(book) and has_no_stray_order(book)
+  claim @has_only_sent(old self, result)
+  claim has_one_for_each(result) and places_earliest_first(result)
+  claim every sent in result { sent.month == month }
+  claim @books.get(month) is some(book) and is_rebalanced((old @books)[month], book)
   claim every other: Month {
     other == month or identical(@books.get(other), (old @books).get(other))
-  }
-
-  claim every other: Month { @limits(other) == (old self).limits(other) }
-  claim every other: Month { @is_paused(other) == (old self).is_paused(other) }
-  claim every sent in result { sent.action is not :place or not @is_paused(sent.month) }
-
-  claim every id: OrderId {
-    if (old self).order(id) is some(before) {
-      @order(id) is some(after)
-        and follows(before, none, after)
-        and is_in_step(before, before.stage, result.any(sent => sent.order == id), after)
-    }
-  }
-
-  claim every id: OrderId {
-    ((old self).order(id) is none and @order(id) is not none)
-      == result.any(sent => sent.action is :place and sent.order == id)
-  }
-
-  claim every id: OrderId {
-    every revision: Int {
-      @rejection(id, revision) == (old self).rejection(id, revision)
-        and @was_amended(id, revision) == (old self).was_amended(id, revision)
-    }
   }
 
   // No rejection is on file under the id that a new order would get.
   spec next = OrderId(@order_months.size + 1)
   prove every revision: Int { @books[month].rejected.get((next, revision)) is none }
 
+  spec before = @books[month]
   edit book = @books[month]
   var instructions = book.revise_orders()
+  spec revised = book
+  prove every sent in instructions { sent.order < next }
   if book.place_order(OrderId(@order_months.size + 1)) is some(placement) {
     @order_months.push(month)
     instructions.push(placement)
   }
+
+  spec after = @books[month]
+  prove has_one_for_each(instructions)
+  prove every id, order in revised.live { after.live.get(id) == order }
+  prove has_revised_all(before, after)
+  prove spares_what_is_needed(before, after)
+  prove has_sent(before, instructions, after)
+  proof one_month_has_sent(old self, self, month, instructions)
 
   instructions
 }
@@ -433,9 +522,35 @@ fn Keeper.rebalance(edit self, month: Month) -> List<Instruction> {
 // New orders are numbered earliest month first, and instructions come lowest order number first.
 fn Keeper.rebalance_all(edit self, months: [Month]) -> List<Instruction> {
   proved require every month in months { @books.has(month) }
+  proved require every j in 0..months.size {
+    every i in 0..j { months[i] != months[j] }
+  }
+
+  claim @has_only_sent(old self, result)
+  claim has_one_for_each(result) and places_earliest_first(result)
+  claim @has_rebalanced(old self, months)
+
+  in_turn = months.sorted()
+  prove every j in 0..in_turn.size {
+    every i in 0..j { in_turn[i] < in_turn[j] }
+  }
 
   var instructions = List<Instruction>()
-  for month in months.sorted() { instructions.append(@rebalance(month)) }
+  for at, month in in_turn {
+    invariant @has_only_sent(old self, instructions)
+    invariant @has_rebalanced(old self, in_turn[..at])
+    invariant places_earliest_first(instructions)
+    invariant every sent in instructions { in_turn[..at].has(sent.month) }
+    invariant every j in 0..instructions.size {
+      every i in 0..j { instructions[i].order != instructions[j].order }
+    }
+
+    spec before = self
+    more = @rebalance(month)
+    proof months_send_in_turn(old self, before, self, month, instructions, more)
+    instructions.append(more)
+  }
+
   instructions.sort_by(sent => sent.order)
   instructions
 }
@@ -449,6 +564,59 @@ spec fn Keeper.order(self, id: OrderId) -> Order? {
   book.order(id)
 }
 
+// Whether all that has changed is that these instructions, which are safe, count as sent.
+spec fn Keeper.has_only_sent(self, before: Keeper, instructions: [Instruction]) -> Bool {
+  is_each_safe = every sent in instructions {
+    @books.get(sent.month) is some(book)
+      and is_safe(sent, book)
+      and (sent.action is not :place or not book.is_paused)
+  }
+
+  has_same_terms = every month: Month {
+    @limits(month) == before.limits(month) and @is_paused(month) == before.is_paused(month)
+  }
+
+  has_same_orders = every id: OrderId {
+    if before.order(id) is some(was) {
+      @order(id) is some(now)
+        and follows(was, none, now)
+        and is_in_step(was, was.stage, instructions.any(sent => sent.order == id), now)
+    }
+  }
+
+  has_placed = every id: OrderId {
+    (before.order(id) is none and @order(id) is not none)
+      == instructions.any(sent => sent.action is :place and sent.order == id)
+  }
+
+  has_same_answers = every id: OrderId {
+    every revision: Int {
+      @rejection(id, revision) == before.rejection(id, revision)
+        and @was_amended(id, revision) == before.was_amended(id, revision)
+    }
+  }
+
+  before.order_months.size <= @order_months.size
+    and is_each_safe
+    and has_same_terms
+    and has_same_orders
+    and has_placed
+    and has_same_answers
+}
+
+// Whether these months were rebalanced, and the others were left alone.
+spec fn Keeper.has_rebalanced(self, before: Keeper, months: [Month]) -> Bool {
+  every month: Month {
+    if months.has(month) {
+      before.books.get(month) is some(was)
+        and @books.get(month) is some(now)
+        and is_rebalanced(was, now)
+    } else {
+      identical(@books.get(month), before.books.get(month))
+    }
+  }
+}
+
 spec fn Months.has(self, month: Month) -> Bool {
   match self {
     :one(only) => month == only
@@ -456,12 +624,17 @@ spec fn Months.has(self, month: Month) -> Bool {
   }
 }
 
-// The keeper once an event is recorded and before any new request is made, and the months that the
-// event is about. Only claims call this.
-fn Keeper.once_heard(self, event: Event) -> (Keeper, Months) fails Refusal {
+spec fn Keeper.is_about(self, event: Event, month: Month) -> Bool {
+  leg_for(month, event) is not none
+    or limits_for(month, event) is not none
+    or (event is :report(report) and @month_of(report.order) == month)
+}
+
+// The keeper once an event is recorded, and before any new request is made. Only claims call this.
+fn Keeper.once_heard(self, event: Event) -> Keeper fails Refusal {
   var keeper = copy self
-  months = keeper.record(event)
-  (keeper, months)
+  _ = keeper.record(event)
+  keeper
 }
 
 // How an order stands after an event, before any new request is made.
@@ -606,6 +779,8 @@ spec fn Keeper.refusal_for(self, event: Event) -> Refusal? {
 }
 
 spec fn Keeper.refusal_for_booking(self, booking: Booking) -> Refusal? {
+  opaque
+
   Booking { id, legs } = booking
   if legs.is_empty() or names_a_month_twice(legs) { return :bad_booking }
   if legs.any(leg => not is_valid_month(leg.month)) { return :bad_month }
@@ -631,12 +806,37 @@ spec fn Keeper.stands_for(self, id: DealId, legs: [Leg]) -> Bool {
   every month: Month { @leg(id, month) == leg_in(legs, month) }
 }
 
+// Whether an event's id came to stand for its legs, and every other id was left as it was.
+spec fn Keeper.keeps_legs(self, before: Keeper, event: Event) -> Bool {
+  every id: DealId {
+    is_named = deal_id_of(event) == id
+    @has_used(id) == (is_named or before.has_used(id)) and every month: Month {
+      @leg(id, month) == if is_named { leg_for(month, event) } else { before.leg(id, month) }
+    }
+  }
+}
+
+// Whether each month's tonnage and booked contracts moved by the event's leg, if its id was new,
+// and stayed put otherwise.
+spec fn Keeper.adds_legs(self, before: Keeper, event: Event) -> Bool {
+  is_new = deal_id_of(event) is some(id) and not before.has_used(id)
+  every month: Month {
+    leg = if is_new { leg_for(month, event) } else { none }
+    @grams(month) == before.grams(month) + (leg?.tonnes.units else 0)
+      and @booked(month) == before.booked(month) + (leg?.contracts else 0)
+  }
+}
+
+spec fn Keeper.grams(self, month: Month) -> Int { @books.get(month)?.physical.units else 0 }
+
+spec fn Keeper.booked(self, month: Month) -> Int { @books.get(month)?.booked else 0 }
+
 // Whether a leg would take its month past 10^12 tonnes or 10^18 contracts.
 spec fn Keeper.is_too_large(self, leg: Leg) -> Bool {
   most = 1_000_000_000_000_000_000
-  grams = (@books.get(leg.month)?.physical.units else 0) + leg.tonnes.units
+  grams = @grams(leg.month) + leg.tonnes.units
   hedged = (@books.get(leg.month)?.hedged else 0) + leg.contracts
-  booked = (@books.get(leg.month)?.booked else 0) + leg.contracts
+  booked = @booked(leg.month) + leg.contracts
   not (-most <= grams <= most and -most <= hedged <= most and -most <= booked <= most)
 }
 

@@ -45,6 +45,11 @@ pub spec fn grams_in(
     + bookings.values().sum(legs => if legs.get(month) is some(leg) { leg.tonnes.units } else { 0 })
 }
 
+// The contracts that a month's bookings add up to.
+pub spec fn contracts_in(bookings: Map<DealId, Map<Month, Leg>>, month: Month) -> Int {
+  bookings.values().sum(legs => if legs.get(month) is some(leg) { leg.contracts } else { 0 })
+}
+
 pub spec fn names_a_month_twice(legs: [Leg]) -> Bool {
   any j in 0..legs.size {
     any i in 0..j { legs[i].month == legs[j].month }
@@ -58,6 +63,39 @@ pub spec fn leg_in(legs: [Leg], month: Month) -> Leg? {
 // A deal is the same as a booking of one leg with no contracts.
 pub spec fn leg_of(deal: Deal, month: Month) -> Leg? {
   if deal.month == month { Leg { month, tonnes: deal.tonnes, contracts: 0 } } else { none }
+}
+
+// Whether a leg's amounts were added to a book, and nothing else in it changed.
+pub spec fn has_added(before: Book, leg: Leg, after: Book) -> Bool {
+  after.physical.units == before.physical.units + leg.tonnes.units
+    and after.hedged == before.hedged + leg.contracts
+    and after.booked == before.booked + leg.contracts
+    and after.month == before.month
+    and after.contract_size == before.contract_size
+    and after.limits == before.limits
+    and after.is_paused == before.is_paused
+    and after.last_id == before.last_id
+    and identical(after.live, before.live)
+    and identical(after.closed, before.closed)
+    and identical(after.rejected, before.rejected)
+}
+
+// The id of an event that's a deal or a booking.
+pub spec fn deal_id_of(event: Event) -> DealId? {
+  match event {
+    :deal(deal) => deal.id
+    :booking(booking) => booking.id
+    :limits(_) | :report(_) => none
+  }
+}
+
+// What such an event has in one month, if anything.
+pub spec fn leg_for(month: Month, event: Event) -> Leg? {
+  match event {
+    :deal(deal) => leg_of(deal, month)
+    :booking(booking) => leg_in(booking.legs, month)
+    :limits(_) | :report(_) => none
+  }
 }
 
 // The deal that an event is, or is the same as.
@@ -176,6 +214,18 @@ pub spec fn has_revised_all(before: Book, after: Book) -> Bool {
   }
 }
 
+// Whether a month's orders were brought in line with its position, which stayed as it was.
+pub spec fn is_rebalanced(before: Book, after: Book) -> Bool {
+  after.physical == before.physical
+    and after.hedged == before.hedged
+    and after.booked == before.booked
+    and has_revised_all(before, after)
+    and spares_what_is_needed(before, after)
+    and has_ordered_enough(after)
+    and has_no_stray_order(after)
+    and has_no_excess(after)
+}
+
 // Whether an instruction is safe to send. `book` is as it stands once the instruction is counted.
 pub spec fn is_safe(instruction: Instruction, book: Book) -> Bool {
   order = book.live.get(instruction.order) else return false
@@ -209,10 +259,46 @@ pub spec fn is_safe(instruction: Instruction, book: Book) -> Bool {
   }
 }
 
+// Whether all that has changed in a book is that these instructions, which are safe, count as sent.
+pub spec fn has_sent(before: Book, instructions: [Instruction], after: Book) -> Bool {
+  is_each_safe = every sent in instructions {
+    is_safe(sent, after) and (sent.action is not :place or not after.is_paused)
+  }
+
+  has_same_orders = every id: OrderId {
+    if before.order(id) is some(was) {
+      after.order(id) is some(now)
+        and follows(was, none, now)
+        and is_in_step(was, was.stage, instructions.any(sent => sent.order == id), now)
+    }
+  }
+
+  has_placed = every id: OrderId {
+    (before.order(id) is none and after.order(id) is not none)
+      == instructions.any(sent => sent.action is :place and sent.order == id)
+  }
+
+  after.limits == before.limits
+    and after.is_paused == before.is_paused
+    and identical(after.rejected, before.rejected)
+    and is_each_safe
+    and has_same_orders
+    and has_placed
+}
+
 // Whether the instructions go oldest order first, so that no order has two.
 pub spec fn has_one_for_each(sent: [Instruction]) -> Bool {
   every j in 0..sent.size {
     every i in 0..j { sent[i].order < sent[j].order }
+  }
+}
+
+// Whether new orders are numbered earliest month first, with at most one for each month.
+pub spec fn places_earliest_first(sent: [Instruction]) -> Bool {
+  every a in sent {
+    every b in sent {
+      if a.action is :place and b.action is :place and a.order < b.order { a.month < b.month }
+    }
   }
 }
 

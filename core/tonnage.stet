@@ -32,7 +32,7 @@ pub fn cover(physical: NetTonnes, contract_size: ContractSize) -> Cover {
   claim physical.units == -result.target * contract_size.units + result.carried.units
   claim -contract_size < result.carried < contract_size
 
-  // The hedge is never larger than the beans, so it's never a bet of its own.
+  // The target is never larger than the beans, so it's never a bet of its own.
   claim if physical >= 0 {
     0 <= result.carried <= physical
   } else {
