@@ -12,11 +12,11 @@ import ./core/messages {
 }
 import ./core/order { Order, out_of_revisions }
 import ./core/rules {
-  has_added, has_revised_all, spares_what_is_needed, contracts_in, deal_id_of, deal_in, leg_for,
-  places_earliest_first, follows, grams_in, has_no_excess, has_no_stray_order, has_one_for_each,
-  has_ordered_enough, has_sent, has_settled, is_rebalanced, is_cut_short, is_in_step, is_safe,
-  leg_in, leg_of, limits_for, names_a_month_twice, open_on, outcome_for, rejects_accepted_order,
-  stage_after, traded_by,
+  contracts_in, deal_id_of, deal_in, follows, grams_in, has_added, has_no_excess,
+  has_no_stray_order, has_one_for_each, has_ordered_enough, has_revised_all, has_sent, has_settled,
+  is_cut_short, is_in_step, is_rebalanced, is_safe, leg_for, leg_in, leg_of, limits_for,
+  names_a_month_twice, open_on, outcome_for, places_earliest_first, rejects_accepted_order,
+  spares_what_is_needed, stage_after, traded_by,
 }
 import ./core/tonnage { ContractSize, Tonnes }
 
@@ -39,6 +39,7 @@ pub type Keeper {
   claim every month: Month {
     contracts_in(@bookings, month) == (@books.get(month)?.booked else 0)
   }
+  // An id stands for one thing, which can only be kept in one way.
   claim every id, legs in @bookings {
     not @deals.has(id) and (legs.size > 1 or legs.any((_, leg) => leg.contracts != 0))
   }
@@ -263,6 +264,17 @@ fn Keeper.record(edit self, event: Event) -> Months fails Refusal {
     }
   }
 
+  claim if succeeds {
+    every id: DealId {
+      @deals.get(id)
+        == if deal_in(event) is some(deal) and deal.id == id {
+          some(deal)
+        } else {
+          (old @deals).get(id)
+        }
+    }
+  }
+
   claim if succeeds { @keeps_legs(old self, event) }
   claim if succeeds { @adds_legs(old self, event) }
 
@@ -352,6 +364,7 @@ fn Keeper.record(edit self, event: Event) -> Months fails Refusal {
       :one(month)
     }
     :booking(booking) => {
+      // This is the same as a deal, so either is a repeat of the other.
       if booking.legs is [Leg { month, tonnes, contracts: 0 }] {
         proof is_refused_as_a_deal(self, booking, Deal { id: booking.id, month, tonnes })
         @record_deal(Deal { id: booking.id, month, tonnes })
@@ -394,11 +407,6 @@ fn by_month(legs: [Leg]) -> Map<Month, Leg>? {
   if legs.is_empty() { return none }
   var found = Map<Month, Leg>()
   for at, leg in legs {
-    invariant found.size == at
-    invariant every j in 0..at {
-      every i in 0..j { legs[i].month != legs[j].month }
-    }
-
     invariant every i in 0..at { found.get(legs[i].month) == legs[i] }
     invariant every month, _ in found {
       any i in 0..at { legs[i].month == month }
@@ -494,23 +502,19 @@ fn Keeper.rebalance(edit self, month: Month) -> List<Instruction> {
     other == month or identical(@books.get(other), (old @books).get(other))
   }
 
-  // No rejection is on file under the id that a new order would get.
-  spec next = OrderId(@order_months.size + 1)
-  prove every revision: Int { @books[month].rejected.get((next, revision)) is none }
-
   spec before = @books[month]
   edit book = @books[month]
   var instructions = book.revise_orders()
   spec revised = book
-  prove every sent in instructions { sent.order < next }
   if book.place_order(OrderId(@order_months.size + 1)) is some(placement) {
     @order_months.push(month)
     instructions.push(placement)
   }
 
+  // A new order leaves the others as they were revised.
   spec after = @books[month]
-  prove has_one_for_each(instructions)
   prove every id, order in revised.live { after.live.get(id) == order }
+  prove has_one_for_each(instructions)
   prove has_revised_all(before, after)
   prove spares_what_is_needed(before, after)
   prove has_sent(before, instructions, after)
@@ -540,7 +544,6 @@ fn Keeper.rebalance_all(edit self, months: [Month]) -> List<Instruction> {
     invariant @has_only_sent(old self, instructions)
     invariant @has_rebalanced(old self, in_turn[..at])
     invariant places_earliest_first(instructions)
-    invariant every sent in instructions { in_turn[..at].has(sent.month) }
     invariant every j in 0..instructions.size {
       every i in 0..j { instructions[i].order != instructions[j].order }
     }
@@ -564,7 +567,8 @@ spec fn Keeper.order(self, id: OrderId) -> Order? {
   book.order(id)
 }
 
-// Whether all that has changed is that these instructions, which are safe, count as sent.
+// Whether these instructions are safe, and the orders have changed by just their being sent. No
+// month's limits or pause has changed, and nor has any first answer.
 spec fn Keeper.has_only_sent(self, before: Keeper, instructions: [Instruction]) -> Bool {
   is_each_safe = every sent in instructions {
     @books.get(sent.month) is some(book)
@@ -632,6 +636,9 @@ spec fn Keeper.is_about(self, event: Event, month: Month) -> Bool {
 
 // The keeper once an event is recorded, and before any new request is made. Only claims call this.
 fn Keeper.once_heard(self, event: Event) -> Keeper fails Refusal {
+  claim never panics
+  claim terminates
+
   var keeper = copy self
   _ = keeper.record(event)
   keeper

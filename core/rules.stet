@@ -259,7 +259,7 @@ pub spec fn is_safe(instruction: Instruction, book: Book) -> Bool {
   }
 }
 
-// Whether all that has changed in a book is that these instructions, which are safe, count as sent.
+// Whether these instructions are safe, and a book's orders have changed by just their being sent.
 pub spec fn has_sent(before: Book, instructions: [Instruction], after: Book) -> Bool {
   is_each_safe = every sent in instructions {
     is_safe(sent, after) and (sent.action is not :place or not after.is_paused)

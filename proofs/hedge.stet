@@ -11,14 +11,10 @@ proof fn is_refused_as_a_deal(keeper: Keeper, booking: Booking, deal: Deal) {
   prove every month: Month { leg_in(booking.legs, month) == leg_of(deal, month) }
   prove leg_in(booking.legs, deal.month) == booking.legs[0]
 
-  if keeper.bookings.get(deal.id) is some(legs) {
-    if legs.size > 1 {
-      prove keeper.leg(deal.id, legs.keys()[0]) is not none
-        and keeper.leg(deal.id, legs.keys()[1]) is not none
-    }
-
-    prove every month, leg in legs { keeper.leg(deal.id, month) == leg }
-    prove not keeper.stands_for(deal.id, booking.legs)
+  // A booking that's kept as one has two months or some contracts, so it's never this deal.
+  if keeper.bookings.get(deal.id) is some(legs) and legs.size > 1 {
+    prove keeper.leg(deal.id, legs.keys()[0]) is not none
+      and keeper.leg(deal.id, legs.keys()[1]) is not none
   }
 
   prove keeper.stands_for(deal.id, booking.legs) == (keeper.deals.get(deal.id) == deal)
@@ -110,7 +106,6 @@ proof fn months_send_in_turn(
   prove every sent in earlier { last.books[sent.month].order(sent.order) is not none }
   prove every sent in earlier { last.month_of(sent.order) == sent.month }
   prove every sent in later { last.books[month].order(sent.order) is not none }
-  prove every sent in later { last.month_of(sent.order) == month }
   prove every sent in later {
     sent.action is not :place or middle.order(sent.order) is none
   }
