@@ -1,5 +1,5 @@
 # Soybean Hedge Order Keeper
-A library that keeps futures orders matched to an exporter's physical position. A C++ gateway tells it of deals, traders' limits and the exchange's reports, and it returns the orders to place, amend and cancel. It has no clock, connection or files.
+A library that keeps futures orders matched to an exporter's physical position. A C++ gateway tells it of deals, futures traded elsewhere, traders' limits and the exchange's reports, and it returns the orders to place, amend and cancel. It has no clock, connection or files.
 
 ## Try it
 This needs Stet, and a compiler with C++20, such as GCC 12.
@@ -35,11 +35,13 @@ Each of these returns the instructions to send. An impossible event throws `hedg
 | Call | When |
 |-|-|
 | `deal({id, month, tonnes})` | Beans were bought, or sold if `tonnes` is negative. |
+| `booking(id, {{month, tonnes, contracts}, …})` | Futures were traded elsewhere, with or without beans. [See below.](#futures-that-the-keeper-didnt-order) |
 | `limits({month, sell_price, buy_price, max_working})` | Traders set a month's prices, and the most contracts to have on order. A side with no price isn't traded. |
 | `accepted(order, revision, total)` | The exchange accepted an order or an amendment. |
 | `filled(order, total)` | Some of an order filled. |
 | `canceled(order, total)` | The order was canceled or has expired. |
 | `rejected(order, revision)` | The exchange says that a request had no effect. |
+| `busted(order, total, busted)` | The exchange annulled some of an order's fills. [See below.](#busts) |
 
 - **Every number is an integer.** Tonnage is in grams, and prices are in ten-thousandths, so multiply by `hedge::tonne` and `hedge::price_unit`. Round a `double` after that, with `std::llround`.
 - **`total` is all that the order has filled so far** (CumQty in FIX), and not one fill's size. Reports may then come late, twice or in any order.
@@ -50,11 +52,37 @@ Each of these returns the instructions to send. An impossible event throws `hedg
 - **Watch `status(month).is_paused`.** If the exchange rejects an order or cancels one unasked, that month places no more until you send its limits again.
 - **Watch `open_orders()` for the stage `cancel_rejected`.** Such an order can still fill, and holds up the other side, without pausing its month. Send the limits again to retry the cancel.
 - **An order that was accepted can't then be rejected.** While it's open, `rejected(order, 0)` is refused with `already_accepted`. Ask the exchange, and if the order is really gone, report it as `canceled`.
-- **The keeper can't be told of futures that it didn't order, or of a trade that the exchange busts.** It takes a lower total as a late report. A desk that starts with a hedge should report only its unhedged tonnage. If it then sells beans, its whole hedge can be larger than the beans by less than one contract.
-- **To survive a restart,** save each event that isn't refused, before you send its instructions. Replay them into a new keeper of the same version without sending anything, and then check `open_orders()` against the exchange.
+- **To survive a restart,** save each event that isn't refused, before you send its instructions. A booking's event only points to its legs, so save those too. Replay them into a new keeper of the same version without sending anything, and then check `open_orders()` against the exchange.
 - **Use a keeper from one thread at a time.** It's for one product, so all its contracts are the same size. Every keeper numbers its orders from 1, so give each a prefix at the exchange.
 
-A keeper remembers every deal and order, at about 150 MB for a million of each, and every rejected request, at about 40 MB for a million. An event takes about 0.2 µs with one order open in its month, and 20 µs on average in a test that opens 5,000.
+A keeper remembers every deal and order, at about 160 MB for a million of each, every booking, at about 250 MB for a million of two legs, and every rejected request, at about 40 MB for a million. An event takes about 0.2 µs with one order open in its month, and 20 µs on average in a test that opens 5,000.
+
+## Futures that the keeper didn't order
+A booking has one leg for each month that it moves. A leg has tonnes, as in a deal, and whole contracts that were traded elsewhere, which are negative if they were sold. Either may be 0. None of these three sends an instruction, since each moves the target and the hedge equally:
+```cpp
+using hedge::tonne;
+constexpr int64_t may = 202705, july = 202707;
+
+// An opening position: 90,000 t in hand, and 661 contracts already sold against it.
+send = keeper.booking(1, {{.month = may, .tonnes = 90'000 * tonne, .contracts = -661}});
+
+// An exchange of futures: 60,000 t is sold, and the buyer hands over 441 contracts.
+send = keeper.booking(2, {{.month = may, .tonnes = -60'000 * tonne, .contracts = 441}});
+
+// A roll: the other 30,000 t moves to July, and a spread buys 220 in May and sells 220 in July.
+send = keeper.booking(3, {{may, -30'000 * tonne, 220}, {july, 30'000 * tonne, -220}});
+```
+- **Put beans and futures that move together in one booking.** All its legs take effect before any order is revised. If they come as two events, the keeper trades on the first.
+- **A booking is a fact.** It's taken with no limits set, in a paused month, and when it takes the hedge past its target. Any excess is traded back within the traders' limits, so a manual trade, which is a leg with no tonnes, is undone unless the beans call for it.
+- **Don't book the fills of the keeper's own orders,** or they count twice.
+- **Bookings and deals share their ids.** A repeat changes nothing, and a correction is a new booking for the difference. That includes the bust of a trade that was booked.
+- `status(month).booked` is the sum of a month's booked contracts, and `hedged` includes it.
+
+## Busts
+In `busted(order, total, busted)`, both numbers are running totals for the order. It counts in the hedge for its highest `total` less its highest `busted`. So a bust may come late, twice, before its fill or after the order has ended. Whatever is then needed goes on a new order.
+- **`total` still includes the busted contracts, in every report.** If the exchange lowers its total after a bust, the gateway adds the busted contracts back. Otherwise the keeper takes the lower total as a late report, and misses fills.
+- **So does an amendment's quantity.** For such an exchange, take them off again before you send it.
+- **The keeper relies on the exchange not reopening busted contracts.** If it put them back on the order, they could fill as well as their replacement, and the hedge could overshoot.
 
 ## When a request gets two answers
 The first answer to a placement or an amendment stands, and a repeat of it is taken. These are refused with `conflicting_answer`, however late they come:
@@ -73,17 +101,19 @@ Then send the traders' limits again.
 These hold for any sequence of events, when buying and when selling. A refused event counts as never reported. [NOTES.md](NOTES.md) has the rules.
 
 **The position**
-- Each deal counts once. A month's deals add up, to the gram, to its target in whole contracts plus less than one contract that's carried. The target is never larger than the beans.
-- Each order counts for the highest total reported for it, and a month's hedge is the sum of those.
-- An order's contracts count as able to fill until the exchange reports them filled or canceled, rejects the order, or accepts the amendment that removes them.
+- Each deal and booking counts once. A month's tonnage from them adds up, to the gram, to its target in whole contracts plus less than one contract that's carried. The target is never larger than the beans.
+- A booking counts whole or not at all. Each leg moves its month's tonnage and booked contracts by just its amounts, and a repeat, with its legs in any order, moves neither. A deal counts as a booking of one leg with no contracts.
+- Each order counts for the highest total reported for it, less its highest bust. A month's hedge is the sum of those and of its booked contracts.
+- An order's contracts count as able to fill until the exchange reports them filled or canceled, rejects the order, or accepts the amendment that removes them. Busted contracts never go back on it.
 - A report that an order was rejected or canceled is never ignored. Either none of the order counts as open afterward, or the report is refused.
 
 **New orders**
-- A new order can't take the hedge past its current target, even if all that's outstanding fills.
+- A new order can't take that whole hedge past its current target, even if all that's outstanding fills.
 - Every new order and amendment is at the traders' latest price, and no new order takes the month over their cap.
 - A month never has a buy and a sell outstanding together.
 - All that the target and the limits allow is on order, unless the month is paused or is waiting for the other side to be canceled.
-- A month pauses exactly when the exchange rejects or cancels an order that's short of the quantity last asked for, which is 0 after a cancel. It then places nothing until its limits are sent again.
+- A month pauses exactly when the exchange rejects or cancels an order that's short of the quantity last asked for, which is 0 after a cancel. It then places nothing until its limits are sent again. So a booking or a bust never starts or ends a pause.
+- A booking's orders are placed, amended and canceled by these same rules, going by the position after all of its legs. Its new orders are numbered earliest month first, its instructions come lowest order number first, and other months are left alone.
 
 **Amendments and cancels**
 - What the target and the limits allow goes first to orders whose cancel was rejected, and then to the others, oldest first. Each order that can take a request is left alone if it's at its share and the traders' price, and is otherwise amended to them. It's only canceled if its share is nothing, or if it has to change and an amendment was rejected.
@@ -97,15 +127,16 @@ These hold for any sequence of events, when buying and when selling. A refused e
 
 **Reading and refusing**
 - `status` gives the figures above. `open_orders` lists each order that might still fill once, oldest first, with its confirmed terms and what it's waiting for.
-- An event is only refused if it has a bad month or bad limits, reuses a deal's id, doesn't fit an order that was placed, rejects an open order that was accepted, is a conflicting answer, or takes a month past 10^12 tonnes or 10^18 contracts. The refusal says which, and changes nothing.
+- An event is only refused if it's a booking with no legs or with a month named twice, has a bad month or bad limits, reuses the id of a different deal or booking, doesn't fit an order that was placed, is a bust that's negative or above its total, rejects an open order that was accepted, is a conflicting answer, or takes a month past 10^12 tonnes or 10^18 contracts, whether hedged or booked. The refusal says which, in NOTES.md's order for a booking, and changes nothing.
 
-The proofs stop at the library's exports. They're about what the keeper has been told, so they rely on the gateway to report truly and to send what it's told, and on the exchange to keep its word. If it gives a request two answers, they go by the first.
+The proofs stop at the library's exports. They're about what the keeper has been told, so they rely on the gateway to report truly and to send what it's told, and on the exchange to keep its word. If it gives a request two answers, they go by the first. A bust or an outside trade only counts once it's reported.
 
 ## What's only tested
-- That the keeper and an exchange come to agree. A simulated one has messages cross, repeat and come out of order. Whenever it goes quiet, what rests on it is compared with `open_orders` and with what's allowed, and at the end the hedge has to be on target.
+- That the keeper and an exchange come to agree. A simulated one has bookings and busts, and its messages cross, repeat and come out of order. Whenever it goes quiet, what rests on it is compared with `open_orders` and with what's allowed, and at the end the hedge has to be on target.
 - That the refusals for conflicting answers agree with a plain log of the instructions and reports, and the steps for settling a conflict.
-- That replaying the events rebuilds a keeper, and that repeating any earlier deal or report sends nothing.
-- The C++ wrapper, including that it frees its memory, and the library at a million orders, and at a million requests for one order.
+- That replaying the events rebuilds a keeper, and that repeating any earlier deal, booking or report sends nothing.
+- That a booking sends nothing for a month whose target and hedge it moves equally.
+- The C++ wrapper, including that it frees its memory, and the library at a million orders, a million requests for one order, a million bookings, and one booking of all 108,000 months.
 
 No call on a keeper can overflow or panic, short of an order's 2^63rd request, and that's proved. The library still ends the process if memory runs out, or if an event built by hand has an invalid `kind`.
 
@@ -114,5 +145,6 @@ No call on a keeper can overflow or panic, short of an order's 2^63rd request, a
 |-|-|
 | hedge.stet | The exports, and the claims about them |
 | core/ | The messages, tonnage, one order, one month's book, and the terms and lemmas that the claims use |
+| proofs/ | The lemmas for hedge.stet, and the proofs that the prover has saved |
 | tests/market.tests | The simulated exchange |
 | hosts/cpp/ | The wrapper (keeper.hpp), the small gateway and the C++ tests |
