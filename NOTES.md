@@ -1,7 +1,7 @@
 # Notes
 
 ## Open questions
-- Should `explain` mention busts and bookings? The ticket says that today's calls keep their answers, so its sentences are as they were. A bust that's negative or above its total is therefore explained as if the total were wrong, and `deal_id_reused` calls a booking a deal.
+- Should a month that's close enough still amend and cancel the orders that it has? The ticket says that the keeper "leaves it alone", which is taken to mean that it places no order. Freezing its orders too would break rules 5 and 7, by leaving one resting at a price that traders have withdrawn, or for beans that have been sold.
 
 ## Rules that must always hold
 1. **No overshoot.** No new order could take the whole hedge, booked contracts included, past its current target, even if everything outstanding fills.
@@ -10,16 +10,21 @@
 4. **No tonnage is lost.** Each deal and booking counts once, and what's too small for a contract carries forward exactly.
 5. **Traders set the limits.** Every order and amendment is at the traders' price, and no new order goes over their cap.
 6. **The desk never trades with itself.** A month never has a buy and a sell outstanding together.
-7. **The hedge keeps up.** Whatever the limits allow is on order, and what's no longer needed is withdrawn.
+7. **The hedge keeps up.** Whatever the limits allow is on order, unless the month is close enough. What's no longer needed is withdrawn either way.
 8. **The first answer stands.** The gateway gets `conflicting_answer` for the acceptance of a placement or an amendment that was rejected first, and for the rejection of an amendment that was accepted first, however late it comes. If another reason also applies, it gets that one.
 9. **No false alarm.** An exchange that gives each request one answer never gets `conflicting_answer`, however late, repeated or out of order its reports are.
 10. **A refusal changes nothing,** even if the report carries a higher total.
 11. **A booking counts whole or not at all,** and no instruction ever rests on part of one.
+12. **Close enough.** No order is placed for a month whose hedge is no further from its target than the traders' tolerance, on either side. Contracts that are only on order don't count as hedged.
+13. **A tolerance of 0 holds nothing back.** It's what limits have if they leave it out.
 
 ## Other rules
-- Tonnage is rounded toward zero, so the target is never larger than the beans. Selling enough beans to drop below a whole contract buys one back.
+- Tonnage is rounded toward zero, so the target is never larger than the beans. Selling enough beans to drop below a whole contract buys one back, unless the month is close enough.
 - Leftover tonnage stays in its delivery month, and is added to that month's next deal. To roll it, book a sale in one month and a purchase in the other.
-- Traders set a selling price, a buying price and a cap for each month. There are no defaults.
+- Traders set a selling price, a buying price and a cap for each month. Those have no defaults.
+- A month that's further off than its tolerance orders toward the target itself. If the cap holds some of that back, the rest is only ordered while the month is still too far off.
+- A tolerance never causes or prevents an amendment or a cancel. So an order that the target still needs stays on when its month comes close enough, but isn't replaced if it's canceled.
+- A month that's close enough pauses just as any other does.
 - A report gives its order's running total of fills. A lower total is taken as a late report.
 - A deal or a booking can't be edited. A correction is a new one for the difference.
 - Bookings and deals share their ids, and a deal is the same as a booking of one leg with no contracts. A repeat, with its legs in any order, is taken and changes nothing. A leg whose amounts are both 0 is still a leg, so adding one makes a different booking.
@@ -36,7 +41,7 @@
 - A rejection doesn't end an order that was accepted, or that filled first. It's refused while the order is open, and harmless afterward.
 - A cancel may be both accepted and rejected, in either order, since only `canceled` ends an order.
 - An order has one request at a time. Until that's answered it isn't amended or canceled, even if the limits are withdrawn.
-- An order whose amendment was rejected is canceled and replaced, if it still needs to change.
+- An order whose amendment was rejected is canceled, if it still needs to change, and whatever is then needed is ordered afresh.
 - A rejected cancel doesn't pause its month, and is only retried when limits are sent.
 - An order whose cancel was rejected is taken as likely to fill, so other orders shrink to make way for it. When limits are sent, it's only canceled again if it's still unwanted, and may be amended again otherwise. If the exchange ends it before then, the month doesn't pause.
 - A paused month still amends and cancels its orders. An unasked cancel doesn't pause a month if the order had already filled all that its amendment asked for.
