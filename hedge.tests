@@ -25,8 +25,9 @@ fn limits(
   buy_price: Price? = 1040,
   max_working: Int = 1000,
   month: Month = may,
+  tolerance: Int = 0,
 ) -> Event {
-  :limits(Limits { month, sell_price, buy_price, max_working })
+  :limits(Limits { month, sell_price, buy_price, max_working, tolerance })
 }
 
 fn report(order: Int, outcome: Outcome) -> Event {
@@ -767,6 +768,75 @@ test "a bust that would take the hedge past 10^18 contracts is refused" {
   keeper.refuses(busted(1, 10, 7), :position_too_large)
   keeper.takes(busted(1, 10, 6))
   expect keeper.status(may).hedged == most
+}
+
+fn tolerance_of(contracts: Int) -> Event { limits(max_working: 50, tolerance: contracts) }
+
+fn tolerant_keeper() -> Keeper {
+  var keeper = new_keeper()
+  keeper.takes(tolerance_of(2))
+  keeper
+}
+
+test "weight corrections within the tolerance trade nothing, and the status stays true" {
+  var keeper = tolerant_keeper()
+  expect keeper.handle(deal(1, 1000)) == [place(1, :sell, 10, 1050)]
+  keeper.takes(report(1, :filled(10)))
+  keeper.takes(deal(2, -1))
+  expect keeper.status(may).physical == 999 and keeper.status(may).carried == 99
+  expect keeper.status(may) is Status { target: -9, hedged: -10, is_paused: false, .. }
+  keeper.takes(deal(3, 1))
+}
+
+test "one contract past the tolerance, on either side, orders all the way to the target" {
+  var keeper = tolerant_keeper()
+  keeper.takes(deal(1, 299))
+  expect keeper.handle(deal(2, 1)) == [place(1, :sell, 3, 1050)]
+  keeper.takes(report(1, :filled(3)))
+  keeper.takes(deal(3, -200))
+  expect keeper.handle(deal(4, -1)) == [place(2, :buy, 3, 1040)]
+}
+
+test "contracts on order don't make a month close enough, and stay on order once it is" {
+  var keeper = tolerant_keeper()
+  expect keeper.handle(deal(1, 1000)) == [place(1, :sell, 10, 1050)]
+  keeper.takes(accepted(1))
+  expect keeper.handle(deal(2, 100)) == [place(2, :sell, 1, 1050)]
+  keeper.takes(accepted(2))
+  keeper.takes(report(1, :filled(9)))
+  expect keeper.status(may) is Status { hedged: -9, selling: 2, .. }
+  keeper.takes(report(1, :filled(10)))
+  keeper.takes(report(2, :filled(1)))
+  expect keeper.status(may).hedged == -11
+}
+
+test "what the cap held back isn't ordered if it's within the tolerance, until that's lowered" {
+  var keeper = tolerant_keeper()
+  expect keeper.handle(deal(1, 5200)) == [place(1, :sell, 50, 1050)]
+  keeper.takes(report(1, :filled(50)))
+  expect keeper.handle(tolerance_of(1)) == [place(2, :sell, 2, 1050)]
+}
+
+test "bookings and busts go by their own month's tolerance, which is 0 if it's left out" {
+  var keeper = tolerant_keeper()
+  keeper.takes(:limits(Limits { month: july, sell_price: 1050, buy_price: 1040, max_working: 50 }))
+  expect keeper.handle(booking(1, [(may, 1000, -8), (july, 1000, -8)]))
+    == [place(1, :sell, 2, 1050, july)]
+  expect keeper.handle(deal(2, 100)) == [place(2, :sell, 3, 1050)]
+  keeper.takes(report(2, :filled(3)))
+  keeper.takes(busted(2, 3, 2))
+  expect keeper.handle(busted(2, 3, 3)) == [place(3, :sell, 3, 1050)]
+}
+
+test "a month that's close enough can pause, and any tolerance but a negative one ends that" {
+  var keeper = tolerant_keeper()
+  expect keeper.handle(deal(1, 1000)) == [place(1, :sell, 10, 1050)]
+  keeper.takes(report(1, :canceled(8)))
+  keeper.refuses(tolerance_of(each(-1, Int.min_value())), :bad_limits)
+  expect keeper.status(may).is_paused
+  keeper.takes(tolerance_of(Int.max_value()))
+  expect not keeper.status(may).is_paused
+  expect keeper.handle(tolerance_of(0)) == [place(2, :sell, 2, 1050)]
 }
 
 // The tests from here on run once for each side. A deal is given as the contracts that it adds to

@@ -211,7 +211,7 @@ pub fn Book.revise_orders(edit self) -> List<Instruction> {
   instructions
 }
 
-// Orders whatever is needed and isn't on order already.
+// Orders whatever is needed and isn't on order already, unless the month is close enough.
 pub fn Book.place_order(edit self, id: OrderId) -> Instruction? {
   proved require id > @last_id
 
@@ -220,7 +220,7 @@ pub fn Book.place_order(edit self, id: OrderId) -> Instruction? {
   claim if has_no_stray_order(old self) { has_no_stray_order(self) }
   claim if has_no_excess(old self) { has_no_excess(self) }
 
-  if @is_paused { return none }
+  if @is_paused or @is_within_tolerance() { return none }
   need = try @need()
 
   // An order on the other side could trade with this one, so that has to be gone first.
@@ -258,6 +258,9 @@ fn Book.conflicts(self, id: OrderId, order: Order, outcome: Outcome) -> Bool {
     :filled(_) | :canceled(_) | :busted(_) => false
   }
 }
+
+// This only holds back new orders. It's no part of `need`, or it would cancel those that are open.
+fn Book.is_within_tolerance(self) -> Bool { (@target() - @hedged).abs() <= @limits.tolerance }
 
 // Returns none if the hedge is on target, or if the limits allow no trade toward it.
 fn Book.need(self) -> Need? {

@@ -36,6 +36,8 @@ pub data Limits {
   buy_price: Price?,
   // The most contracts that may be on order at once.
   max_working: Int,
+  // No order is placed while the hedge is within this many contracts of its target, on either side.
+  tolerance: Int = 0,
 }
 
 // The keeper numbers its orders from 1, across all months.
@@ -162,11 +164,15 @@ pub fn Side.opposite(self) -> Side {
 
 // A price of 0 is most likely a field that was left unset, and would sell at any price.
 pub fn Limits.is_valid(self) -> Bool {
-  claim result == ((@sell_price else 1) > 0 and (@buy_price else 1) > 0 and @max_working >= 0)
+  claim result
+    == ((@sell_price else 1) > 0
+      and (@buy_price else 1) > 0
+      and @max_working >= 0
+      and @tolerance >= 0)
 
   if @sell_price is some(price) and price <= 0 { return false }
   if @buy_price is some(price) and price <= 0 { return false }
-  @max_working >= 0
+  @max_working >= 0 and @tolerance >= 0
 }
 
 pub fn Limits.price(self, side: Side) -> Price? {

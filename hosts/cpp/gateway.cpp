@@ -48,7 +48,8 @@ int main() {
   hedge_Limits limits{.month = may,
                       .sell_price = hedge::at(1050 * cent),
                       .buy_price = hedge::at(1048 * cent),
-                      .max_working = 50};
+                      .max_working = 50,
+                      .tolerance = 0};
   step("Traders set May's limits", keeper.limits(limits));
   step("The exporter buys 3,000 t", keeper.deal({.id = 1, .month = may, .tonnes = 3000 * tonne}));
   step("The exchange accepts 1.0", keeper.accepted(1, 0, 0));
