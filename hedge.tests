@@ -839,6 +839,32 @@ test "a month that's close enough can pause, and any tolerance but a negative on
   expect keeper.handle(tolerance_of(0)) == [place(2, :sell, 2, 1050)]
 }
 
+test "later limits replace a tolerance, even if they leave it out" {
+  var keeper = tolerant_keeper()
+  keeper.takes(deal(1, 200))
+  without = Limits { month: may, sell_price: 1050, buy_price: 1040, max_working: 50 }
+  expect keeper.handle(:limits(without)) == [place(1, :sell, 2, 1050)]
+}
+
+test "fills that cross a cancel are only traded back once they pass the tolerance" {
+  var keeper = keeper_selling_ten()
+  keeper.takes(tolerance_of(2))
+  expect keeper.handle(deal(2, -1000)) == [cancel(1, 1, 10)]
+  keeper.takes(report(1, :canceled(2)))
+  expect keeper.handle(report(1, :filled(3))) == [place(2, :buy, 3, 1040)]
+}
+
+test "the tolerance is exact when the hedge is as far from its target as it can be" {
+  most = 1_000_000_000_000_000_000
+  sign = each(1, -1)
+  var keeper = Keeper.new(0.000001)
+  keeper.takes(tolerance_of(Int.max_value()))
+  keeper.takes(booking(1, [(may, Tonnes.units(sign * most), sign * most)]))
+  keeper.takes(tolerance_of(2 * most))
+  expect keeper.handle(tolerance_of(2 * most - 1))
+    == [if sign > 0 { place(1, :sell, 50, 1050) } else { place(1, :buy, 50, 1040) }]
+}
+
 // The tests from here on run once for each side. A deal is given as the contracts that it adds to
 // that side's target, so 10 is a purchase of 1,000 t when selling, and a sale of it when buying.
 type Desk { side: Side, keeper: Keeper, deals: Int = 0 }
@@ -904,6 +930,37 @@ test "the newest order is still withdrawn first after an older one has filled" {
   var desk = Desk(each(Side.all), [1, 2, 3, 4])
   expect desk.hear(report(1, :filled(1))) == []
   expect desk.need(-4) == [(:cancel, 4, 4)]
+}
+
+// Returns a desk that's just close enough, whose order 1 has filled 8 of 10.
+fn close_enough_desk(side: Side) -> Desk {
+  var desk = Desk(side, [10])
+  expect desk.hear(report(1, :filled(8))) == [] and desk.hear(tolerance_of(2)) == []
+  desk
+}
+
+test "a month that's close enough still withdraws what its target doesn't need" {
+  var smaller = close_enough_desk(each(Side.all))
+  var gone = copy smaller
+  expect smaller.need(-1) == [(:amend, 1, 9)]
+  expect gone.need(each(-2, -3, -4)) == [(:cancel, 1, 10)]
+}
+
+test "a month that's close enough still keeps its orders to the traders' prices and cap" {
+  var capped = close_enough_desk(each(Side.all))
+  var repriced = copy capped, pulled = copy capped
+  expect capped.hear(limits(max_working: 1, tolerance: 2)) == [(:amend, 1, 9)]
+  expect repriced.hear(limits(1051, 1041, tolerance: 2)) == [(:amend, 1, 10)]
+  stop = each(limits(none, none, tolerance: 2), limits(max_working: 0, tolerance: 2))
+  expect pulled.hear(stop) == [(:cancel, 1, 10)]
+}
+
+test "an order that can't be amended isn't replaced while its month is close enough" {
+  var desk = close_enough_desk(each(Side.all))
+  expect desk.hear(limits(1051, 1041, tolerance: 2)) == [(:amend, 1, 10)]
+  expect desk.hear(report(1, :rejected(1))) == [(:cancel, 1, 10)]
+  expect desk.hear(report(1, :canceled(8))) == []
+  expect desk.need(1) == [(:place, 2, 3)]
 }
 
 // Any event about the first few orders, whether or not an honest exchange could send it.
