@@ -968,7 +968,12 @@ fn wild_event(edit rng: random.Rng) -> Event {
   order = rng.between(1, 6)
   match rng.below(14) {
     0..=2 => deal(rng.below(40), Tonnes.units(rng.between(-900_000_000, 900_000_000)))
-    3..=4 => limits(Price.units(rng.between(1, 2)), Price.units(rng.between(1, 2)), rng.below(20))
+    3..=4 => limits(
+      Price.units(rng.between(1, 2)),
+      Price.units(rng.between(1, 2)),
+      rng.below(20),
+      tolerance: if rng.chance(0.5) { 0 } else { rng.between(-1, 5) },
+    )
     5..=7 => accepted(order, rng.below(3), rng.below(2))
     8..=9 => report(order, :rejected(rng.below(3)))
     10 => report(order, :filled(rng.below(4)))

@@ -78,7 +78,18 @@ fn Market.might_fill(self, month: Month, side: Side) -> Int {
   @total(month, order => if order.side == side { order.left() } else { 0 })
 }
 
-// What ought to be on order, going by what has really traded.
+// The position going only by the reports that have reached the keeper.
+fn Market.reported_position(self, month: Month) -> Int {
+  @booked(month) + @total(month, order => order.sign() * (order.reported - order.reported_busted))
+}
+
+fn Market.is_close_enough(self, month: Month) -> Bool {
+  tolerance = @limits.get(month)?.tolerance else 0
+  @target(month) - tolerance <= @reported_position(month) <= @target(month) + tolerance
+}
+
+// What ought to be on order, going by what has really traded. A month that's close enough may have
+// less.
 fn Market.allowed(self, month: Month, side: Side) -> Int {
   limits = @limits.get(month) else return 0
   short = @target(month) - @position(month)
@@ -104,9 +115,7 @@ fn Market.tell(edit self, event: Event) {
     expect status.target == @target(month)
     expect status.carried.units == @grams(month) % contract_grams
     expect status.booked == @booked(month)
-    expect status.hedged
-      == @booked(month)
-        + @total(month, order => order.sign() * (order.reported - order.reported_busted))
+    expect status.hedged == @reported_position(month)
     expect status.selling >= @might_fill(month, :sell) and status.buying >= @might_fill(month, :buy)
     expect status.hedged - status.selling <= @position(month) <= status.hedged + status.buying
     expect @might_fill(month, :sell) == 0 or @might_fill(month, :buy) == 0
@@ -122,6 +131,7 @@ fn Market.check(edit self, instruction: Instruction) {
 
   if action is :place {
     expect quantity > 0 and not @orders.has(order)
+    expect not @is_close_enough(month)
     @orders[order] = TrueOrder { month, side, quantity, price }
     exposed = @might_fill(month, side)
     expect exposed <= limits.max_working
@@ -262,7 +272,8 @@ fn Market.step(edit self) {
       month = @pick_month()
       sell_price = @pick_price()
       buy_price = @pick_price()
-      @set_limits(Limits { month, sell_price, buy_price, max_working: @rng.below(30) })
+      tolerance = if @rng.chance(0.5) { 0 } else { @rng.between(1, 8) }
+      @set_limits(Limits { month, sell_price, buy_price, max_working: @rng.below(30), tolerance })
     }
     9 => @expire_one()
     10..=14 => @fill_some()
@@ -317,6 +328,21 @@ test "every rule holds while messages cross, and the hedge ends on target" (seed
   for month in months { expect market.position(month) == market.target(month) }
 }
 
+test "under a tolerance and a small cap, the hedge ends close enough" (seed: u64) {
+  var market = busy_market(seed)
+  for limits in market.limits.values() {
+    market.set_limits(Limits { ..limits, max_working: 5, tolerance: market.rng.between(1, 8) })
+  }
+
+  market.drain()
+  while market.pick_resting() is not none {
+    market.fill_some()
+    market.drain()
+  }
+
+  for month in months { expect market.is_close_enough(month) }
+}
+
 test "replaying the events rebuilds the keeper, and repeating any but limits does nothing" (
   seed: u64,
 ) {
@@ -366,6 +392,7 @@ test "whenever the exchange goes quiet, what's resting on it is what should be" 
     market.drain()
     market.check_when_quiet()
     for month in months {
+      if market.is_close_enough(month) { continue }
       for side in Side.all {
         expect market.might_fill(month, side) == market.allowed(month, side)
       }
