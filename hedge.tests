@@ -865,6 +865,14 @@ test "the tolerance is exact when the hedge is as far from its target as it can 
     == [if sign > 0 { place(1, :sell, 50, 1050) } else { place(1, :buy, 50, 1040) }]
 }
 
+test "the sentences for refusals cover busts, bookings and tolerances" {
+  expect explain(:impossible_fill)
+    == "a total is negative, or more was filled than was placed, or more busted than filled"
+  expect explain(:deal_id_reused) == "a different deal or booking already has that id"
+  expect explain(:bad_limits)
+    == "a price has to be above 0, and a cap or a tolerance can't be negative"
+}
+
 // The tests from here on run once for each side. A deal is given as the contracts that it adds to
 // that side's target, so 10 is a purchase of 1,000 t when selling, and a sale of it when buying.
 type Desk { side: Side, keeper: Keeper, deals: Int = 0 }

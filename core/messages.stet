@@ -106,12 +106,13 @@ Refusal is Shown {
     match self {
       :bad_contract_size => "a contract has to be more than 0 and at most 10^12 tonnes"
       :bad_month => "a delivery month has to be written as YYYYMM"
-      :bad_limits => "a price has to be above 0, and a cap can't be negative"
-      :deal_id_reused => "a different deal already has that id"
+      :bad_limits => "a price has to be above 0, and a cap or a tolerance can't be negative"
+      :deal_id_reused => "a different deal or booking already has that id"
       :position_too_large => "the month's position would be over 10^12 tonnes or 10^18 contracts"
       :unknown_order => "this keeper placed no order with that id"
       :unknown_revision => "the order has had no request with that revision"
-      :impossible_fill => "the total filled is negative, or more than the order was placed for"
+      :impossible_fill =>
+        "a total is negative, or more was filled than was placed, or more busted than filled"
       :already_accepted => "the order was accepted, so it counts as open until it's canceled"
       :conflicting_answer => "the exchange has already given that request the opposite answer"
       :bad_booking => "a booking has to have a leg, and can't name a month twice"

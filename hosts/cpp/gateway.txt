@@ -29,7 +29,7 @@ Traders raise their bid
      target -8, hedged -11, selling 0, buying 3, carrying 11.378312 t
 Order 3 has filled 3
      target -8, hedged -8, selling 0, buying 0, carrying 11.378312 t
-A report that order 3 has filled 4 is refused: the total filled is negative, or more than the order was placed for
+A report that order 3 has filled 4 is refused: a total is negative, or more was filled than was placed, or more busted than filled
 The exchange busts 2 of order 1's fills
   -> place 4.0: sell 2 of 202705 at 1050.00
      target -8, hedged -6, selling 2, buying 0, carrying 11.378312 t
