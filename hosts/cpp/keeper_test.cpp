@@ -135,6 +135,30 @@ void busted_contracts_are_ordered_again() {
   CHECK(keeper.busted(1, 10, 4).empty() && keeper.status(may).hedged == -6);
 }
 
+// This is the example in README.md.
+void weight_corrections_within_the_tolerance_trade_nothing() {
+  Keeper keeper(136'077'711);
+  hedge_Limits limits{may, hedge::at(price), hedge::at(price), 50, 1};
+  CHECK(keeper.limits(limits).empty());
+  CHECK(keeper.deal({1, may, 3000 * tonne}).size() == 1 && keeper.filled(1, 22).empty());
+  CHECK(keeper.deal({2, may, -7 * tonne}).empty());
+  CHECK(keeper.status(may).target == -21 && keeper.status(may).hedged == -22);
+  CHECK(keeper.deal({3, may, 7 * tonne}).empty());
+}
+
+void a_tolerance_is_never_negative_and_is_0_if_left_out() {
+  Keeper keeper(100 * tonne);
+  auto tolerate = [&](int64_t contracts) {
+    return keeper.limits({may, hedge::at(price), hedge::no_price, 1000, contracts});
+  };
+
+  CHECK(tolerate(INT64_MAX).empty() && keeper.deal({1, may, 100 * tonne}).empty());
+  CHECK(is_refused(hedge_Refusal_bad_limits, [&] { return tolerate(-1); }));
+  CHECK(is_refused(hedge_Refusal_bad_limits, [&] { return tolerate(INT64_MIN); }));
+  hedge::Instructions sent = keeper.limits(sell_only);
+  CHECK(sent.size() == 1 && sent[0].action == hedge_Action_place && sent[0].quantity == 1);
+}
+
 // A gateway may have saved or logged these numbers.
 static_assert(hedge_Refusal_bad_contract_size == 0 && hedge_Refusal_bad_month == 1 &&
               hedge_Refusal_bad_limits == 2 && hedge_Refusal_deal_id_reused == 3 &&
@@ -179,6 +203,8 @@ int main() {
   futures_that_were_traded_elsewhere_are_booked();
   a_booking_is_taken_once_or_refused_whole();
   busted_contracts_are_ordered_again();
+  weight_corrections_within_the_tolerance_trade_nothing();
+  a_tolerance_is_never_negative_and_is_0_if_left_out();
   a_fraction_is_not_taken_as_a_price_or_a_size();
   bad_input_is_refused_without_a_crash();
 }

@@ -102,6 +102,19 @@ void one_booking_names_every_month() {
   }
 }
 
+// Nothing that a tolerance held back is lost, so one order makes up for all of it.
+void a_million_deals_are_within_the_tolerance() {
+  constexpr int64_t deals = 1'000'000;
+  Keeper keeper(contract);
+  hedge_Limits tolerant = limits;
+  tolerant.tolerance = INT64_MAX;
+  CHECK(keeper.limits(tolerant).empty());
+  for (int64_t id = 1; id <= deals; id++) CHECK(keeper.deal({id, may, contract}).empty());
+
+  hedge::Instructions sent = keeper.limits(limits);
+  CHECK(sent.size() == 1 && sent[0].quantity == deals);
+}
+
 void timed(const char* what, void (*run)()) {
   auto start = std::chrono::steady_clock::now();
   run();
@@ -117,4 +130,5 @@ int main() {
   timed("1,000,000 requests for 1 order", one_order_has_a_million_requests);
   timed("1,000,000 bookings of 2 legs", a_million_rolls_are_booked);
   timed("1 booking of 108,000 legs, and as many busts", one_booking_names_every_month);
+  timed("1,000,000 deals within the tolerance", a_million_deals_are_within_the_tolerance);
 }
