@@ -72,7 +72,7 @@ export fn Keeper.new(contract_size: Tonnes) -> Keeper fails Refusal {
 // Records an event, and returns the instructions that it calls for. Send each of them once, in
 // order. They count as sent from now on.
 export fn Keeper.handle(edit self, event: Event) -> List<Instruction> fails Refusal {
-  // **No overshoot** and **Traders set the limits.**
+  // **No overshoot,** **Traders set the limits** and **Close enough.**
   claim if succeeds {
     every instruction in result {
       @books.get(instruction.month) is some(book) and is_safe(instruction, book)

@@ -122,14 +122,38 @@ pub spec fn allowed(book: Book, side: Side) -> Int {
   if price is none { 0 } else { max(min(missing, book.limits.max_working), 0) }
 }
 
-// **The hedge keeps up.** All that's allowed is on order, unless the month is paused or is waiting
-// for the other side to be canceled.
+// **Close enough.** The hedge is no further from its target than the tolerance, on either side.
+pub spec fn is_close_enough(book: Book) -> Bool {
+  book.target() - book.limits.tolerance <= book.hedged <= book.target() + book.limits.tolerance
+}
+
+// **The hedge keeps up.** All that's allowed is on order, unless the month is paused, is close
+// enough, or is waiting for the other side to be canceled.
 pub spec fn has_ordered_enough(book: Book) -> Bool {
   buying = open_on(book.live, :buy)
   selling = open_on(book.live, :sell)
   book.is_paused
+    or is_close_enough(book)
     or ((selling > 0 or buying >= allowed(book, :buy))
       and (buying > 0 or selling >= allowed(book, :sell)))
+}
+
+// **A tolerance of 0 holds nothing back.**
+pub proof fn zero_tolerance_holds_nothing_back(book: Book, side: Side) {
+  require has_ordered_enough(book), book.limits.tolerance == 0
+  require not book.is_paused, open_on(book.live, side.opposite()) == 0
+
+  claim open_on(book.live, side) >= allowed(book, side)
+}
+
+// A month that's free to trade never sits idle with more at risk than traders agreed to.
+pub proof fn idle_month_is_within_tolerance(book: Book) {
+  require has_ordered_enough(book), book.live.is_empty(), not book.is_paused
+  require book.limits.sell_price is not none, book.limits.buy_price is not none
+  require book.limits.max_working > 0, book.limits.tolerance >= 0
+
+  claim book.hedged - book.target() <= book.limits.tolerance
+  claim book.target() - book.hedged <= book.limits.tolerance
 }
 
 // **The hedge keeps up.** An order is only left alone if it's on a side that's needed, and at the
@@ -248,6 +272,7 @@ pub spec fn is_safe(instruction: Instruction, book: Book) -> Bool {
       and order.stage is :placing
       and open_on(book.live, side) <= book.limits.max_working
       and cannot_overshoot(book, side)
+      and not is_close_enough(book)
     :amend => limit == instruction.price
       and order.filled < instruction.quantity <= order.quantity
       and order.stage is :amending(terms)
