@@ -19,7 +19,8 @@ int main() {
   hedge::Instructions send = keeper.limits({.month = 202705,
                                             .sell_price = hedge::at(1050 * hedge::price_unit),
                                             .buy_price = hedge::no_price,
-                                            .max_working = 50});
+                                            .max_working = 50,
+                                            .tolerance = 0});
 
   send = keeper.deal({.id = 1, .month = 202705, .tonnes = 3000 * hedge::tonne});
   assert(send[0].action == hedge_Action_place && send[0].quantity == 22);  // 6.290358 t is carried.
@@ -36,7 +37,7 @@ Each of these returns the instructions to send. An impossible event throws `hedg
 |-|-|
 | `deal({id, month, tonnes})` | Beans were bought, or sold if `tonnes` is negative. |
 | `booking(id, {{month, tonnes, contracts}, …})` | Futures were traded elsewhere, with or without beans. [See below.](#futures-that-the-keeper-didnt-order) |
-| `limits({month, sell_price, buy_price, max_working})` | Traders set a month's prices, and the most contracts to have on order. A side with no price isn't traded. |
+| `limits({month, sell_price, buy_price, max_working, tolerance})` | Traders set a month's prices, the most contracts to have on order, and [how close is close enough](#close-enough). A side with no price isn't traded. |
 | `accepted(order, revision, total)` | The exchange accepted an order or an amendment. |
 | `filled(order, total)` | Some of an order filled. |
 | `canceled(order, total)` | The order was canceled or has expired. |
@@ -57,6 +58,17 @@ Each of these returns the instructions to send. An impossible event throws `hedg
 
 A keeper remembers every deal and order, at about 160 MB for a million of each, every booking, at about 250 MB for a million of two legs, and every rejected request, at about 40 MB for a million. An event takes about 0.2 µs with one order open in its month, and 20 µs on average in a test that opens 5,000.
 
+## Close enough
+A month's `tolerance` is in whole contracts. While its `hedged` is no further than that from its `target`, on either side, it's close enough, and no order is placed for it. Say that 3,000 t is hedged by 22 contracts. A weight correction of -7 t would buy one back, and the next, of +7 t, would sell it again. With a tolerance of 1, neither trades.
+
+**Up to that many contracts can stay unhedged, or hedged in excess, until traders lower the tolerance.** That's besides the tonnage that's carried, and it holds even when all of a month's beans have been sold or rolled. So set it to 0 to close a month out.
+
+- **Once a month is further off, the keeper orders toward the target itself,** and not just to the edge of the tolerance. Contracts that are only on order don't count as hedged.
+- **Open orders carry on as usual.** One that the target still needs stays on, and follows the traders' price and cap. One that it doesn't need is withdrawn. So to stop a month's trading, use a `max_working` of 0, and not a large tolerance.
+- **It takes effect as soon as the limits arrive, and later limits replace it.** Limits that leave it out have a tolerance of 0, so include it when you send limits again to end a pause. A negative one is refused with `bad_limits`, and there's no largest.
+- **Being close enough isn't a pause,** and `status` shows the true target, hedge and carried tonnage.
+- **In C++, initialize a `hedge_Limits` with braces,** which make a field 0 if it's left out. `-Wextra` warns of that, so write `.tolerance = 0` or add `-Wno-missing-field-initializers`.
+
 ## Futures that the keeper didn't order
 A booking has one leg for each month that it moves. A leg has tonnes, as in a deal, and whole contracts that were traded elsewhere, which are negative if they were sold. Either may be 0. None of these three sends an instruction, since each moves the target and the hedge equally:
 ```cpp
@@ -73,7 +85,7 @@ send = keeper.booking(2, {{.month = may, .tonnes = -60'000 * tonne, .contracts =
 send = keeper.booking(3, {{may, -30'000 * tonne, 220}, {july, 30'000 * tonne, -220}});
 ```
 - **Put beans and futures that move together in one booking.** All its legs take effect before any order is revised. If they come as two events, the keeper trades on the first.
-- **A booking is a fact.** It's taken with no limits set, in a paused month, and when it takes the hedge past its target. Any excess is traded back within the traders' limits, so a manual trade, which is a leg with no tonnes, is undone unless the beans call for it.
+- **A booking is a fact.** It's taken with no limits set, in a paused month, and when it takes the hedge past its target. Any excess is traded back within the traders' limits, so a manual trade, which is a leg with no tonnes, is undone unless the beans call for it or the month is close enough.
 - **Don't book the fills of the keeper's own orders,** or they count twice.
 - **Bookings and deals share their ids.** A repeat changes nothing, and a correction is a new booking for the difference. That includes the bust of a trade that was booked.
 - `status(month).booked` is the sum of a month's booked contracts, and `hedged` includes it.
@@ -111,12 +123,13 @@ These hold for any sequence of events, when buying and when selling. A refused e
 - A new order can't take that whole hedge past its current target, even if all that's outstanding fills.
 - Every new order and amendment is at the traders' latest price, and no new order takes the month over their cap.
 - A month never has a buy and a sell outstanding together.
-- All that the target and the limits allow is on order, unless the month is paused or is waiting for the other side to be canceled.
+- All that the target and the limits allow is on order, unless the month is paused, is close enough, or is waiting for the other side to be canceled. A tolerance of 0 holds nothing back.
+- No order is placed for a month that's close enough, going by the traders' latest tolerance. A month with nothing on order is never further off than that, unless it's paused, lacks a price or has a cap of 0.
 - A month pauses exactly when the exchange rejects or cancels an order that's short of the quantity last asked for, which is 0 after a cancel. It then places nothing until its limits are sent again. So a booking or a bust never starts or ends a pause.
 - A booking's orders are placed, amended and canceled by these same rules, going by the position after all of its legs. Its new orders are numbered earliest month first, its instructions come lowest order number first, and other months are left alone.
 
 **Amendments and cancels**
-- What the target and the limits allow goes first to orders whose cancel was rejected, and then to the others, oldest first. Each order that can take a request is left alone if it's at its share and the traders' price, and is otherwise amended to them. It's only canceled if its share is nothing, or if it has to change and an amendment was rejected.
+- What the target and the limits allow goes first to orders whose cancel was rejected, and then to the others, oldest first. Each order that can take a request is left alone if it's at its share and the traders' price, and is otherwise amended to them. It's only canceled if its share is nothing, or if it has to change and an amendment was rejected. The tolerance plays no part in this.
 - So the orders that are left alone are on the right side, at the right price, and together fit in what's allowed, less any whose cancel was rejected. That leaves out orders that are waiting for an answer, which are revised when it comes.
 - An order only gives up contracts that aren't needed, given the other open orders, unless its amendment was rejected. An amendment never enlarges an order.
 - Each request is returned to the gateway exactly once, under its own order and revision, and an order has one request at a time. An answer to an older request never settles a newer one.
@@ -132,10 +145,11 @@ These hold for any sequence of events, when buying and when selling. A refused e
 The proofs stop at the library's exports. They're about what the keeper has been told, so they rely on the gateway to report truly and to send what it's told, and on the exchange to keep its word. If it gives a request two answers, they go by the first. A bust or an outside trade only counts once it's reported.
 
 ## What's only tested
-- That the keeper and an exchange come to agree. A simulated one has bookings and busts, and its messages cross, repeat and come out of order. Whenever it goes quiet, what rests on it is compared with `open_orders` and with what's allowed, and at the end the hedge has to be on target.
+- That the keeper and an exchange come to agree. A simulated one has bookings, busts and tolerances, and its messages cross, repeat and come out of order. Whenever it goes quiet, what rests on it is compared with `open_orders` and with what's allowed, and at the end the hedge has to be on target, or within its tolerance if it has one.
 - That the refusals for conflicting answers agree with a plain log of the instructions and reports, and the steps for settling a conflict.
 - That replaying the events rebuilds a keeper, and that repeating any earlier deal, booking or report sends nothing.
 - That a booking sends nothing for a month whose target and hedge it moves equally.
+- That limits which leave out the tolerance have one of 0.
 - The C++ wrapper, including that it frees its memory, and the library at a million orders, a million requests for one order, a million bookings, and one booking of all 108,000 months.
 
 No call on a keeper can overflow or panic, short of an order's 2^63rd request, and that's proved. The library still ends the process if memory runs out, or if an event built by hand has an invalid `kind`.
