@@ -45,4 +45,4 @@
 - A rejected cancel doesn't pause its month, and is only retried when limits are sent.
 - An order whose cancel was rejected is taken as likely to fill, so other orders shrink to make way for it. When limits are sent, it's only canceled again if it's still unwanted, and may be amended again otherwise. If the exchange ends it before then, the month doesn't pause.
 - A paused month still amends and cancels its orders. An unasked cancel doesn't pause a month if the order had already filled all that its amendment asked for.
-- A fill that comes after the exchange confirmed that it couldn't is still counted, up to the quantity that the order was placed with. Any excess over the target is traded back.
+- A fill that comes after the exchange confirmed that it couldn't is still counted, up to the quantity that the order was placed with. Any excess over the target is traded back, unless the month is close enough.

@@ -91,7 +91,7 @@ send = keeper.booking(3, {{may, -30'000 * tonne, 220}, {july, 30'000 * tonne, -2
 - `status(month).booked` is the sum of a month's booked contracts, and `hedged` includes it.
 
 ## Busts
-In `busted(order, total, busted)`, both numbers are running totals for the order. It counts in the hedge for its highest `total` less its highest `busted`. So a bust may come late, twice, before its fill or after the order has ended. Whatever is then needed goes on a new order.
+In `busted(order, total, busted)`, both numbers are running totals for the order. It counts in the hedge for its highest `total` less its highest `busted`. So a bust may come late, twice, before its fill or after the order has ended. Whatever is then needed goes on a new order, unless the month is close enough.
 - **`total` still includes the busted contracts, in every report.** If the exchange lowers its total after a bust, the gateway adds the busted contracts back. Otherwise the keeper takes the lower total as a late report, and misses fills.
 - **So does an amendment's quantity.** For such an exchange, take them off again before you send it.
 - **The keeper relies on the exchange not reopening busted contracts.** If it put them back on the order, they could fill as well as their replacement, and the hedge could overshoot.
