@@ -120,27 +120,36 @@ These hold for any sequence of events, when buying and when selling. A refused e
 - A report that an order was rejected or canceled is never ignored. Either none of the order counts as open afterward, or the report is refused.
 
 **New orders**
-- A new order can't take that whole hedge past its current target, even if all that's outstanding fills.
+- A new order can't take the hedge past its current target, even if all that's outstanding fills. Orders that are already out still can, if the target shrinks or a booking moves the hedge before they're withdrawn. An amendment isn't a new order.
 - Every new order and amendment is at the traders' latest price, and no new order takes the month over their cap.
 - A month never has a buy and a sell outstanding together.
-- All that the target and the limits allow is on order, unless the month is paused, is close enough, or is waiting for the other side to be canceled. A tolerance of 0 holds nothing back.
+- All that the target and the limits allow is on order, unless the month is paused, is close enough, or is waiting for the other side to be canceled. Contracts that are being withdrawn, or whose cancel was rejected, still count as on order. A tolerance of 0 holds nothing back.
 - No order is placed for a month that's close enough, going by the traders' latest tolerance. A month with nothing on order is never further off than that, unless it's paused, lacks a price or has a cap of 0.
-- A month pauses exactly when the exchange rejects or cancels an order that's short of the quantity last asked for, which is 0 after a cancel. It then places nothing until its limits are sent again. So a booking or a bust never starts or ends a pause.
+- A month pauses exactly when the exchange rejects or cancels an order, and so takes away contracts that the keeper hadn't asked to withdraw. A rejected amendment doesn't count as asking, and a rejected cancel only counts until limits are sent again.
+- A paused month places nothing until its limits are sent again. A booking or a bust never starts or ends a pause.
 - A booking's orders are placed, amended and canceled by these same rules, going by the position after all of its legs. Its new orders are numbered earliest month first, its instructions come lowest order number first, and other months are left alone.
 
 **Amendments and cancels**
-- What the target and the limits allow goes first to orders whose cancel was rejected, and then to the others, oldest first. Each order that can take a request is left alone if it's at its share and the traders' price, and is otherwise amended to them. It's only canceled if its share is nothing, or if it has to change and an amendment was rejected. The tolerance plays no part in this.
-- So the orders that are left alone are on the right side, at the right price, and together fit in what's allowed, less any whose cancel was rejected. That leaves out orders that are waiting for an answer, which are revised when it comes.
+- An order isn't amended or canceled while it's waiting for an answer, or after a rejected cancel until limits are sent again. Meanwhile it can rest at an old price, on the wrong side, or beyond the target and the cap.
+- The contracts that the target and the limits allow are shared out, first to orders whose cancel was rejected, and then to the rest, oldest first.
+- Each order that's free to change is left alone if it's at its share and the traders' price, and is otherwise amended to them. It's only canceled if its share is nothing, or if it has to change and its last amendment was rejected. The tolerance plays no part in this.
+- So the free orders that are left alone are on the right side and at the right price. Together they fit in what's allowed, once the orders whose cancel was rejected have had their share.
 - An order only gives up contracts that aren't needed, given the other open orders, unless its amendment was rejected. An amendment never enlarges an order.
 - Each request is returned to the gateway exactly once, under its own order and revision, and an order has one request at a time. An answer to an older request never settles a newer one.
 
 **Conflicting answers**
 - Once a placement or an amendment has had a rejection as its first answer, its acceptance is refused for good. So is the rejection of an amendment that was accepted first. The reason is `conflicting_answer`, unless another applies too.
-- Nothing else gets that reason. So a first answer, a repeat of it and an answer to a cancel never do.
+- Nothing else gets that reason. So a first answer, a repeat of it and an answer to a cancel never do. Nor does a fill of an order that was rejected. That's counted with no warning, though the rest of the order may be resting.
 
 **Reading and refusing**
 - `status` gives the figures above. `open_orders` lists each order that might still fill once, oldest first, with its confirmed terms and what it's waiting for.
-- An event is only refused if it's a booking with no legs or with a month named twice, has a bad month or bad limits, reuses the id of a different deal or booking, doesn't fit an order that was placed, is a bust that's negative or above its total, rejects an open order that was accepted, is a conflicting answer, or takes a month past 10^12 tonnes or 10^18 contracts, whether hedged or booked. The refusal says which, in NOTES.md's order for a booking, and changes nothing.
+- A refusal changes nothing, and gives its reason, in NOTES.md's order for a booking. An event is only refused if:
+  - it has a bad month or bad limits, or is a booking with no legs or with a month named twice
+  - it reuses the id of a different deal or booking
+  - it doesn't fit an order that was placed, or is a bust that's negative or above its total
+  - it rejects an open order that was accepted, or is a conflicting answer
+  - it takes a month past 10^12 tonnes, or past 10^18 contracts hedged or booked
+- No call on a keeper can overflow or panic, short of an order's 2^63rd request. The library still ends the process if memory runs out, or if an event built by hand has an invalid `kind`.
 
 The proofs stop at the library's exports. They're about what the keeper has been told, so they rely on the gateway to report truly and to send what it's told, and on the exchange to keep its word. If it gives a request two answers, they go by the first. A bust or an outside trade only counts once it's reported.
 
@@ -151,8 +160,6 @@ The proofs stop at the library's exports. They're about what the keeper has been
 - That a booking sends nothing for a month whose target and hedge it moves equally.
 - That limits which leave out the tolerance have one of 0.
 - The C++ wrapper, including that it frees its memory, and the library at a million orders, a million requests for one order, a million bookings, and one booking of all 108,000 months.
-
-No call on a keeper can overflow or panic, short of an order's 2^63rd request, and that's proved. The library still ends the process if memory runs out, or if an event built by hand has an invalid `kind`.
 
 ## Where things are
 | Path | What it has |
