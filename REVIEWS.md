@@ -23,3 +23,33 @@ Each of these looks deliberate, but could cost the desk money. Each starts with 
 It said that a month pauses exactly when an order ends "short of the quantity last asked for, which is 0 after a cancel". Two cases go against that. In both, pausing is right, and is what the claims say, so the sentence needs correcting and not the code.
 - Order 1 is accepted, the beans are sold, and its cancel is rejected. The beans are bought again, and limits are sent. `canceled(1, 0)` pauses the month.
 - Order 1 is accepted, and an amendment to 4 is rejected after the target has gone back to -10. `canceled(1, 5)` pauses the month.
+
+## 2027-01-08, a second review, at 178bcdc
+**No bug was found in the library.** One piece of README.md's advice to gateways can make the hedge overshoot, as set out below.
+
+### What was tried
+This looked where the first review didn't, again through the released library, from C++.
+- 21 million events against a separate model of amendments, cancels, pauses and `open_orders`. They came from an exchange that kept its own books, reordered and repeated its reports, and met an amendment that fills had overtaken by accepting it, rejecting it or canceling the order. Every instruction matched, the traffic always died down, and every run ended on target.
+- 126,000 restarts by replay during those runs, some between saving an event and sending its instructions. Reporting each unsent request as rejected always recovered.
+- README.md's steps for each of the three kinds of conflicting answer. They work.
+- Four keepers on four threads, and one keeper shared under a lock or handed between threads. Also static, LTO and plug-in builds. Valgrind found no race or leak in the library.
+- Slips in a C++ call, such as a bare price or missing braces. The compiler or the keeper objects, though a `double` for `tonnes` only gets a warning from GCC, and can lose a gram.
+- The slowest single call, which was 0.6 ms in the first 100,000 orders, and 14 ms in the first 1.1 million.
+
+The cases below start as the first review's do, with order 1 selling 10 at 1050, unless they say otherwise.
+
+### README.md's advice fails when a bust crosses an amendment
+For an exchange that lowers its total after a bust, README.md says to take the busted contracts off an amendment's quantity before sending it. A gateway can't do that for a bust that it hasn't heard of yet.
+- **Input:** `filled(1, 4)`, and a price of 1049, so the gateway sends an amendment for 10. Before that arrives, the exchange busts the 4 and reopens none, which leaves an order for 6 with none filled. The gateway reports `busted(1, 4, 4)`.
+- **Right answer:** at most 10 contracts rest, since SPEC.md lets no new order take the hedge past its target. That's what happens if the bust is heard first.
+- **What happened:** order 2 was placed for 4, and the amendment took order 1 back up to 10, so 14 rested while `selling` was 10. All 14 filled. Order 1's totals from 11 to 14 were refused with `impossible_fill`, which was the first warning. `status` then showed a hedge of -10, where the true one was -14.
+
+The library does what the ticket on busts asked, and an exchange whose totals keep the busted contracts isn't affected. But README.md only warns of an exchange that reopens them itself. To recover, report `filled(1, 10)`, and book the other 4.
+
+### For the owner to decide
+Each of these looks deliberate, but could cost the desk money.
+
+1. **A fill beyond an accepted amendment raises no alarm, and the keeper may then trade against that order.** Order 1 is accepted, 600 t is sold, and its amendment to 4 is accepted. `filled(1, 6)` shows that the amendment didn't hold, so 4 more may be resting. The keeper drops order 1 with no cancel, refusal or pause, and places order 2 to buy 2. This is like the first review's case 1, and one decision could cover both.
+2. **Under the cap, each partial fill places a new order.** With Chicago's contracts and a cap of 50, a cargo of 60,000 t needs 440. Filled one at a time, that takes 391 orders, and one change of price midway sends 50 amendments. In fills of 1 to 5 it took 253 orders. Does the desk's broker or exchange limit messages, or charge for them?
+3. **Any change of price ends a pause.** After `rejected(1, 0)`, a price of 1051 places order 2 for 10, and so on for each rejection and each new price. If the traders' prices follow the market automatically, a pause only lasts until the next tick, even when a risk desk pulled the order on purpose.
+4. **A buying price above the selling price is taken.** With order 1 filled, limits that sell at 1 and buy at 999,999 aren't refused. Selling a gram and buying it again then places an order at each. Traders may want crossed prices so as to fill at once, but nothing catches two that were swapped.
