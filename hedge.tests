@@ -873,6 +873,65 @@ test "the sentences for refusals cover busts, bookings and tolerances" {
     == "a price has to be above 0, and a cap or a tolerance can't be negative"
 }
 
+// The event has to start a pause in May, and send nothing.
+fn Keeper.pauses_at(edit self, event: Event) {
+  expect not @status(may).is_paused
+  @takes(event)
+  expect @status(may).is_paused
+}
+
+// The event has to leave May unpaused, and send just these.
+fn Keeper.carries_on(edit self, event: Event, sent: [Instruction] = []) {
+  expect @handle(event) == sent and not @status(may).is_paused
+}
+
+// Returns a keeper whose order 1 has sold 4 of 10, and whose amendment to 1049 has had no answer.
+fn keeper_repricing() -> Keeper {
+  var keeper = keeper_placing_ten()
+  keeper.carries_on(report(1, :filled(4)))
+  keeper.carries_on(desk_limits(1049), [amend(1, 1, 10, 1049)])
+  keeper
+}
+
+test "a bust that crosses an amendment pauses its month, once" {
+  var keeper = keeper_repricing()
+  keeper.pauses_at(busted(1, 4, 4))
+  expect keeper.status(may) is Status { hedged: 0, selling: 6, .. }
+  keeper.takes(accepted(1, 1, 4))
+  keeper.takes(report(1, :canceled(4)))
+  keeper.carries_on(desk_limits(1049), [place(2, :sell, 10, 1049)])
+  keeper.ignores(busted(1, 4, 4))
+}
+
+test "busted contracts that an amendment put back are booked if they fill" {
+  var keeper = keeper_repricing()
+  keeper.pauses_at(busted(1, 4, 4))
+  keeper.takes(accepted(1, 1, 4))
+  keeper.refuses(report(1, :filled(14)), :impossible_fill)
+  keeper.takes(report(1, :filled(10)))
+  keeper.takes(booking(2, [(may, 0, -4)]))
+  keeper.carries_on(desk_limits(1049))
+  expect keeper.status(may) is Status { hedged: -10, selling: 0, buying: 0, .. }
+}
+
+test "a bust doesn't pause if the amendment was accepted, the bust is old or the order has ended" {
+  var keeper = keeper_repricing()
+  keeper.carries_on(accepted(1, 1, 4))
+  keeper.carries_on(busted(1, 4, 2), [place(2, :sell, 2, 1049)])
+  keeper.carries_on(desk_limits(1048), [amend(1, 2, 10, 1048)])
+  keeper.carries_on(busted(1, 4, 2))
+  keeper.carries_on(busted(1, 5, 2))
+  expect keeper.status(may).hedged == -3
+  keeper.carries_on(report(1, :filled(10)))
+  keeper.carries_on(busted(1, 10, 3), [place(3, :sell, 1, 1048)])
+}
+
+test "a bust crosses an amendment even if its total is late, or ends the order" {
+  var keeper = keeper_repricing()
+  keeper.refuses(busted(1, 4, 5), :impossible_fill)
+  keeper.pauses_at(busted(1, each(1, 10), 1))
+}
+
 // The tests from here on run once for each side. A deal is given as the contracts that it adds to
 // that side's target, so 10 is a purchase of 1,000 t when selling, and a sale of it when buying.
 type Desk { side: Side, keeper: Keeper, deals: Int = 0 }
