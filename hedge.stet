@@ -14,9 +14,9 @@ import ./core/order { Order, out_of_revisions }
 import ./core/rules {
   contracts_in, deal_id_of, deal_in, follows, grams_in, has_added, has_no_excess,
   has_no_stray_order, has_one_for_each, has_ordered_enough, has_revised_all, has_sent, has_settled,
-  is_cut_short, is_in_step, is_rebalanced, is_safe, leg_for, leg_in, leg_of, limits_for,
-  names_a_month_twice, open_on, outcome_for, places_earliest_first, rejects_accepted_order,
-  spares_what_is_needed, stage_after, traded_by,
+  is_in_step, is_rebalanced, is_safe, leg_for, leg_in, leg_of, limits_for, names_a_month_twice,
+  open_on, outcome_for, places_earliest_first, rejects_accepted_order, spares_what_is_needed,
+  stage_after, starts_pause, traded_by,
 }
 import ./core/tonnage { ContractSize, Tonnes }
 
@@ -147,7 +147,8 @@ export fn Keeper.handle(edit self, event: Event) -> List<Instruction> fails Refu
     }
   }
 
-  // A month pauses when the exchange cuts an order short, and stays so until its limits are sent.
+  // **Stop when in doubt.** A month also pauses when the exchange cuts an order short. It stays
+  // paused until its limits are sent.
   claim if succeeds {
     every month: Month {
       @is_paused(month) == (old self).is_paused_after(month, event)
@@ -673,7 +674,7 @@ spec fn Keeper.is_paused(self, month: Month) -> Bool { @books.get(month)?.is_pau
 spec fn Keeper.is_paused_after(self, month: Month, event: Event) -> Bool {
   if limits_for(month, event) is not none { return false }
   if event is :report(report) and @month_of(report.order) == month {
-    if @order(report.order) is some(order) and is_cut_short(order, report.outcome) { return true }
+    if @order(report.order) is some(order) and starts_pause(order, report.outcome) { return true }
   }
 
   @is_paused(month)

@@ -10,8 +10,8 @@ import ./messages {
 import ./order { Contracts, Order, max_contracts }
 import ./rules {
   allowed, asked_before, has_no_excess, has_no_stray_order, has_one_for_each, has_ordered_enough,
-  has_revised_all, has_settled, is_cut_short, is_in_step, is_oldest_first, is_revised, is_safe,
-  is_stray, left_resting, open_on, same_contracts, share_of, spares_what_is_needed, still_asked,
+  has_revised_all, has_settled, is_in_step, is_oldest_first, is_revised, is_safe, is_stray,
+  left_resting, open_on, same_contracts, share_of, spares_what_is_needed, starts_pause, still_asked,
   stuck_in, traded_by,
 }
 import ./tonnage { ContractSize, NetContracts, NetTonnes, Tonnes }
@@ -98,10 +98,9 @@ pub fn Book.set_limits(edit self, limits: Limits) {
 }
 
 pub fn Book.record(edit self, id: OrderId, outcome: Outcome) fails Refusal {
-  // Only a rejection or a cancellation pauses a month.
-  claim outcome is :rejected(_) | :canceled(_) or @is_paused == old @is_paused
+  claim if fails { @is_paused == old @is_paused }
   claim if succeeds and (old self).order(id) is some(before) {
-    @is_paused == (old @is_paused or is_cut_short(before, outcome))
+    @is_paused == (old @is_paused or starts_pause(before, outcome))
   }
 
   before = @order(id) else fail :unknown_order

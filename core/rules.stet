@@ -391,6 +391,20 @@ pub spec fn is_cut_short(order: Order, outcome: Outcome) -> Bool {
   has_ended and max(order.filled, outcome.total_filled()) < asked_quantity(order)
 }
 
+// Whether a report raises the highest bust of an order that `open_orders` lists as amending.
+pub spec fn is_crossing_bust(order: Order, outcome: Outcome) -> Bool {
+  is_listed = order.filled < order.quantity
+  is_listed
+    and order.stage is :amending(_)
+    and outcome is :busted(bust)
+    and bust.total_busted > order.busted
+}
+
+// Whether a report pauses its order's month, if it's taken.
+pub spec fn starts_pause(order: Order, outcome: Outcome) -> Bool {
+  is_cut_short(order, outcome) or is_crossing_bust(order, outcome)
+}
+
 // The limits that an event sets for one month, if any.
 pub spec fn limits_for(month: Month, event: Event) -> Limits? {
   if event is :limits(limits) and limits.month == month { limits } else { none }
