@@ -10,13 +10,14 @@
 4. **No tonnage is lost.** Each deal and booking counts once, and what's too small for a contract carries forward exactly.
 5. **Traders set the limits.** Every order and amendment is at the traders' price, and no new order goes over their cap.
 6. **The desk never trades with itself.** A month never has a buy and a sell outstanding together.
-7. **The hedge keeps up.** Whatever the limits allow is on order, unless the month is close enough. What's no longer needed is withdrawn either way.
+7. **The hedge keeps up.** Whatever the limits allow is on order, unless the month is paused or close enough. What's no longer needed is withdrawn either way.
 8. **The first answer stands.** The gateway gets `conflicting_answer` for the acceptance of a placement or an amendment that was rejected first, and for the rejection of an amendment that was accepted first, however late it comes. If another reason also applies, it gets that one.
 9. **No false alarm.** An exchange that gives each request one answer never gets `conflicting_answer`, however late, repeated or out of order its reports are.
 10. **A refusal changes nothing,** even if the report carries a higher total.
 11. **A booking counts whole or not at all,** and no instruction ever rests on part of one.
 12. **Close enough.** No order is placed for a month whose hedge is no further from its target than the traders' tolerance, on either side. Contracts that are only on order don't count as hedged.
 13. **A tolerance of 0 holds nothing back.** It's what limits have if they leave it out.
+14. **Stop when in doubt.** A report that raises the highest bust of an order that `open_orders` listed as `amending` pauses its month, which places nothing until limits are sent again.
 
 ## Other rules
 - Tonnage is rounded toward zero, so the target is never larger than the beans. Selling enough beans to drop below a whole contract buys one back, unless the month is close enough.
@@ -33,7 +34,7 @@
 - A booking is refused for the first of these that applies to any leg: `bad_booking` (no legs, or a month named twice), `bad_month`, `deal_id_reused`, `position_too_large`. The limit of 10^18 contracts applies to `booked` as well as to `hedged`.
 - An order counts in the hedge for its highest total less its highest bust, even after it has ended. Busted contracts don't go back on the order, and whatever is then needed is ordered afresh.
 - A bust's report counts as a fill of its total too. It's refused with `impossible_fill` if the bust is negative or above that total. The limit on contracts is judged on the hedge after the whole report.
-- Neither a booking nor a bust starts or ends a pause.
+- A report that starts a pause is still counted, and the pause starts before anything is placed for it. A deal, a booking, and a repeated or refused report never start one.
 - A larger target gets a new order, and the old ones keep their place in the queue. A smaller one withdraws the newest orders first.
 - An order that's still wanted is amended, and not replaced. Contracts that it has been asked to give up don't push out a newer order.
 - An amendment isn't a "new order" for the rule against overshoot. So an order is repriced even while unconfirmed cancels leave more outstanding than the target needs.

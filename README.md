@@ -50,7 +50,7 @@ Each of these returns the instructions to send. An impossible event throws `hedg
 - **Only report a final answer as `accepted`,** and not a pending one. An accepted amendment frees contracts for good.
 - **Send limits in the order that traders set them.** The last to arrive are in force.
 - **Send each instruction once. A timeout isn't a rejection.** `open_orders()` shows what each order is waiting for. Ask the exchange about it, and report the answer.
-- **Watch `status(month).is_paused`.** If the exchange rejects an order or cancels one unasked, that month places no more until you send its limits again.
+- **Watch `status(month).is_paused`.** If the exchange rejects an order or cancels one unasked, or [contracts may be resting uncounted](#when-contracts-may-be-resting-uncounted), that month places no more until you send its limits again.
 - **Watch `open_orders()` for the stage `cancel_rejected`.** Such an order can still fill, and holds up the other side, without pausing its month. Send the limits again to retry the cancel.
 - **An order that was accepted can't then be rejected.** While it's open, `rejected(order, 0)` is refused with `already_accepted`. Ask the exchange, and if the order is really gone, report it as `canceled`.
 - **To survive a restart,** save each event that isn't refused, before you send its instructions. A booking's event only points to its legs, so save those too. Replay them into a new keeper of the same version without sending anything, and then check `open_orders()` against the exchange.
@@ -86,15 +86,28 @@ send = keeper.booking(3, {{may, -30'000 * tonne, 220}, {july, 30'000 * tonne, -2
 ```
 - **Put beans and futures that move together in one booking.** All its legs take effect before any order is revised. If they come as two events, the keeper trades on the first.
 - **A booking is a fact.** It's taken with no limits set, in a paused month, and when it takes the hedge past its target. Any excess is traded back within the traders' limits, so a manual trade, which is a leg with no tonnes, is undone unless the beans call for it or the month is close enough.
-- **Don't book the fills of the keeper's own orders,** or they count twice.
+- **Don't book the fills of the keeper's own orders,** or they count twice. The exception is [fills beyond the quantity placed](#when-contracts-may-be-resting-uncounted), which it refuses.
 - **Bookings and deals share their ids.** A repeat changes nothing, and a correction is a new booking for the difference. That includes the bust of a trade that was booked.
 - `status(month).booked` is the sum of a month's booked contracts, and `hedged` includes it.
 
 ## Busts
-In `busted(order, total, busted)`, both numbers are running totals for the order. It counts in the hedge for its highest `total` less its highest `busted`. So a bust may come late, twice, before its fill or after the order has ended. Whatever is then needed goes on a new order, unless the month is close enough.
+In `busted(order, total, busted)`, both numbers are running totals for the order. It counts in the hedge for its highest `total` less its highest `busted`. So a bust may come late, twice, before its fill or after the order has ended. Whatever is then needed goes on a new order, unless the month is paused or close enough.
 - **`total` still includes the busted contracts, in every report.** If the exchange lowers its total after a bust, the gateway adds the busted contracts back. Otherwise the keeper takes the lower total as a late report, and misses fills.
-- **So does an amendment's quantity.** For such an exchange, take them off again before you send it.
+- **So does an amendment's quantity.** For such an exchange, take them off again before you send it. You can't do that for a bust that you haven't heard of yet, so the amendment puts those contracts back on the order. That's why a bust that crosses an amendment [pauses the month](#when-contracts-may-be-resting-uncounted).
 - **The keeper relies on the exchange not reopening busted contracts.** If it put them back on the order, they could fill as well as their replacement, and the hedge could overshoot.
+
+## When contracts may be resting uncounted
+A month pauses when a report is a sign that more of an order may be resting than the keeper counts:
+- **A bust crosses an amendment.** The report raises the order's highest bust, and `open_orders()` listed the order as `amending` just before.
+
+The report is still taken and counted, but nothing is placed for it. Open orders are still amended and canceled. **The keeper can't know what's really resting,** so before limits are sent again, a person has to:
+1. Have the order canceled at the exchange. It may be resting even if `open_orders()` doesn't list it.
+2. Report `canceled` with its final total. A total above the quantity placed gets `impossible_fill`, so then report the quantity placed, and book the fills beyond it instead.
+
+The pause has limits:
+- **A bust that's heard after the amendment's acceptance is taken as ordinary,** even if it happened first.
+- **Any limits end a pause,** so a gateway that reprices automatically has to hold them back in a paused month.
+- **`status` doesn't say why a month paused,** and a second such report doesn't change it. So log the report that started the pause, and check the month's other orders at the exchange too.
 
 ## When a request gets two answers
 The first answer to a placement or an amendment stands, and a repeat of it is taken. These are refused with `conflicting_answer`, however late they come:
@@ -125,8 +138,9 @@ These hold for any sequence of events, when buying and when selling. A refused e
 - A month never has a buy and a sell outstanding together.
 - All that the target and the limits allow is on order, unless the month is paused, is close enough, or is waiting for the other side to be canceled. Contracts that are being withdrawn, or whose cancel was rejected, still count as on order. A tolerance of 0 holds nothing back.
 - No order is placed for a month that's close enough, going by the traders' latest tolerance. A month with nothing on order is never further off than that, unless it's paused, lacks a price or has a cap of 0.
-- A month pauses exactly when the exchange rejects or cancels an order, and so takes away contracts that the keeper hadn't asked to withdraw. A rejected amendment doesn't count as asking, and a rejected cancel only counts until limits are sent again.
-- A paused month places nothing until its limits are sent again. A booking or a bust never starts or ends a pause.
+- A month pauses when the exchange rejects or cancels an order, and so takes away contracts that the keeper hadn't asked to withdraw. A rejected amendment doesn't count as asking, and a rejected cancel only counts until limits are sent again.
+- It also pauses when a report raises the highest bust of an open order that's waiting for an amendment's answer. Nothing else starts a pause.
+- A paused month places nothing, even for the report that paused it, until its limits are sent again. Nothing else ends a pause.
 - A booking's orders are placed, amended and canceled by these same rules, going by the position after all of its legs. Its new orders are numbered earliest month first, its instructions come lowest order number first, and other months are left alone.
 
 **Amendments and cancels**
@@ -155,6 +169,7 @@ The proofs stop at the library's exports. They're about what the keeper has been
 
 ## What's only tested
 - That the keeper and an exchange come to agree. A simulated one has bookings, busts and tolerances, and its messages cross, repeat and come out of order. Whenever it goes quiet, what rests on it is compared with `open_orders` and with what's allowed, and at the end the hedge has to be on target, or within its tolerance if it has one.
+- That pausing protects the true hedge, and that a person's steps put it right. A second simulated exchange lowers its totals after a bust, and its reports come late but in order.
 - That the refusals for conflicting answers agree with a plain log of the instructions and reports, and the steps for settling a conflict.
 - That replaying the events rebuilds a keeper, and that repeating any earlier deal, booking or report sends nothing.
 - That a booking sends nothing for a month whose target and hedge it moves equally.

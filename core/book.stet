@@ -119,6 +119,9 @@ pub fn Book.record(edit self, id: OrderId, outcome: Outcome) fails Refusal {
   // most likely end the same way, and go on in a loop.
   if after.quantity < before.filled + before.wanted() { @is_paused = true }
 
+  // A new order would add to whatever is really resting, so a person has to look first.
+  if before.is_put_in_doubt_by(outcome) { @is_paused = true }
+
   if after.open() > 0 {
     @live[id] = after
   } else {

@@ -134,7 +134,8 @@ pub data Status {
   selling: Int,
   // The same for buying.
   buying: Int,
-  // The exchange rejected or dropped an order, so no more are placed until limits are sent again.
+  // The exchange rejected or dropped an order, or contracts may be resting that aren't counted. No
+  // more orders are placed until limits are sent again.
   is_paused: Bool,
   // The part of `hedged` that came from bookings.
   booked: Int,

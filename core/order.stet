@@ -165,6 +165,12 @@ pub fn Order.after(self, outcome: Outcome) -> Order fails Refusal {
   }
 }
 
+// Whether a report is a sign that more of the order may be resting than is counted.
+pub fn Order.is_put_in_doubt_by(self, outcome: Outcome) -> Bool {
+  // If the exchange lowers its totals, the amendment may put the busted contracts back.
+  outcome.total_busted() > @busted and @stage is :amending(_) and @open() > 0
+}
+
 fn Order.terms(self) -> Terms { Terms { quantity: @quantity, price: @price } }
 
 fn Order.has_sent(self, revision: Int?) -> Bool {

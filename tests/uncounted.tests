@@ -168,6 +168,8 @@ fn Market.settle(edit self) {
     if beyond > 0 { @book(0, sign(order.side) * beyond) }
   }
 
+  @drain()
+  expect @keeper.open_orders().is_empty()
   @settled = @position()
   @orders.clear()
   expect @keeper.status(may).hedged == @settled
