@@ -932,6 +932,74 @@ test "a bust crosses an amendment even if its total is late, or ends the order" 
   keeper.pauses_at(busted(1, each(1, 10), 1))
 }
 
+test "a rejected order's fill pauses its month, whose orders still make way for it" {
+  var keeper = keeper_placing_ten()
+  keeper.takes(report(1, :rejected(0)))
+  keeper.carries_on(desk_limits(), [place(2, :sell, 10, 1050)])
+  keeper.carries_on(accepted(2))
+  keeper.finds_conflict(accepted(1, 0, 4))
+  expect keeper.handle(report(1, :filled(4))) == [amend(2, 1, 6, 1050)]
+  expect keeper.status(may).is_paused
+
+  for event in [accepted(2, 1), report(2, :filled(6)), report(1, :filled(10))] {
+    keeper.takes(event)
+  }
+
+  expect keeper.status(may).hedged == -16
+  keeper.carries_on(desk_limits(), [place(3, :buy, 6, 1040)])
+  keeper.ignores(report(1, :filled(10)))
+}
+
+// Returns a keeper whose amendment of order 1, from 10 to 4, has had no answer.
+fn keeper_cutting_to_four() -> Keeper {
+  var keeper = keeper_placing_ten()
+  keeper.carries_on(accepted(1))
+  keeper.carries_on(deal(2, -600), [amend(1, 1, 4, 1050)])
+  keeper
+}
+
+test "a fill beyond an accepted amendment pauses its month, and isn't traded back until limits come" {
+  var keeper = keeper_cutting_to_four()
+  keeper.carries_on(accepted(1, 1))
+  keeper.carries_on(report(1, :filled(each(3, 4))))  // The first leaves the order open.
+  keeper.pauses_at(report(1, :filled(6)))
+  expect keeper.status(may).hedged == -6
+  keeper.takes(report(1, :canceled(6)))
+  keeper.carries_on(desk_limits(), [place(2, :buy, 2, 1040)])
+}
+
+test "one contract too many pauses a month, whichever kind of report brings it" {
+  var keeper = keeper_cutting_to_four()
+  keeper.carries_on(accepted(1, 1))
+  beyond = each(report(1, :filled(5)), report(1, :canceled(5)), accepted(1, 1, 5), busted(1, 5, 0))
+  keeper.pauses_at(beyond)
+  keeper.carries_on(desk_limits(), [place(2, :buy, 1, 1040)])
+  keeper.ignores(beyond)
+}
+
+test "a fill that crosses an amendment doesn't pause, whichever is reported first" {
+  var answer_first = keeper_cutting_to_four(), fill_first = keeper_cutting_to_four()
+  answer_first.carries_on(accepted(1, 1, 6), [place(2, :buy, 2, 1040)])
+  answer_first.carries_on(report(1, :filled(6)))
+  fill_first.carries_on(report(1, :filled(6)))
+  fill_first.carries_on(accepted(1, 1, 0), [place(2, :buy, 2, 1040)])
+}
+
+test "a higher total after a cancel pauses its month, even if it's all busted" {
+  var keeper = keeper_placing_ten()
+  keeper.carries_on(accepted(1))
+  keeper.carries_on(deal(2, -1000), [cancel(1, 1, 10)])
+  keeper.carries_on(report(1, :canceled(0)))
+  keeper.refuses(report(1, :filled(11)), :impossible_fill)
+  keeper.pauses_at(busted(1, 2, 2))
+  expect keeper.status(may).hedged == 0
+  keeper.carries_on(desk_limits())
+
+  keeper.pauses_at(report(1, :canceled(3)))
+  expect keeper.status(may).hedged == -1
+  keeper.carries_on(desk_limits(), [place(2, :buy, 1, 1040)])
+}
+
 // The tests from here on run once for each side. A deal is given as the contracts that it adds to
 // that side's target, so 10 is a purchase of 1,000 t when selling, and a sale of it when buying.
 type Desk { side: Side, keeper: Keeper, deals: Int = 0 }
