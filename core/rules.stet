@@ -400,9 +400,42 @@ pub spec fn is_crossing_bust(order: Order, outcome: Outcome) -> Bool {
     and bust.total_busted > order.busted
 }
 
+// Whether a report's total is above what its order had filled plus what counted as able to fill.
+pub spec fn is_ruled_out(order: Order, outcome: Outcome) -> Bool {
+  outcome.total_filled() > order.quantity
+}
+
 // Whether a report pauses its order's month, if it's taken.
 pub spec fn starts_pause(order: Order, outcome: Outcome) -> Bool {
-  is_cut_short(order, outcome) or is_crossing_bust(order, outcome)
+  is_cut_short(order, outcome) or is_crossing_bust(order, outcome) or is_ruled_out(order, outcome)
+}
+
+// Whether a report is true of an order that fills `final_total` in the end. An acceptance gives the
+// total at the time, and the order then fills no further than its new quantity.
+pub spec fn keeps_its_word(order: Order, outcome: Outcome, final_total: Int) -> Bool {
+  if outcome.total_filled() > final_total { return false }
+  match outcome {
+    :canceled(total) => final_total == total
+    :rejected(0) => final_total == 0
+    :accepted(answer) if answer.revision == order.revision and order.stage is :amending(terms) =>
+      final_total <= max(terms.quantity, answer.total_filled)
+    else => true
+  }
+}
+
+// **No false pause.** An order is placed with room for all that it will fill. Each event leaves it
+// that room if the exchange keeps its word, so it doesn't matter when or how often a report comes.
+pub proof fn true_report_is_never_ruled_out(
+  before: Order,
+  said: Outcome?,
+  after: Order,
+  final_total: Int,
+) {
+  require final_total <= before.quantity, follows(before, said, after)
+  require if said is some(outcome) { keeps_its_word(before, outcome, final_total) }
+
+  claim final_total <= after.quantity
+  claim if said is some(outcome) { not is_ruled_out(before, outcome) }
 }
 
 // The limits that an event sets for one month, if any.

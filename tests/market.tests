@@ -224,7 +224,20 @@ fn Market.deliver_one(edit self) {
     order.reported_busted = max(order.reported_busted, bust.total_busted)
   }
 
+  month = @orders[report.order].month
+  was_paused = @keeper.status(month).is_paused
+  listed = @keeper.open_orders().filter(open => open.order == report.order)
   @tell(:report(report))
+  if was_paused or not @keeper.status(month).is_paused { return }
+
+  // **No false pause.** This exchange keeps its word, so a total is never the reason.
+  expect listed.size == 1
+  expect match report.outcome {
+    :rejected(revision) => revision == 0
+    :canceled(_) => total < listed[0].terms.quantity
+    :busted(_) => listed[0].stage is :amending(_)
+    :accepted(_) | :filled(_) => false
+  }
 }
 
 fn Market.pick_month(edit self) -> Month { months[@rng.below(months.size)] }

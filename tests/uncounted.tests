@@ -1,5 +1,6 @@
 // Runs the keeper against an exchange that can leave contracts resting which the keeper doesn't
-// count, with a gateway and a desk that follow README.md. Reports are late, but come in order.
+// count, since it lowers its totals after a bust and gives some false answers. The gateway and the
+// desk follow README.md. Reports are late, but come in order.
 
 import random
 
@@ -20,13 +21,20 @@ data TrueOrder {
   filled: Int = 0,
   busted: Int = 0,
   has_arrived: Bool = false,
+  // The most that it could fill in all, if the exchange's false answers had been true.
+  promised: Int? = none,
+  // The highest totals that the keeper has been told of.
+  reported: Int = 0,
   reported_busted: Int = 0,
 }
 
 fn TrueOrder.left(self) -> Int { max(@quantity - @filled, 0) }
 
 // Whether something has gone wrong that no report has shown yet.
-fn TrueOrder.has_hidden_trouble(self) -> Bool { @reported_busted < @busted }
+fn TrueOrder.has_hidden_trouble(self) -> Bool {
+  if @reported_busted < @busted { return true }
+  @promised is some(most) and @reported <= most < @filled + @left()
+}
 
 fn sign(side: Side) -> Int {
   if side is :buy { 1 } else { -1 }
@@ -82,10 +90,10 @@ fn Market.send(edit self, order: OrderId, outcome: Outcome) {
 }
 
 // The exchange answers the oldest request.
-fn Market.answer(edit self) {
+fn Market.answer(edit self, is_false: Bool) {
   request = @requests.pop_front() else return
   edit order = @orders[request.order]
-  outcome = order.answer(request)
+  outcome = if is_false { order.answer_falsely(request) } else { order.answer(request) }
   @send(request.order, outcome)
 }
 
@@ -101,6 +109,18 @@ fn TrueOrder.answer(edit self, request: Instruction) -> Outcome {
   }
 
   :accepted(Acceptance { revision: request.revision, total_filled: @filled })
+}
+
+// The order is said to be rejected, amended or canceled, but all of it rests.
+fn TrueOrder.answer_falsely(edit self, request: Instruction) -> Outcome {
+  @has_arrived = true
+  most = if request.action is :amend { max(request.quantity + @busted, @filled) } else { @filled }
+  @promised = min(most, @promised else most)
+  match request.action {
+    :place => :rejected(0)
+    :amend => :accepted(Acceptance { revision: request.revision, total_filled: @filled })
+    :cancel => :canceled(@filled)
+  }
 }
 
 fn Market.pick(edit self, suits: fn(TrueOrder) -> Bool) -> OrderId? {
@@ -127,14 +147,19 @@ fn Market.deliver_one(edit self) {
   }
 
   edit order = @orders[report.order]
+  order.reported = max(order.reported, report.outcome.total_filled())
   order.reported_busted = max(order.reported_busted, report.outcome.total_busted())
+  was_paused = @keeper.status(may).is_paused
   @tell(:report(report))
+
+  // Traders have no reason to doubt a rejection, so they just end its pause.
+  if report.outcome is :rejected(0) and not was_paused { @reprice() }
 }
 
 fn Market.drain(edit self) {
   for _ in 0..1000 {
     if @requests.is_empty() and @reports.is_empty() { return }
-    @answer()
+    @answer(false)
     @deliver_one()
   }
 
@@ -184,7 +209,7 @@ fn Market.step(edit self) {
     4 => if is_paused { @settle() }
     5..=8 => @fill_some()
     9 => @bust_some()
-    10..=13 => @answer()
+    10..=13 => @answer(@rng.chance(0.1))
     else => @deliver_one()
   }
 }
