@@ -17,7 +17,10 @@
 11. **A booking counts whole or not at all,** and no instruction ever rests on part of one.
 12. **Close enough.** No order is placed for a month whose hedge is no further from its target than the traders' tolerance, on either side. Contracts that are only on order don't count as hedged.
 13. **A tolerance of 0 holds nothing back.** It's what limits have if they leave it out.
-14. **Stop when in doubt.** A report that raises the highest bust of an order that `open_orders` listed as `amending` pauses its month, which places nothing until limits are sent again.
+14. **Stop when in doubt.** After either of these, a month is paused, and places nothing until limits are sent again:
+    - a report that raises the highest bust of an order that `open_orders` listed as `amending` just before
+    - any report whose total is above what its order had filled plus what counted as able to fill, just before
+15. **No false pause.** An exchange that keeps its word never causes the second of those, however its reports are delayed or repeated.
 
 ## Other rules
 - Tonnage is rounded toward zero, so the target is never larger than the beans. Selling enough beans to drop below a whole contract buys one back, unless the month is close enough.
@@ -46,4 +49,4 @@
 - A rejected cancel doesn't pause its month, and is only retried when limits are sent.
 - An order whose cancel was rejected is taken as likely to fill, so other orders shrink to make way for it. When limits are sent, it's only canceled again if it's still unwanted, and may be amended again otherwise. If the exchange ends it before then, the month doesn't pause.
 - A paused month still amends and cancels its orders. An unasked cancel doesn't pause a month if the order had already filled all that its amendment asked for.
-- A fill that comes after the exchange confirmed that it couldn't is still counted, up to the quantity that the order was placed with. Any excess over the target is traded back, unless the month is close enough.
+- A fill that comes after the exchange confirmed that it couldn't is still counted, up to the quantity that the order was placed with. It pauses its month, so any excess over the target is only traded back once limits are sent again, and not if the month is close enough.

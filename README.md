@@ -47,7 +47,7 @@ Each of these returns the instructions to send. An impossible event throws `hedg
 - **Every number is an integer.** Tonnage is in grams, and prices are in ten-thousandths, so multiply by `hedge::tonne` and `hedge::price_unit`. Round a `double` after that, with `std::llround`.
 - **`total` is all that the order has filled so far** (CumQty in FIX), and not one fill's size. Reports may then come late, twice or in any order.
 - **An amendment's quantity includes what has filled,** so the exchange has to count fills that cross it. At CME, that's in-flight mitigation.
-- **Only report a final answer as `accepted`,** and not a pending one. An accepted amendment frees contracts for good.
+- **Only report a final answer as `accepted`,** and not a pending one. An accepted amendment frees contracts for good, so its `total` has to include the fills that crossed it.
 - **Send limits in the order that traders set them.** The last to arrive are in force.
 - **Send each instruction once. A timeout isn't a rejection.** `open_orders()` shows what each order is waiting for. Ask the exchange about it, and report the answer.
 - **Watch `status(month).is_paused`.** If the exchange rejects an order or cancels one unasked, or [contracts may be resting uncounted](#when-contracts-may-be-resting-uncounted), that month places no more until you send its limits again.
@@ -99,15 +99,16 @@ In `busted(order, total, busted)`, both numbers are running totals for the order
 ## When contracts may be resting uncounted
 A month pauses when a report is a sign that more of an order may be resting than the keeper counts:
 - **A bust crosses an amendment.** The report raises the order's highest bust, and `open_orders()` listed the order as `amending` just before.
+- **An order fills more than the exchange said it could.** The report's total is above what the order had filled plus what counted as able to fill. That covers a fill of a rejected order, a fill beyond an accepted amendment and a higher total after `canceled`, in any kind of report. A fill that crosses an unanswered request doesn't pause, and nor does a repeated or refused report.
 
 The report is still taken and counted, but nothing is placed for it. Open orders are still amended and canceled. **The keeper can't know what's really resting,** so before limits are sent again, a person has to:
 1. Have the order canceled at the exchange. It may be resting even if `open_orders()` doesn't list it.
 2. Report `canceled` with its final total. A total above the quantity placed gets `impossible_fill`, so then report the quantity placed, and book the fills beyond it instead.
 
 The pause has limits:
-- **A bust that's heard after the amendment's acceptance is taken as ordinary,** even if it happened first.
+- **A bust that's heard after an amendment's acceptance, or a fill that's heard before it, is taken as ordinary,** whichever really happened first.
 - **Any limits end a pause,** so a gateway that reprices automatically has to hold them back in a paused month.
-- **`status` doesn't say why a month paused,** and a second such report doesn't change it. So log the report that started the pause, and check the month's other orders at the exchange too.
+- **`status` doesn't say why a month is paused.** A month that's paused already gives no second warning, as when an order is rejected and then fills. So look at the month's reports since the pause began before you end it.
 
 ## When a request gets two answers
 The first answer to a placement or an amendment stands, and a repeat of it is taken. These are refused with `conflicting_answer`, however late they come:
@@ -139,7 +140,8 @@ These hold for any sequence of events, when buying and when selling. A refused e
 - All that the target and the limits allow is on order, unless the month is paused, is close enough, or is waiting for the other side to be canceled. Contracts that are being withdrawn, or whose cancel was rejected, still count as on order. A tolerance of 0 holds nothing back.
 - No order is placed for a month that's close enough, going by the traders' latest tolerance. A month with nothing on order is never further off than that, unless it's paused, lacks a price or has a cap of 0.
 - A month pauses when the exchange rejects or cancels an order, and so takes away contracts that the keeper hadn't asked to withdraw. A rejected amendment doesn't count as asking, and a rejected cancel only counts until limits are sent again.
-- It also pauses when a report raises the highest bust of an open order that's waiting for an amendment's answer. Nothing else starts a pause.
+- It also pauses when a report raises the highest bust of an open order that's waiting for an amendment's answer, or has a total above what its order had filled plus what counted as able to fill. Nothing else starts a pause.
+- An exchange that keeps its word never reports such a total, however its reports are delayed or repeated. Keeping its word means that no total is above what the order fills in the end, and that an order fills no more than was placed, nothing if it's rejected, no more once it's canceled, and no further than the quantity or the total of an accepted amendment, whichever is higher.
 - A paused month places nothing, even for the report that paused it, until its limits are sent again. Nothing else ends a pause.
 - A booking's orders are placed, amended and canceled by these same rules, going by the position after all of its legs. Its new orders are numbered earliest month first, its instructions come lowest order number first, and other months are left alone.
 
@@ -153,7 +155,7 @@ These hold for any sequence of events, when buying and when selling. A refused e
 
 **Conflicting answers**
 - Once a placement or an amendment has had a rejection as its first answer, its acceptance is refused for good. So is the rejection of an amendment that was accepted first. The reason is `conflicting_answer`, unless another applies too.
-- Nothing else gets that reason. So a first answer, a repeat of it and an answer to a cancel never do. Nor does a fill of an order that was rejected. That's counted with no warning, though the rest of the order may be resting.
+- Nothing else gets that reason. So a first answer, a repeat of it and an answer to a cancel never do. Nor does a fill of an order that was rejected, which is counted and pauses its month.
 
 **Reading and refusing**
 - `status` gives the figures above. `open_orders` lists each order that might still fill once, oldest first, with its confirmed terms and what it's waiting for.
@@ -169,7 +171,7 @@ The proofs stop at the library's exports. They're about what the keeper has been
 
 ## What's only tested
 - That the keeper and an exchange come to agree. A simulated one has bookings, busts and tolerances, and its messages cross, repeat and come out of order. Whenever it goes quiet, what rests on it is compared with `open_orders` and with what's allowed, and at the end the hedge has to be on target, or within its tolerance if it has one.
-- That pausing protects the true hedge, and that a person's steps put it right. A second simulated exchange lowers its totals after a bust, and its reports come late but in order.
+- That pausing protects the true hedge, and that a person's steps put it right. A second simulated exchange lowers its totals after a bust, and leaves some orders resting that it says it has rejected, amended or canceled. Its reports come late but in order.
 - That the refusals for conflicting answers agree with a plain log of the instructions and reports, and the steps for settling a conflict.
 - That replaying the events rebuilds a keeper, and that repeating any earlier deal, booking or report sends nothing.
 - That a booking sends nothing for a month whose target and hedge it moves equally.

@@ -362,6 +362,10 @@ fn Keeper.record(edit self, event: Event) -> Months fails Refusal {
           == ((old self).rejection(report.order, revision) else settled)
       }
 
+      prove (old self).order(report.order) is some(before)
+        and @order(report.order) is some(after)
+        and is_in_step(before, stage_after(before, report.outcome), false, after)
+
       :one(month)
     }
     :booking(booking) => {

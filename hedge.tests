@@ -488,7 +488,8 @@ test "an accepted amendment's rejection is refused, even once the order has fill
   expect keeper.status(may).selling == 6
   keeper.takes(report(1, :filled(6)))
   keeper.finds_conflict(report(1, :rejected(1)))
-  expect keeper.handle(report(1, :filled(8))) == [place(2, :buy, 2, 1040)]
+  keeper.pauses_at(report(1, :filled(8)))
+  expect keeper.handle(desk_limits()) == [place(2, :buy, 2, 1040)]
   expect keeper.status(may).hedged == -8
 }
 
@@ -850,8 +851,11 @@ test "fills that cross a cancel are only traded back once they pass the toleranc
   var keeper = keeper_selling_ten()
   keeper.takes(tolerance_of(2))
   expect keeper.handle(deal(2, -1000)) == [cancel(1, 1, 10)]
-  keeper.takes(report(1, :canceled(2)))
-  expect keeper.handle(report(1, :filled(3))) == [place(2, :buy, 3, 1040)]
+  var past = copy keeper
+  expect past.handle(report(1, :canceled(3))) == [place(2, :buy, 3, 1040)]
+  keeper.carries_on(report(1, :canceled(2)))
+  keeper.pauses_at(report(1, :filled(3)))
+  expect keeper.handle(tolerance_of(2)) == [place(2, :buy, 3, 1040)]
 }
 
 test "the tolerance is exact when the hedge is as far from its target as it can be" {
