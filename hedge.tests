@@ -994,14 +994,39 @@ test "a higher total after a cancel pauses its month, even if it's all busted" {
   keeper.carries_on(accepted(1))
   keeper.carries_on(deal(2, -1000), [cancel(1, 1, 10)])
   keeper.carries_on(report(1, :canceled(0)))
+  expect keeper.months() == []
   keeper.refuses(report(1, :filled(11)), :impossible_fill)
   keeper.pauses_at(busted(1, 2, 2))
-  expect keeper.status(may).hedged == 0
+  expect keeper.status(may).hedged == 0 and keeper.months() == [may]
   keeper.carries_on(desk_limits())
+  expect keeper.months() == []
 
   keeper.pauses_at(report(1, :canceled(3)))
   expect keeper.status(may).hedged == -1
   keeper.carries_on(desk_limits(), [place(2, :buy, 1, 1040)])
+}
+
+// The library has no such call yet, and these are all that a gateway can find without guessing.
+fn Keeper.months(self) -> List<Month> { @open_orders().map(listed => listed.month) }
+
+test "every month with beans, futures or an open order can be found, earliest first" {
+  march = Month(202703)
+  june = Month(202706)
+  september = Month(202709)
+  var keeper = keeper_placing_ten()
+  keeper.takes(deal(2, 5000, june))
+  keeper.takes(deal(3, 0.000001, march))
+  expect keeper.months() == [march, may, june]
+
+  keeper.takes(deal(4, -5000, june))
+  keeper.takes(deal(5, -1000))
+  expect keeper.months() == [march, may]
+
+  expect keeper.handle(report(1, :filled(10))) == [place(2, :buy, 10, 1040)]
+  keeper.takes(booking(6, [(may, 0, 10), (september, 0, -10)]))
+  expect keeper.handle(accepted(2)) == [Instruction { ..cancel(2, 1, 10), side: :buy, price: 1040 }]
+  keeper.takes(report(2, :canceled(0)))
+  expect keeper.months() == [march, september] and keeper.status(may).booked == 10
 }
 
 // The tests from here on run once for each side. A deal is given as the contracts that it adds to
