@@ -223,6 +223,20 @@ export fn Keeper.status(self, month: Month) -> Status {
   book.status()
 }
 
+// Returns each month that has beans, futures, an open order or a pause, earliest first. Check each
+// one's status, since a month that has no limits is never hedged.
+export fn Keeper.months(self) -> List<Month> {
+  // **No month is hidden.**
+  claim every month: Month { result.has(month) == @has_anything_in(month) }
+  claim every j in 0..result.size {
+    every i in 0..j { result[i] < result[j] }
+  }
+
+  claim never panics
+
+  @open_orders().map(listed => listed.month)
+}
+
 // Returns the orders that might still fill, oldest first. The keeper has no clock, so use this to
 // find the requests that have gone unanswered, and to check against the exchange after a break.
 export fn Keeper.open_orders(self) -> List<OpenOrder> {
@@ -674,6 +688,13 @@ spec fn Keeper.is_open(self, listed: OpenOrder) -> Bool {
 }
 
 spec fn Keeper.is_paused(self, month: Month) -> Bool { @books.get(month)?.is_paused else false }
+
+// Whether a month has beans, futures, an open order or a pause, by the figures that `status` gives.
+spec fn Keeper.has_anything_in(self, month: Month) -> Bool {
+  if grams_in(@deals, @bookings, month) != 0 or @is_paused(month) { return true }
+  book = @books.get(month) else return false
+  book.hedged != 0 or open_on(book.live, :sell) > 0 or open_on(book.live, :buy) > 0
+}
 
 spec fn Keeper.is_paused_after(self, month: Month, event: Event) -> Bool {
   if limits_for(month, event) is not none { return false }

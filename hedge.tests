@@ -1006,9 +1006,6 @@ test "a higher total after a cancel pauses its month, even if it's all busted" {
   keeper.carries_on(desk_limits(), [place(2, :buy, 1, 1040)])
 }
 
-// The library has no such call yet, and these are all that a gateway can find without guessing.
-fn Keeper.months(self) -> List<Month> { @open_orders().map(listed => listed.month) }
-
 test "every month with beans, futures or an open order can be found, earliest first" {
   march = Month(202703)
   june = Month(202706)
