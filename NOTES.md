@@ -21,10 +21,12 @@
     - a report that raises the highest bust of an order that `open_orders` listed as `amending` just before
     - any report whose total is above what its order had filled plus what counted as able to fill, just before
 15. **No false pause.** An exchange that keeps its word never causes the second of those, however its reports are delayed or repeated.
+16. **No month is hidden.** No month with beans, futures, an open order or a pause is missing from `months()`.
 
 ## Other rules
 - Tonnage is rounded toward zero, so the target is never larger than the beans. Selling enough beans to drop below a whole contract buys one back, unless the month is close enough.
 - Leftover tonnage stays in its delivery month, and is added to that month's next deal. To roll it, book a sale in one month and a purchase in the other.
+- A gram of beans is enough for `months()` to list a month. Limits aren't, and nor are booked contracts that fills have offset.
 - Traders set a selling price, a buying price and a cap for each month. Those have no defaults.
 - A month that's further off than its tolerance orders toward the target itself. If the cap holds some of that back, the rest is only ordered while the month is still too far off.
 - A tolerance never causes or prevents an amendment or a cancel. So an order that the target still needs stays on when its month comes close enough, but isn't replaced if it's canceled.

@@ -50,6 +50,7 @@ Each of these returns the instructions to send. An impossible event throws `hedg
 - **Only report a final answer as `accepted`,** and not a pending one. An accepted amendment frees contracts for good, so its `total` has to include the fills that crossed it.
 - **Send limits in the order that traders set them.** The last to arrive are in force.
 - **Send each instruction once. A timeout isn't a rejection.** `open_orders()` shows what each order is waiting for. Ask the exchange about it, and report the answer.
+- **Check the `status` of each month in `months()`.** That lists the months with nonzero `physical` or `hedged`, an open order or a pause, earliest first. A deal in a month with no limits, such as a mistyped one, is taken but isn't hedged, and this is how to find it.
 - **Watch `status(month).is_paused`.** If the exchange rejects an order or cancels one unasked, or [contracts may be resting uncounted](#when-contracts-may-be-resting-uncounted), that month places no more until you send its limits again.
 - **Watch `open_orders()` for the stage `cancel_rejected`.** Such an order can still fill, and holds up the other side, without pausing its month. Send the limits again to retry the cancel.
 - **An order that was accepted can't then be rejected.** While it's open, `rejected(order, 0)` is refused with `already_accepted`. Ask the exchange, and if the order is really gone, report it as `canceled`.
@@ -159,6 +160,7 @@ These hold for any sequence of events, when buying and when selling. A refused e
 
 **Reading and refusing**
 - `status` gives the figures above. `open_orders` lists each order that might still fill once, oldest first, with its confirmed terms and what it's waiting for.
+- `months` lists each month that has beans, futures, an open order or a pause once, earliest first, and no others.
 - A refusal changes nothing, and gives its reason, in NOTES.md's order for a booking. An event is only refused if:
   - it has a bad month or bad limits, or is a booking with no legs or with a month named twice
   - it reuses the id of a different deal or booking
@@ -176,7 +178,7 @@ The proofs stop at the library's exports. They're about what the keeper has been
 - That replaying the events rebuilds a keeper, and that repeating any earlier deal, booking or report sends nothing.
 - That a booking sends nothing for a month whose target and hedge it moves equally.
 - That limits which leave out the tolerance have one of 0.
-- The C++ wrapper, including that it frees its memory, and the library at a million orders, a million requests for one order, a million bookings, and one booking of all 108,000 months.
+- The C++ wrapper, including that it frees its memory, and the library at a million orders, a million requests for one order, a million bookings, one booking of all 108,000 months, and a list of them all.
 
 ## Where things are
 | Path | What it has |
@@ -184,5 +186,5 @@ The proofs stop at the library's exports. They're about what the keeper has been
 | hedge.stet | The exports, and the claims about them |
 | core/ | The messages, tonnage, one order, one month's book, and the terms and lemmas that the claims use |
 | proofs/ | The lemmas for hedge.stet, and the proofs that the prover has saved |
-| tests/market.tests | The simulated exchange |
+| tests/ | The two simulated exchanges |
 | hosts/cpp/ | The wrapper (keeper.hpp), the small gateway and the C++ tests |

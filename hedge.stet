@@ -234,7 +234,21 @@ export fn Keeper.months(self) -> List<Month> {
 
   claim never panics
 
-  @open_orders().map(listed => listed.month)
+  var months = List<Month>()
+  for month, book in @books {
+    invariant every other: Month {
+      months.has(other) == (@has_anything_in(other) and not _rest.has(other))
+    }
+
+    invariant every j in 0..months.size {
+      every i in 0..j { months[i] != months[j] }
+    }
+
+    if not book.is_clear() { months.push(month) }
+  }
+
+  months.sort()
+  months
 }
 
 // Returns the orders that might still fill, oldest first. The keeper has no clock, so use this to

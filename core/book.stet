@@ -249,6 +249,11 @@ pub fn Book.status(self) -> Status {
   }
 }
 
+// Whether the month has no beans, futures, open order or pause.
+pub fn Book.is_clear(self) -> Bool {
+  @physical == 0 and @hedged == 0 and @live.is_empty() and not @is_paused
+}
+
 // Whether a report contradicts a placement's rejection, or an amendment's first answer.
 fn Book.conflicts(self, id: OrderId, order: Order, outcome: Outcome) -> Bool {
   match outcome {

@@ -112,6 +112,11 @@ class Keeper {
 
   hedge_Status status(int64_t month) const { return hedge_Keeper_status(&keeper_, month); }
 
+  // Each month that has beans, futures, an open order or a pause, earliest first.
+  std::vector<int64_t> months() const {
+    return to_vector(hedge_Keeper_months(&keeper_), hedge_drop_IntList);
+  }
+
   std::vector<hedge_OpenOrder> open_orders() const {
     return to_vector(hedge_Keeper_open_orders(&keeper_), hedge_drop_OpenOrderList);
   }

@@ -159,6 +159,18 @@ void a_tolerance_is_never_negative_and_is_0_if_left_out() {
   CHECK(sent.size() == 1 && sent[0].action == hedge_Action_place && sent[0].quantity == 1);
 }
 
+void a_mistyped_month_is_listed_until_it_is_corrected() {
+  constexpr int64_t june = 202706;
+  Keeper keeper(100 * tonne);
+  CHECK(keeper.limits(sell_only).empty() && keeper.months().empty());
+  CHECK(keeper.deal({1, june, 5000 * tonne}).empty());
+  CHECK(keeper.deal({2, may, 1000 * tonne}).size() == 1);
+  CHECK(keeper.months() == (std::vector{may, june}));
+
+  CHECK(keeper.booking(3, {{june, -5000 * tonne, 0}, {may, 5000 * tonne, 0}}).size() == 1);
+  CHECK(keeper.months() == std::vector{may});
+}
+
 // A gateway may have saved or logged these numbers.
 static_assert(hedge_Refusal_bad_contract_size == 0 && hedge_Refusal_bad_month == 1 &&
               hedge_Refusal_bad_limits == 2 && hedge_Refusal_deal_id_reused == 3 &&
@@ -205,6 +217,7 @@ int main() {
   busted_contracts_are_ordered_again();
   weight_corrections_within_the_tolerance_trade_nothing();
   a_tolerance_is_never_negative_and_is_0_if_left_out();
+  a_mistyped_month_is_listed_until_it_is_corrected();
   a_fraction_is_not_taken_as_a_price_or_a_size();
   bad_input_is_refused_without_a_crash();
 }

@@ -115,6 +115,20 @@ void a_million_deals_are_within_the_tolerance() {
   CHECK(sent.size() == 1 && sent[0].quantity == deals);
 }
 
+// This is the longest list that there can be.
+void every_month_is_listed() {
+  Keeper keeper(contract);
+  std::vector<int64_t> latest_first;
+  for (int64_t year = 9999; year >= 1000; year--) {
+    for (int64_t month = year * 100 + 12; month > year * 100; month--) {
+      CHECK(keeper.deal({month, month, 1}).empty());
+      latest_first.push_back(month);
+    }
+  }
+
+  CHECK(keeper.months() == std::vector(latest_first.rbegin(), latest_first.rend()));
+}
+
 void timed(const char* what, void (*run)()) {
   auto start = std::chrono::steady_clock::now();
   run();
@@ -131,4 +145,5 @@ int main() {
   timed("1,000,000 bookings of 2 legs", a_million_rolls_are_booked);
   timed("1 booking of 108,000 legs, and as many busts", one_booking_names_every_month);
   timed("1,000,000 deals within the tolerance", a_million_deals_are_within_the_tolerance);
+  timed("108,000 months with a deal each, and their list", every_month_is_listed);
 }
