@@ -65,7 +65,7 @@ A month's `tolerance` is in whole contracts. While its `hedged` is no further th
 **Up to that many contracts can stay unhedged, or hedged in excess, until traders lower the tolerance.** That's besides the tonnage that's carried, and it holds even when all of a month's beans have been sold or rolled. So set it to 0 to close a month out.
 
 - **Once a month is further off, the keeper orders toward the target itself,** and not just to the edge of the tolerance. Contracts that are only on order don't count as hedged.
-- **Open orders carry on as usual.** One that the target still needs stays on, and follows the traders' price and cap. One that it doesn't need is withdrawn. So to stop a month's trading, use a `max_working` of 0, and not a large tolerance.
+- **Open orders carry on as usual.** One that the target still needs stays on, and follows the traders' price and cap. One that it doesn't need is withdrawn. So to stop a month's trading, use a `max_working` of 0, and not a large tolerance. Even then, an order whose request is unanswered stays resting. A person can have it canceled at the exchange, and report it as `canceled`.
 - **It takes effect as soon as the limits arrive, and later limits replace it.** Limits that leave it out have a tolerance of 0, so include it when you send limits again to end a pause. A negative one is refused with `bad_limits`, and there's no largest.
 - **Being close enough isn't a pause,** and `status` shows the true target, hedge and carried tonnage.
 - **In C++, initialize a `hedge_Limits` with braces,** which make a field 0 if it's left out. `-Wextra` warns of that, so write `.tolerance = 0` or add `-Wno-missing-field-initializers`.
@@ -108,7 +108,7 @@ The report is still taken and counted, but nothing is placed for it. Open orders
 
 The pause has limits:
 - **A bust that's heard after an amendment's acceptance, or a fill that's heard before it, is taken as ordinary,** whichever really happened first.
-- **Any limits end a pause,** so a gateway that reprices automatically has to hold them back in a paused month.
+- **Any limits end a pause,** so a gateway that reprices or retries cancels automatically has to hold them back in a paused month.
 - **`status` doesn't say why a month is paused.** A month that's paused already gives no second warning, as when an order is rejected and then fills. So look at the month's reports since the pause began before you end it.
 
 ## When a request gets two answers
@@ -117,7 +117,7 @@ The first answer to a placement or an amendment stands, and a repeat of it is ta
 - the rejection of an amendment that was accepted first
 
 **The keeper can't know which answer is true.** It goes on by the first, and the refusal doesn't pause the month. If the first was false, contracts may be resting that it doesn't count, or at a price that traders have withdrawn, and the hedge can overshoot. So a person has to:
-1. Stop the month's new orders, by sending its limits with a `max_working` of 0. That also withdraws the orders that the keeper counts as open.
+1. Stop the month's new orders, by sending its limits with a `max_working` of 0. That also withdraws the orders that the keeper counts as open, but one whose request is unanswered stays resting, as does one whose cancel is rejected. Have those canceled at the exchange, and report them as `canceled`.
 2. Ask the exchange how the order stands. It may be resting even if `open_orders()` doesn't list it.
 3. Have the order canceled there, if it's still resting.
 4. Report `canceled` with its final total. The total in a refused acceptance isn't counted, but `filled` and `canceled` are still taken.

@@ -1026,6 +1026,20 @@ test "every month with beans, futures or an open order can be found, earliest fi
   expect keeper.months() == [march, september] and keeper.status(may).booked == 10
 }
 
+test "a cap of 0 leaves an order resting until it's answered, or a person has it canceled" {
+  var keeper = keeper_placing_ten()
+  keeper.takes(accepted(1))
+  expect keeper.handle(desk_limits(1100)) == [amend(1, 1, 10, 1100)]
+  keeper.takes(limits(1100, max_working: 0))
+  expect keeper.status(may).selling == 10
+
+  var by_hand = copy keeper
+  by_hand.pauses_at(report(1, :canceled(3)))
+  expect by_hand.status(may) is Status { hedged: -3, selling: 0, .. }
+
+  expect keeper.handle(accepted(1, 1)) == [Instruction { ..cancel(1, 2, 10), price: 1100 }]
+}
+
 // The tests from here on run once for each side. A deal is given as the contracts that it adds to
 // that side's target, so 10 is a purchase of 1,000 t when selling, and a sale of it when buying.
 type Desk { side: Side, keeper: Keeper, deals: Int = 0 }
