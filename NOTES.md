@@ -1,7 +1,7 @@
 # Notes
 
 ## Open questions
-- Should a month that's close enough still amend and cancel the orders that it has? The ticket says that the keeper "leaves it alone", which is taken to mean that it places no order. Freezing its orders too would break rules 5 and 7, by leaving one resting at a price that traders have withdrawn, or for beans that have been sold.
+- Should `status` say why a month is paused? If a rejected order fills before limits are sent again, its month is paused already, so the desk gets no new warning. Traders who take that for an ordinary rejection will end the pause while the rest of the order may be resting. These pauses are meant to be ordinary ones, so README.md only warns of it.
 
 ## Rules that must always hold
 1. **No overshoot.** No new order could take the whole hedge, booked contracts included, past its current target, even if everything outstanding fills.
@@ -27,9 +27,10 @@
 - Tonnage is rounded toward zero, so the target is never larger than the beans. Selling enough beans to drop below a whole contract buys one back, unless the month is close enough.
 - Leftover tonnage stays in its delivery month, and is added to that month's next deal. To roll it, book a sale in one month and a purchase in the other.
 - A gram of beans is enough for `months()` to list a month. Limits aren't, and nor are booked contracts that fills have offset.
-- Traders set a selling price, a buying price and a cap for each month. Those have no defaults.
+- Traders set a selling price, a buying price and a cap for each month. Those have no defaults. A buying price may be above the selling price.
+- At the cap, each fill may place a new order.
 - A month that's further off than its tolerance orders toward the target itself. If the cap holds some of that back, the rest is only ordered while the month is still too far off.
-- A tolerance never causes or prevents an amendment or a cancel. So an order that the target still needs stays on when its month comes close enough, but isn't replaced if it's canceled.
+- A month that's close enough still amends and cancels its orders, just as any other does. So an order that the target still needs stays on when its month comes close enough, but isn't replaced if it's canceled.
 - A month that's close enough pauses just as any other does.
 - A report gives its order's running total of fills. A lower total is taken as a late report.
 - A deal or a booking can't be edited. A correction is a new one for the difference.
