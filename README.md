@@ -104,7 +104,7 @@ A month pauses when a report is a sign that more of an order may be resting than
 
 The report is still taken and counted, but nothing is placed for it. Open orders are still amended and canceled. **The keeper can't know what's really resting,** so before limits are sent again, a person has to:
 1. Have the order canceled at the exchange. It may be resting even if `open_orders()` doesn't list it.
-2. Report `canceled` with its final total. A total above the quantity placed gets `impossible_fill`, so then report the quantity placed, and book the fills beyond it instead.
+2. Report `canceled` with its final total. A total above the quantity placed gets `impossible_fill`, even in a bust's report. So then give the quantity placed as the total, and book the fills beyond it instead.
 
 The pause has limits:
 - **A bust that's heard after an amendment's acceptance, or a fill that's heard before it, is taken as ordinary,** whichever really happened first.
@@ -173,7 +173,7 @@ The proofs stop at the library's exports. They're about what the keeper has been
 
 ## What's only tested
 - That the keeper and an exchange come to agree. A simulated one has bookings, busts and tolerances, and its messages cross, repeat and come out of order. Whenever it goes quiet, what rests on it is compared with `open_orders` and with what's allowed, and at the end the hedge has to be on target, or within its tolerance if it has one.
-- That pausing protects the true hedge, and that a person's steps put it right. A second simulated exchange lowers its totals after a bust, and leaves some orders resting that it says it has rejected, amended or canceled. Its reports come late but in order.
+- That no new order adds to uncounted contracts once a report has shown them, and that a person's steps put the hedge right. A second simulated exchange lowers its totals after a bust, and leaves some orders resting that it says it has rejected, amended or canceled. Its reports come late but in order.
 - That the refusals for conflicting answers agree with a plain log of the instructions and reports, and the steps for settling a conflict.
 - That replaying the events rebuilds a keeper, and that repeating any earlier deal, booking or report sends nothing.
 - That a booking sends nothing for a month whose target and hedge it moves equally.

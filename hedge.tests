@@ -962,7 +962,7 @@ fn keeper_cutting_to_four() -> Keeper {
   keeper
 }
 
-test "a fill beyond an accepted amendment pauses its month, and isn't traded back until limits come" {
+test "a fill beyond an accepted amendment pauses its month, and is traded back once limits come" {
   var keeper = keeper_cutting_to_four()
   keeper.carries_on(accepted(1, 1))
   keeper.carries_on(report(1, :filled(each(3, 4))))  // The first leaves the order open.
