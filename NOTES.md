@@ -1,8 +1,5 @@
 # Notes
 
-## Open questions
-- Should `status` say why a month is paused? If a rejected order fills before limits are sent again, its month is paused already, so the desk gets no new warning. Traders who take that for an ordinary rejection will end the pause while the rest of the order may be resting. These pauses are meant to be ordinary ones, so README.md only warns of it.
-
 ## Rules that must always hold
 1. **No overshoot.** No new order could take the whole hedge, booked contracts included, past its current target, even if everything outstanding fills.
 2. **Live until confirmed.** An order counts as able to fill until the exchange confirms that it can't. Asking to cancel or reduce it frees nothing.
