@@ -1040,6 +1040,86 @@ test "a cap of 0 leaves an order resting until it's answered, or a person has it
   expect keeper.handle(accepted(1, 1)) == [Instruction { ..cancel(1, 2, 10), price: 1100 }]
 }
 
+test "a pause keeps to its month" {
+  var keeper = keeper_placing_ten()
+  july_limits = limits(max_working: 50, month: july)
+  keeper.takes(july_limits)
+  keeper.pauses_at(report(1, :rejected(0)))
+  expect keeper.handle(deal(2, 300, july)) == [place(2, :sell, 3, 1050, july)]
+  keeper.takes(july_limits)
+  expect keeper.status(may).is_paused and not keeper.status(july).is_paused
+  keeper.carries_on(desk_limits(), [place(3, :sell, 10, 1050)])
+}
+
+test "a bust that crosses a cancel doesn't pause" {
+  var keeper = keeper_placing_ten()
+  keeper.carries_on(report(1, :filled(4)))
+  keeper.carries_on(deal(2, -600), [cancel(1, 1, 10)])
+  keeper.carries_on(busted(1, 4, 1))
+  expect keeper.status(may) is Status { hedged: -3, selling: 6, .. }
+  keeper.carries_on(report(1, :canceled(4)), [place(2, :sell, 1, 1050)])
+}
+
+test "a bust after a rejected amendment doesn't pause" {
+  var keeper = keeper_repricing()
+  keeper.carries_on(desk_limits(1050))
+  keeper.carries_on(report(1, :rejected(1)))
+  keeper.carries_on(busted(1, 4, 2), [place(2, :sell, 2, 1050)])
+  expect keeper.status(may) is Status { hedged: -2, selling: 8, .. }
+}
+
+test "a bust that crosses a purchase's amendment pauses, even if that's then rejected" {
+  var keeper = keeper_placing_ten()
+  higher_bid = limits(buy_price: 1041, max_working: 50)
+  keeper.carries_on(report(1, :filled(10)))
+  keeper.carries_on(deal(2, -1000), [place(2, :buy, 10, 1040)])
+  keeper.carries_on(report(2, :filled(3)))
+  keeper.carries_on(higher_bid, [Instruction { ..amend(2, 1, 10, 1041), side: :buy }])
+  keeper.pauses_at(busted(2, 3, 1))
+  expect keeper.status(may) is Status { hedged: -8, buying: 7, .. }
+
+  expect keeper.handle(report(2, :rejected(1)))
+    == [Instruction { ..cancel(2, 2, 10), side: :buy, price: 1040 }]
+  expect keeper.status(may).is_paused
+  keeper.takes(report(2, :canceled(3)))
+  keeper.carries_on(higher_bid, [place(3, :buy, 8, 1041)])
+}
+
+test "carried tonnage passes through zero" {
+  var keeper = keeper_placing_ten()
+  keeper.takes(report(1, :filled(10)))
+  expect keeper.handle(deal(2, -1099.999999)) == [place(2, :buy, 10, 1040)]
+  expect keeper.status(may).target == 0 and keeper.status(may).carried == -99.999999
+  expect keeper.handle(deal(3, -0.000001)) == [place(3, :buy, 1, 1040)]
+  expect keeper.status(may).target == 1 and keeper.status(may).carried == 0
+}
+
+test "refused limits leave the old ones whole" {
+  var keeper = keeper_placing_ten()
+  keeper.takes(accepted(1))
+  keeper.refuses(limits(sell_price: 1049, buy_price: 0, max_working: 50), :bad_limits)
+  expect keeper.handle(deal(2, 100)) == [place(2, :sell, 1, 1050)]
+}
+
+test "the calendar runs from 100001 to 999912, and a month outside it has nothing in it" {
+  var keeper = keeper_placing_ten()
+  keeper.takes(deal(0, 0.000001, Month(999912)))
+  keeper.takes(deal(-1, -0.000001, Month(100001)))
+  for month in [99912, 1000001] { keeper.refuses(deal(2, 0.000001, Month(month)), :bad_month) }
+  expect keeper.status(Month(202713)) == Status {
+    physical: 0,
+    carried: 0,
+    target: 0,
+    hedged: 0,
+    selling: 0,
+    buying: 0,
+    is_paused: false,
+    booked: 0,
+  }
+
+  expect keeper.months() == [Month(100001), may, Month(999912)]
+}
+
 // The tests from here on run once for each side. A deal is given as the contracts that it adds to
 // that side's target, so 10 is a purchase of 1,000 t when selling, and a sale of it when buying.
 type Desk { side: Side, keeper: Keeper, deals: Int = 0 }
