@@ -3,7 +3,7 @@
 // A panic would end the gateway's process.
 must only panic explicitly
 
-part proofs/hedge
+part keeper/rebalance, keeper/record, proofs/hedge
 
 import ./core/book { Book }
 import ./core/messages {
@@ -53,9 +53,6 @@ pub type Keeper {
   claim every _, legs in @bookings {
     every month, _ in legs { @books.has(month) }
   }
-
-// The months that an event is about. Only a booking needs a list, so other events don't make one.
-type Months = one(Month) | several(List<Month>)
 
 // Returns a keeper with no position and no limits.
 export fn Keeper.new(contract_size: Tonnes) -> Keeper fails Refusal {
@@ -274,325 +271,6 @@ export fn Keeper.open_orders(self) -> List<OpenOrder> {
 
   orders.sort_by(open => open.order)
   orders
-}
-
-fn Keeper.record(edit self, event: Event) -> Months fails Refusal {
-  claim fails == ((old self).refusal_for(event) is not none)
-  claim if fails Refusal(reason) { reason == (old self).refusal_for(event) }
-  claim if fails { identical(self, old self) }
-  claim if succeeds {
-    every month: Month {
-      result.has(month) == (old self).is_about(event, month)
-        and (not result.has(month) or @books.has(month))
-    }
-  }
-
-  claim if succeeds and result is :several(months) {
-    every j in 0..months.size {
-      every i in 0..j { months[i] != months[j] }
-    }
-  }
-
-  claim if succeeds {
-    every id: DealId {
-      @deals.get(id)
-        == if deal_in(event) is some(deal) and deal.id == id {
-          some(deal)
-        } else {
-          (old @deals).get(id)
-        }
-    }
-  }
-
-  claim if succeeds { @keeps_legs(old self, event) }
-  claim if succeeds { @adds_legs(old self, event) }
-
-  claim if succeeds {
-    every other: Month {
-      result.has(other) or identical(@books.get(other), (old @books).get(other))
-    }
-  }
-
-  claim if succeeds {
-    every month: Month {
-      @limits(month) == (limits_for(month, event) else (old self).limits(month))
-    }
-  }
-
-  claim if succeeds {
-    every month: Month {
-      @is_paused(month) == (old self).is_paused_after(month, event)
-    }
-  }
-
-  claim if succeeds {
-    every id: OrderId {
-      if (old self).order(id) is some(before) {
-        @order(id) is some(after)
-          and follows(before, outcome_for(id, event), after)
-          and is_in_step(before, (old self).stage_once_heard(id, before, event), false, after)
-      } else {
-        @order(id) is none
-      }
-    }
-  }
-
-  claim if succeeds {
-    every id: OrderId {
-      every revision: Int {
-        is_rejected = outcome_for(id, event) == :rejected(revision)
-        settled = if is_rejected { (old self).awaited(id, revision) } else { none }
-        @rejection(id, revision) == ((old self).rejection(id, revision) else settled)
-      }
-    }
-  }
-
-  claim if succeeds {
-    every id: OrderId {
-      every revision: Int {
-        is_accepted =
-          outcome_for(id, event) is some(:accepted(answer)) and answer.revision == revision
-        is_granted = is_accepted and (old self).awaited(id, revision) is some(:amend)
-        @was_amended(id, revision) == ((old self).was_amended(id, revision) or is_granted)
-      }
-    }
-  }
-
-  claim if succeeds { @bars_second_answers(old self, event) }
-
-  match event {
-    :deal(deal) => {
-      @record_deal(deal)
-      :one(deal.month)
-    }
-    :limits(limits) => {
-      @record_limits(limits)
-      :one(limits.month)
-    }
-    :report(report) => {
-      month = @month_of(report.order) else fail :unknown_order
-      @books[month].record(report.order, report.outcome)
-      prove every id: OrderId {
-        id == report.order
-          or (@order(id) == (old self).order(id) and every revision: Int {
-            @rejection(id, revision) == (old self).rejection(id, revision)
-          })
-      }
-
-      prove every revision: Int {
-        settled = if report.outcome == :rejected(revision) {
-          (old self).awaited(report.order, revision)
-        } else {
-          none
-        }
-
-        @rejection(report.order, revision)
-          == ((old self).rejection(report.order, revision) else settled)
-      }
-
-      prove (old self).order(report.order) is some(before)
-        and @order(report.order) is some(after)
-        and is_in_step(before, stage_after(before, report.outcome), false, after)
-
-      :one(month)
-    }
-    :booking(booking) => {
-      // This is the same as a deal, so either is a repeat of the other.
-      if booking.legs is [Leg { month, tonnes, contracts: 0 }] {
-        proof is_refused_as_a_deal(self, booking, Deal { id: booking.id, month, tonnes })
-        @record_deal(Deal { id: booking.id, month, tonnes })
-        return :one(month)
-      }
-
-      @record_booking(booking)
-      :several(booking.legs.map(leg => leg.month))
-    }
-  }
-}
-
-fn Keeper.record_deal(edit self, deal: Deal) fails Refusal {
-  if not is_valid_month(deal.month) { fail :bad_month }
-  if @deals.get(deal.id) is some(known) {
-    if known != deal { fail :deal_id_reused }
-    return
-  }
-
-  if @bookings.has(deal.id) { fail :deal_id_reused }
-
-  // The sum comes first, so that a refusal doesn't leave an empty book behind.
-  physical =
-    tonnage.add(@books.get(deal.month)?.physical else 0, deal.tonnes) else fail :position_too_large
-  @books.get_or_insert(deal.month, Book.new(deal.month, @contract_size)).set_physical(physical)
-  @deals[deal.id] = deal
-}
-
-// Returns none if there are no legs, or if two have the same month.
-fn by_month(legs: [Leg]) -> Map<Month, Leg>? {
-  claim (result is none) == (legs.is_empty() or names_a_month_twice(legs))
-  claim if result is some(found) {
-    found.size == legs.size and every month: Month { found.get(month) == leg_in(legs, month) }
-  }
-
-  claim if result is some(found) {
-    every leg in legs { found.get(leg.month) == leg }
-  }
-
-  if legs.is_empty() { return none }
-  var found = Map<Month, Leg>()
-  for at, leg in legs {
-    invariant every i in 0..at { found.get(legs[i].month) == legs[i] }
-    invariant every month, _ in found {
-      any i in 0..at { legs[i].month == month }
-    }
-
-    if found.has(leg.month) { return none }
-    found[leg.month] = leg
-  }
-
-  found
-}
-
-fn Keeper.record_booking(edit self, booking: Booking) fails Refusal {
-  proved require booking.legs.size != 1 or booking.legs[0].contracts != 0
-
-  claim fails == ((old self).refusal_for_booking(booking) is not none)
-  claim if fails Refusal(reason) { reason == (old self).refusal_for_booking(booking) }
-  claim if fails { identical(self, old self) }
-  claim if succeeds { not names_a_month_twice(booking.legs) }
-  claim if succeeds { @keeps_legs(old self, :booking(booking)) }
-  claim if succeeds { @adds_legs(old self, :booking(booking)) }
-  claim if succeeds {
-    every leg in booking.legs { @books.has(leg.month) }
-  }
-
-  claim every month: Month {
-    leg_in(booking.legs, month) is not none or identical(@books.get(month), (old @books).get(month))
-  }
-
-  claim every month: Month {
-    @limits(month) == (old self).limits(month) and @is_paused(month) == (old self).is_paused(month)
-  }
-
-  claim every id: OrderId {
-    @order(id) == (old self).order(id) and every revision: Int {
-      @rejection(id, revision) == (old self).rejection(id, revision)
-    }
-  }
-
-  id = booking.id
-  legs = by_month(booking.legs) else fail :bad_booking
-  if not legs.all((month, _) => is_valid_month(month)) { fail :bad_month }
-  if @bookings.get(id) is some(known) {
-    if known != legs { fail :deal_id_reused }
-    return
-  }
-
-  if @deals.has(id) { fail :deal_id_reused }
-
-  // Every leg is tested before any is added, so that a refusal changes nothing.
-  if not legs.all((month, leg) => @has_room_for(month, leg)) { fail :position_too_large }
-  for month, leg in legs {
-    invariant every other: Month {
-      if legs.get(other) is some(added) and not _rest.has(other) {
-        @books.get(other) is some(book)
-          and has_added((old @books).get(other) else Book.new(other, @contract_size), added, book)
-      } else {
-        identical(@books.get(other), (old @books).get(other))
-      }
-    }
-
-    @books.get_or_insert(month, Book.new(month, @contract_size)).add_leg(leg)
-  }
-
-  @bookings[id] = legs
-}
-
-fn Keeper.has_room_for(self, month: Month, leg: Leg) -> Bool {
-  book = @books.get(month) else return Book.new(month, @contract_size).has_room_for(leg)
-  book.has_room_for(leg)
-}
-
-fn Keeper.record_limits(edit self, limits: Limits) fails Refusal {
-  claim if succeeds {
-    every month: Month {
-      @limits(month) == if month == limits.month { limits } else { (old self).limits(month) }
-    }
-  }
-
-  if not is_valid_month(limits.month) { fail :bad_month }
-  if not limits.is_valid() { fail :bad_limits }
-  @books.get_or_insert(limits.month, Book.new(limits.month, @contract_size)).set_limits(limits)
-}
-
-fn Keeper.rebalance(edit self, month: Month) -> List<Instruction> {
-  require @books.has(month)
-
-  claim @has_only_sent(old self, result)
-  claim has_one_for_each(result) and places_earliest_first(result)
-  claim every sent in result { sent.month == month }
-  claim @books.get(month) is some(book) and is_rebalanced((old @books)[month], book)
-  claim every other: Month {
-    other == month or identical(@books.get(other), (old @books).get(other))
-  }
-
-  spec before = @books[month]
-  edit book = @books[month]
-  var instructions = book.revise_orders()
-  spec revised = book
-  if book.place_order(OrderId(@order_months.size + 1)) is some(placement) {
-    @order_months.push(month)
-    instructions.push(placement)
-  }
-
-  // A new order leaves the others as they were revised.
-  spec after = @books[month]
-  prove every id, order in revised.live { after.live.get(id) == order }
-  prove has_one_for_each(instructions)
-  prove has_revised_all(before, after)
-  prove spares_what_is_needed(before, after)
-  prove has_sent(before, instructions, after)
-  proof one_month_has_sent(old self, self, month, instructions)
-
-  instructions
-}
-
-// New orders are numbered earliest month first, and instructions come lowest order number first.
-fn Keeper.rebalance_all(edit self, months: [Month]) -> List<Instruction> {
-  proved require every month in months { @books.has(month) }
-  proved require every j in 0..months.size {
-    every i in 0..j { months[i] != months[j] }
-  }
-
-  claim @has_only_sent(old self, result)
-  claim has_one_for_each(result) and places_earliest_first(result)
-  claim @has_rebalanced(old self, months)
-
-  in_turn = months.sorted()
-  prove every j in 0..in_turn.size {
-    every i in 0..j { in_turn[i] < in_turn[j] }
-  }
-
-  var instructions = List<Instruction>()
-  for at, month in in_turn {
-    invariant @has_only_sent(old self, instructions)
-    invariant @has_rebalanced(old self, in_turn[..at])
-    invariant places_earliest_first(instructions)
-    invariant every j in 0..instructions.size {
-      every i in 0..j { instructions[i].order != instructions[j].order }
-    }
-
-    spec before = self
-    more = @rebalance(month)
-    proof months_send_in_turn(old self, before, self, month, instructions, more)
-    instructions.append(more)
-  }
-
-  instructions.sort_by(sent => sent.order)
-  instructions
-}
-
-fn Keeper.month_of(self, order: OrderId) -> Month? {
-  if Int(order) < 1 { none } else { @order_months.get(Int(order) - 1) }
 }
 
 spec fn Keeper.order(self, id: OrderId) -> Order? {
