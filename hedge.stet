@@ -119,19 +119,8 @@ export fn Keeper.handle(edit self, event: Event) -> List<Instruction> fails Refu
 
   claim if succeeds { has_one_for_each(result) and places_earliest_first(result) }
 
-  // **No tonnage is lost.** Each deal is kept once, under its id.
-  claim if succeeds {
-    every id: DealId {
-      @deals.get(id)
-        == if deal_in(event) is some(deal) and deal.id == id {
-          some(deal)
-        } else {
-          (old @deals).get(id)
-        }
-    }
-  }
-
-  // **A booking counts whole or not at all.** Its id stands for all of its legs, for good.
+  // **No tonnage is lost** and **A booking counts whole or not at all.** Each deal or booking is
+  // kept once, and its id stands for all of its legs, for good.
   claim if succeeds { @keeps_legs(old self, event) }
 
   // Each leg moves its month by just its amounts, unless it's a repeat.

@@ -22,17 +22,6 @@ fn Keeper.record(edit self, event: Event) -> Months fails Refusal {
     }
   }
 
-  claim if succeeds {
-    every id: DealId {
-      @deals.get(id)
-        == if deal_in(event) is some(deal) and deal.id == id {
-          some(deal)
-        } else {
-          (old @deals).get(id)
-        }
-    }
-  }
-
   claim if succeeds { @keeps_legs(old self, event) }
   claim if succeeds { @adds_legs(old self, event) }
 

@@ -60,13 +60,19 @@ spec fn Keeper.stands_for(self, id: DealId, legs: [Leg]) -> Bool {
   every month: Month { @leg(id, month) == leg_in(legs, month) }
 }
 
-// Whether an event's id came to stand for its legs, and every other id was left as it was.
+// Whether an event's id came to stand for its legs, and every other id was left as it was. One
+// that's the same as a deal has to be kept as that deal.
 spec fn Keeper.keeps_legs(self, before: Keeper, event: Event) -> Bool {
-  every id: DealId {
+  has_legs = every id: DealId {
     is_named = deal_id_of(event) == id
     @has_used(id) == (is_named or before.has_used(id)) and every month: Month {
       @leg(id, month) == if is_named { leg_for(month, event) } else { before.leg(id, month) }
     }
+  }
+
+  deal = deal_in(event)
+  has_legs and every id: DealId {
+    @deals.get(id) == if deal?.id == id { deal } else { before.deals.get(id) }
   }
 }
 
