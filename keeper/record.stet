@@ -43,39 +43,8 @@ fn Keeper.record(edit self, event: Event) -> Months fails Refusal {
     }
   }
 
-  claim if succeeds {
-    every id: OrderId {
-      if (old self).order(id) is some(before) {
-        @order(id) is some(after)
-          and follows(before, outcome_for(id, event), after)
-          and is_in_step(before, (old self).stage_once_heard(id, before, event), false, after)
-      } else {
-        @order(id) is none
-      }
-    }
-  }
-
-  claim if succeeds {
-    every id: OrderId {
-      every revision: Int {
-        is_rejected = outcome_for(id, event) == :rejected(revision)
-        settled = if is_rejected { (old self).awaited(id, revision) } else { none }
-        @rejection(id, revision) == ((old self).rejection(id, revision) else settled)
-      }
-    }
-  }
-
-  claim if succeeds {
-    every id: OrderId {
-      every revision: Int {
-        is_accepted =
-          outcome_for(id, event) is some(:accepted(answer)) and answer.revision == revision
-        is_granted = is_accepted and (old self).awaited(id, revision) is some(:amend)
-        @was_amended(id, revision) == ((old self).was_amended(id, revision) or is_granted)
-      }
-    }
-  }
-
+  claim if succeeds { @has_only_heard(old self, event) }
+  claim if succeeds { @keeps_first_answers(old self, event) }
   claim if succeeds { @bars_second_answers(old self, event) }
 
   match event {
@@ -87,33 +56,7 @@ fn Keeper.record(edit self, event: Event) -> Months fails Refusal {
       @record_limits(limits)
       :one(limits.month)
     }
-    :report(report) => {
-      month = @month_of(report.order) else fail :unknown_order
-      @books[month].record(report.order, report.outcome)
-      prove every id: OrderId {
-        id == report.order
-          or (@order(id) == (old self).order(id) and every revision: Int {
-            @rejection(id, revision) == (old self).rejection(id, revision)
-          })
-      }
-
-      prove every revision: Int {
-        settled = if report.outcome == :rejected(revision) {
-          (old self).awaited(report.order, revision)
-        } else {
-          none
-        }
-
-        @rejection(report.order, revision)
-          == ((old self).rejection(report.order, revision) else settled)
-      }
-
-      prove (old self).order(report.order) is some(before)
-        and @order(report.order) is some(after)
-        and is_in_step(before, stage_after(before, report.outcome), false, after)
-
-      :one(month)
-    }
+    :report(report) => :one(@record_report(report))
     :booking(booking) => {
       // This is the same as a deal, so either is a repeat of the other.
       if booking.legs is [Leg { month, tonnes, contracts: 0 }] {
@@ -154,6 +97,17 @@ fn Keeper.record_limits(edit self, limits: Limits) fails Refusal {
   if not is_valid_month(limits.month) { fail :bad_month }
   if not limits.is_valid() { fail :bad_limits }
   @books.get_or_insert(limits.month, Book.new(limits.month, @contract_size)).set_limits(limits)
+}
+
+// Returns the order's month.
+fn Keeper.record_report(edit self, report: Report) -> Month fails Refusal {
+  claim if succeeds { @has_only_heard(old self, :report(report)) }
+  claim if succeeds { @keeps_first_answers(old self, :report(report)) }
+
+  month = @month_of(report.order) else fail :unknown_order
+  @books[month].record(report.order, report.outcome)
+  proof one_book_keeps_first_answers(old self, self, month, report)
+  month
 }
 
 fn Keeper.record_booking(edit self, booking: Booking) fails Refusal {

@@ -124,6 +124,19 @@ spec fn Keeper.stage_once_heard(self, id: OrderId, order: Order, event: Event) -
   if is_retried and order.stage is :cancel_rejected { :working } else { order.stage }
 }
 
+// Whether the orders have changed by just what an event said, with no new order or request.
+spec fn Keeper.has_only_heard(self, before: Keeper, event: Event) -> Bool {
+  every id: OrderId {
+    if before.order(id) is some(was) {
+      @order(id) is some(now)
+        and follows(was, outcome_for(id, event), now)
+        and is_in_step(was, before.stage_once_heard(id, was, event), false, now)
+    } else {
+      @order(id) is none
+    }
+  }
+}
+
 // Whether these months were rebalanced, and the others were left alone.
 spec fn Keeper.has_rebalanced(self, before: Keeper, months: [Month]) -> Bool {
   every month: Month {
@@ -202,6 +215,28 @@ spec fn Keeper.rejection(self, id: OrderId, revision: Int) -> Action? {
 spec fn Keeper.was_amended(self, id: OrderId, revision: Int) -> Bool {
   order = @order(id) else return false
   revision > 0 and has_settled(order, revision) and @rejection(id, revision) is none
+}
+
+// Whether each first answer is remembered, and an event added only the one that it gave.
+spec fn Keeper.keeps_first_answers(self, before: Keeper, event: Event) -> Bool {
+  has_rejections = every id: OrderId {
+    every revision: Int {
+      is_rejected = outcome_for(id, event) == :rejected(revision)
+      settled = if is_rejected { before.awaited(id, revision) } else { none }
+      @rejection(id, revision) == (before.rejection(id, revision) else settled)
+    }
+  }
+
+  has_amendments = every id: OrderId {
+    every revision: Int {
+      is_accepted =
+        outcome_for(id, event) is some(:accepted(answer)) and answer.revision == revision
+      is_granted = is_accepted and before.awaited(id, revision) is some(:amend)
+      @was_amended(id, revision) == (before.was_amended(id, revision) or is_granted)
+    }
+  }
+
+  has_rejections and has_amendments
 }
 
 // Whether the acceptance of a request would be refused as a conflicting answer.

@@ -20,6 +20,26 @@ proof fn is_refused_as_a_deal(keeper: Keeper, booking: Booking, deal: Deal) {
   prove keeper.stands_for(deal.id, booking.legs) == (keeper.deals.get(deal.id) == deal)
 }
 
+// A report can only give a first answer to its own order, in that order's book.
+proof fn one_book_keeps_first_answers(before: Keeper, after: Keeper, month: Month, report: Report) {
+  require before.month_of(report.order) == month, after.order_months == before.order_months
+  require after.has_only_heard(before, :report(report))
+  require every other: Month {
+    other == month or identical(after.books.get(other), before.books.get(other))
+  }
+
+  require every id: OrderId {
+    every revision: Int {
+      is_rejected = id == report.order and report.outcome == :rejected(revision)
+      settled = if is_rejected { before.awaited(id, revision) } else { none }
+      after.books[month].rejected.get((id, revision))
+        == (settled else before.books[month].rejected.get((id, revision)))
+    }
+  }
+
+  claim after.keeps_first_answers(before, :report(report))
+}
+
 // What one month's book has sent is all that the keeper has.
 proof fn one_month_has_sent(
   before: Keeper,
