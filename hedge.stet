@@ -26,6 +26,9 @@ import ./core/tonnage { ContractSize, Tonnes }
 pub type Keeper {
   contract_size: ContractSize,
   books: Map<Month, Book> = Map(),
+  // A deal is just a booking of one leg with no contracts, but deals have their own table for
+  // speed. Giving each a map of legs would take about three times as long, and five times the
+  // memory.
   deals: Map<DealId, Deal> = Map(),
   // Each booking's legs. One that's the same as a deal is kept as that deal instead.
   bookings: Map<DealId, Map<Month, Leg>> = Map(),
