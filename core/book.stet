@@ -115,12 +115,7 @@ pub fn Book.record(edit self, id: OrderId, outcome: Outcome) fails Refusal {
     @rejected[(id, revision)] = action
   }
 
-  // The exchange took away contracts that were still wanted. Ordering them again at once would
-  // most likely end the same way, and go on in a loop.
-  if after.quantity < before.filled + before.wanted() { @is_paused = true }
-
-  // A new order would add to whatever is really resting, so a person has to look first.
-  if before.is_put_in_doubt_by(outcome) { @is_paused = true }
+  if calls_for_pause(before, after) { @is_paused = true }
 
   if after.open() > 0 {
     @live[id] = after
@@ -128,6 +123,22 @@ pub fn Book.record(edit self, id: OrderId, outcome: Outcome) fails Refusal {
     @live.retain((other, _) => other != id)
     @closed[id] = after
   }
+}
+
+// Whether a report that changed an order in this way pauses its month.
+fn calls_for_pause(before: Order, after: Order) -> Bool {
+  // The exchange took away contracts that were still wanted. Ordering them again at once would
+  // most likely end the same way, and go on in a loop.
+  was_cut_short = after.quantity < before.filled + before.wanted()
+
+  // The exchange had said that this much couldn't fill, so the rest may be resting uncounted.
+  has_overfilled = after.filled > before.quantity
+
+  // If the exchange lowers its totals, the amendment may put the busted contracts back uncounted.
+  was_busted_while_amending =
+    after.busted > before.busted and before.stage is :amending(_) and before.open() > 0
+
+  was_cut_short or has_overfilled or was_busted_while_amending
 }
 
 pub fn Book.order(self, id: OrderId) -> Order? { @live.get(id) else @closed.get(id) }

@@ -165,15 +165,6 @@ pub fn Order.after(self, outcome: Outcome) -> Order fails Refusal {
   }
 }
 
-// Whether a report is a sign that more of the order may be resting than is counted.
-pub fn Order.is_put_in_doubt_by(self, outcome: Outcome) -> Bool {
-  // The exchange had said that this couldn't fill, so the rest may be resting too.
-  if outcome.total_filled() > @quantity { return true }
-
-  // If the exchange lowers its totals, the amendment may put the busted contracts back.
-  outcome.total_busted() > @busted and @stage is :amending(_) and @open() > 0
-}
-
 fn Order.terms(self) -> Terms { Terms { quantity: @quantity, price: @price } }
 
 fn Order.has_sent(self, revision: Int?) -> Bool {
