@@ -168,53 +168,13 @@ pub fn Book.revise_orders(edit self) -> List<Instruction> {
 
   // An order that the exchange wouldn't cancel has most likely filled, so the others make way.
   var room = max((need?.contracts else 0) - @uncancelable(), 0)
-
-  // The orders are all on one side, so either they all share the room or none does.
-  spec entries = @live.entry_list()
-  spec spare = room
-  spec is_needed_side = need is some(some_need) and open_on(@live, some_need.side.opposite()) == 0
-  prove every _, each in @live {
-    (need?.side == each.side) == is_needed_side
-      and allowed(self, each.side) == if is_needed_side { need?.contracts else 0 } else { 0 }
-  }
-
-  spec var at = 0
   for id, edit order in @live {
-    // The first `at` orders are done, and have taken their shares.
-    invariant 0 <= at <= entries.size
-    invariant every i, entry in entries { _rest.has(entry.key) == (i >= at) }
-    invariant 0 <= room <= (need?.contracts else 0)
-    invariant if is_needed_side { room == max(spare - asked_of_first(old @live, at), 0) }
-    invariant every done, before in old @live {
-      _rest.has(done)
-        or (@live.get(done) is some(revised)
-          and is_revised(before, share_of(old self, done, before), @limits, revised))
-    }
+    invariant has_shared_so_far(old self, @live, _rest, room)
+    invariant has_sent_so_far(old @live, @live, _rest, instructions)
 
-    // Each request that has been made has one instruction.
-    invariant has_one_for_each(instructions)
-    invariant every sent in instructions { @live.has(sent.order) and not _rest.has(sent.order) }
-    invariant every done, before in old @live {
-      @live.get(done) is some(revised)
-        and is_in_step(before, before.stage, instructions.any(sent => sent.order == done), revised)
-    }
-
-    // What they leave resting fits in the room that they took.
-    invariant stuck_in(@live) == stuck_in(old @live)
-    invariant @live.values().sum(each => left_resting(each))
-      <= spare - room + entries[at..].sum(entry => left_resting(entry.value))
-    invariant every done, revised in @live {
-      _rest.has(done) or not is_stray(revised, @limits, allowed(old self, revised.side))
-    }
+    proof next_order_gets_its_share(old self, need, id)
 
     keep = if need?.side == order.side { min(order.wanted(), room) } else { 0 }
-    prove entries[at].key == id and entries[at].value == order
-    prove order.wanted() == still_asked(order)
-    prove (need?.side == order.side) == is_needed_side
-    prove allowed(old self, order.side) == if is_needed_side { need?.contracts else 0 } else { 0 }
-    proof older_come_first(old @live, at)
-    prove keep == share_of(old self, id, order)
-    spec at += 1
     room -= keep
     if order.revise(keep, need?.price else order.price) is some(action) {
       instructions.push(order.instruction(action, id, @month))
