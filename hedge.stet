@@ -15,10 +15,10 @@ import ./core/messages {
 import ./core/order { Order, out_of_revisions }
 import ./core/rules {
   contracts_in, deal_id_of, deal_in, follows, grams_in, has_added, has_no_excess,
-  has_no_stray_order, has_one_for_each, has_ordered_enough, has_revised_all, has_sent, has_settled,
-  is_in_step, is_rebalanced, is_safe, leg_for, leg_in, leg_of, limits_for, names_a_month_twice,
-  open_on, outcome_for, places_earliest_first, rejects_accepted_order, spares_what_is_needed,
-  stage_after, starts_pause, traded_by,
+  has_no_stray_order, has_rising_order_ids, has_ordered_enough, has_revised_all, has_only_sent,
+  has_settled, is_in_step, is_rebalanced, is_safe, leg_for, leg_in, leg_of, limits_for,
+  names_a_month_twice, open_on, outcome_for, places_earliest_first, rejects_accepted_order,
+  spares_what_is_needed, stage_after, starts_pause, traded_by,
 }
 import ./core/tonnage { ContractSize, Tonnes }
 
@@ -120,7 +120,9 @@ export fn Keeper.handle(edit self, event: Event) -> List<Instruction> fails Refu
     }
   }
 
-  claim if succeeds { has_one_for_each(result) and places_earliest_first(result) }
+  claim if succeeds {
+    has_rising_order_ids(result) and places_earliest_first(result)
+  }
 
   // **No tonnage is lost** and **A booking counts whole or not at all.** Each deal or booking is
   // kept once, and its id stands for all of its legs, for good.

@@ -9,10 +9,10 @@ import ./messages {
 }
 import ./order { Contracts, Order, max_contracts }
 import ./rules {
-  allowed, asked_before, has_no_excess, has_no_stray_order, has_one_for_each, has_ordered_enough,
-  has_revised_all, has_settled, is_in_step, is_oldest_first, is_revised, is_safe, is_stray,
-  left_resting, open_on, same_contracts, share_of, spares_what_is_needed, starts_pause, still_asked,
-  stuck_in, traded_by,
+  allowed, asked_before, has_no_excess, has_no_stray_order, has_rising_order_ids,
+  has_ordered_enough, has_revised_all, has_settled, is_in_step, is_oldest_first, is_revised,
+  is_safe, is_stray, left_resting, open_on, same_contracts, share_of, spares_what_is_needed,
+  starts_pause, still_asked, stuck_in, traded_by,
 }
 import ./tonnage { ContractSize, NetContracts, NetTonnes, Tonnes }
 
@@ -157,7 +157,7 @@ pub fn Book.revise_orders(edit self) -> List<Instruction> {
   claim has_revised_all(old self, self)
   claim has_no_excess(self)
   claim spares_what_is_needed(old self, self) by { shares_spare_what_is_needed(old self, self) }
-  claim has_one_for_each(result)
+  claim has_rising_order_ids(result)
   claim every id, before in old @live {
     @live.get(id) is some(after)
       and is_in_step(before, before.stage, result.any(sent => sent.order == id), after)

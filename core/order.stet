@@ -116,7 +116,7 @@ pub fn Order.describe(self, id: OrderId, month: Month) -> OpenOrder {
 pub fn Order.after(self, outcome: Outcome) -> Order fails Refusal {
   claim fails
     == (not 0 <= outcome.total_busted() <= outcome.total_filled() <= @placed
-      or not @has_sent(outcome.revision())
+      or not @has_had_revision(outcome.revision())
       or rejects_accepted_order(self, outcome))
 
   // **Each fill counts once.** That includes one that the exchange had said could no longer come.
@@ -143,7 +143,7 @@ pub fn Order.after(self, outcome: Outcome) -> Order fails Refusal {
   total = outcome.total_filled()
   busted = outcome.total_busted()
   if not 0 <= busted <= total <= @placed { fail :impossible_fill }
-  if not @has_sent(outcome.revision()) { fail :unknown_revision }
+  if not @has_had_revision(outcome.revision()) { fail :unknown_revision }
 
   // If the order is dead, ignoring this would leave its beans unhedged. If it's live, as when the
   // exchange rejects a second copy of it, closing it would hedge them twice. A person has to look.
@@ -167,7 +167,7 @@ pub fn Order.after(self, outcome: Outcome) -> Order fails Refusal {
 
 fn Order.terms(self) -> Terms { Terms { quantity: @quantity, price: @price } }
 
-fn Order.has_sent(self, revision: Int?) -> Bool {
+fn Order.has_had_revision(self, revision: Int?) -> Bool {
   number = revision else return true
   0 <= number <= @revision
 }

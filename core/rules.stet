@@ -285,7 +285,8 @@ pub spec fn is_safe(instruction: Instruction, book: Book) -> Bool {
 }
 
 // Whether these instructions are safe, and a book's orders have changed by just their being sent.
-pub spec fn has_sent(before: Book, instructions: [Instruction], after: Book) -> Bool {
+// `Keeper.has_only_sent` says the same of all the months together.
+pub spec fn has_only_sent(before: Book, instructions: [Instruction], after: Book) -> Bool {
   is_each_safe = every sent in instructions {
     is_safe(sent, after) and (sent.action is not :place or not after.is_paused)
   }
@@ -311,8 +312,8 @@ pub spec fn has_sent(before: Book, instructions: [Instruction], after: Book) -> 
     and has_placed
 }
 
-// Whether the instructions go oldest order first, so that no order has two.
-pub spec fn has_one_for_each(sent: [Instruction]) -> Bool {
+// Whether the instructions are sorted by order, oldest first, and no order has two.
+pub spec fn has_rising_order_ids(sent: [Instruction]) -> Bool {
   every j in 0..sent.size {
     every i in 0..j { sent[i].order < sent[j].order }
   }

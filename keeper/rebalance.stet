@@ -6,7 +6,7 @@ fn Keeper.rebalance(edit self, month: Month) -> List<Instruction> {
   require @books.has(month)
 
   claim @has_only_sent(old self, result)
-  claim has_one_for_each(result) and places_earliest_first(result)
+  claim has_rising_order_ids(result) and places_earliest_first(result)
   claim every sent in result { sent.month == month }
   claim @books.get(month) is some(book) and is_rebalanced((old @books)[month], book)
   claim every other: Month {
@@ -25,11 +25,11 @@ fn Keeper.rebalance(edit self, month: Month) -> List<Instruction> {
   // A new order leaves the others as they were revised.
   spec after = @books[month]
   prove every id, order in revised.live { after.live.get(id) == order }
-  prove has_one_for_each(instructions)
+  prove has_rising_order_ids(instructions)
   prove has_revised_all(before, after)
   prove spares_what_is_needed(before, after)
-  prove has_sent(before, instructions, after)
-  proof one_month_has_sent(old self, self, month, instructions)
+  prove has_only_sent(before, instructions, after)
+  proof one_month_has_only_sent(old self, self, month, instructions)
 
   instructions
 }
@@ -42,7 +42,7 @@ fn Keeper.rebalance_all(edit self, months: [Month]) -> List<Instruction> {
   }
 
   claim @has_only_sent(old self, result)
-  claim has_one_for_each(result) and places_earliest_first(result)
+  claim has_rising_order_ids(result) and places_earliest_first(result)
   claim @has_rebalanced(old self, months)
 
   in_turn = months.sorted()

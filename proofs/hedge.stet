@@ -41,14 +41,14 @@ proof fn one_book_keeps_first_answers(before: Keeper, after: Keeper, month: Mont
 }
 
 // What one month's book has sent is all that the keeper has.
-proof fn one_month_has_sent(
+proof fn one_month_has_only_sent(
   before: Keeper,
   after: Keeper,
   month: Month,
   instructions: [Instruction],
 ) {
   require before.books.has(month), after.books.has(month)
-  require has_sent(before.books[month], instructions, after.books[month])
+  require has_only_sent(before.books[month], instructions, after.books[month])
   require every other: Month {
     other == month or identical(after.books.get(other), before.books.get(other))
   }

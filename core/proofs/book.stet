@@ -52,7 +52,7 @@ spec fn has_sent_so_far(
       and is_in_step(was, was.stage, instructions.any(sent => sent.order == id), now)
   }
 
-  has_one_for_each(instructions) and is_each_done and is_each_in_step
+  has_rising_order_ids(instructions) and is_each_done and is_each_in_step
 }
 
 // The contracts that there are to share out.
