@@ -126,10 +126,7 @@ pub fn Order.after(self, outcome: Outcome) -> Order fails Refusal {
   // A total that brings no new contracts is no news of any kind.
   claim if succeeds and outcome is :filled(reported) and reported <= @filled { result == self }
 
-  // **Live until confirmed.**
-  claim if succeeds { result.quantity >= confirmed_quantity(self, outcome) }
-
-  // What's been confirmed is freed, and a closed order never opens again.
+  // **Live until confirmed.** Just what's confirmed is freed, and a closed order never opens again.
   claim if succeeds {
     result.quantity == max(confirmed_quantity(self, outcome), result.filled)
   }
