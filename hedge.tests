@@ -5,8 +5,13 @@ import ./core/messages { Acceptance, Action, Bust, Outcome, Price, Side, Terms }
 const may = Month(202705)
 const july = Month(202707)
 
-// Contracts of 100 t keep the sums easy to follow.
-fn new_keeper() -> Keeper { Keeper.new(100) }
+// Returns a keeper that has taken these events, and sent nothing. Contracts of 100 t keep the sums
+// easy to follow.
+fn new_keeper(events: [Event] = [], contract_size: Tonnes = 100) -> Keeper {
+  var keeper = Keeper.new(contract_size)
+  for event in events { keeper.takes(event) }
+  keeper
+}
 
 fn deal(id: Int, tonnes: Tonnes, month: Month = may) -> Event {
   :deal(Deal { id: DealId(id), month, tonnes })
@@ -23,7 +28,7 @@ fn booking(id: Int, legs: [(Month, Tonnes, Int)]) -> Event {
 fn limits(
   sell_price: Price? = 1050,
   buy_price: Price? = 1040,
-  max_working: Int = 1000,
+  max_working: Int = 50,
   month: Month = may,
   tolerance: Int = 0,
 ) -> Event {
@@ -54,17 +59,17 @@ fn cancel(order: Int, revision: Int, quantity: Int) -> Instruction {
   Instruction { ..place(order, :sell, quantity, 1050), action: :cancel, revision }
 }
 
-fn keeper_with_limits() -> Keeper {
-  var keeper = new_keeper()
-  _ = keeper.handle(limits())
+// Returns a keeper with limits and 1,000 t in May, whose order 1 to sell 10 has had no answer.
+fn keeper_placing_ten() -> Keeper {
+  var keeper = new_keeper([limits()])
+  keeper.carries_on(deal(1, 1000), [place(1, :sell, 10, 1050)])
   keeper
 }
 
-// Returns a keeper that has 1,000 t, and whose order 1 is working to sell 10.
+// The same, once that order has been accepted.
 fn keeper_selling_ten() -> Keeper {
-  var keeper = keeper_with_limits()
-  _ = keeper.handle(deal(1, 1000))
-  _ = keeper.handle(accepted(1))
+  var keeper = keeper_placing_ten()
+  keeper.carries_on(accepted(1))
   keeper
 }
 
@@ -123,7 +128,7 @@ test "nothing is ordered until traders give that side a price" {
 }
 
 test "a new order only covers what isn't on order already" {
-  var keeper = keeper_with_limits()
+  var keeper = new_keeper([limits()])
   expect keeper.handle(deal(1, 250)) == [place(1, :sell, 2, 1050)]
   expect keeper.handle(deal(2, 49)) == []
   expect keeper.handle(deal(3, 1)) == [place(2, :sell, 1, 1050)]
@@ -131,7 +136,7 @@ test "a new order only covers what isn't on order already" {
 }
 
 test "beans that are sold ahead are hedged by buying, and order ids span the months" {
-  var keeper = keeper_with_limits()
+  var keeper = new_keeper([limits()])
   _ = keeper.handle(deal(1, 100))
   _ = keeper.handle(limits(buy_price: 1060, month: july))
   expect keeper.handle(deal(2, -350, july)) == [place(2, :buy, 3, 1060, july)]
@@ -223,8 +228,7 @@ test "tighter limits withdraw orders" {
 }
 
 test "an order is canceled as soon as it's accepted, if it's no longer needed" {
-  var keeper = keeper_with_limits()
-  _ = keeper.handle(deal(1, 1000))
+  var keeper = keeper_placing_ten()
   expect keeper.handle(deal(2, -1000)) == []
   expect keeper.handle(accepted(1)) == [cancel(1, 1, 10)]
 }
@@ -263,8 +267,7 @@ test "older orders make way for one that can't be canceled" {
 }
 
 test "an order that's rejected or dropped pauses its month until limits are sent again" {
-  var keeper = keeper_with_limits()
-  _ = keeper.handle(deal(1, 1000))
+  var keeper = keeper_placing_ten()
   ending = report(1, each(:rejected(0), :canceled(0)))
   expect keeper.handle(ending) == [] and keeper.handle(deal(2, 100)) == []
   expect keeper.status(may) is Status { is_paused: true, selling: 0, .. }
@@ -275,8 +278,7 @@ test "an order that's rejected or dropped pauses its month until limits are sent
 }
 
 test "a total of 0 isn't an acceptance, so the order can still be rejected" {
-  var keeper = keeper_with_limits()
-  _ = keeper.handle(deal(1, 1000))
+  var keeper = keeper_placing_ten()
   _ = keeper.handle(report(1, :filled(0)))
   _ = keeper.handle(report(1, :rejected(0)))
   expect keeper.status(may) is Status { is_paused: true, selling: 0, .. }
@@ -374,7 +376,7 @@ test "open orders are listed across months, with what each is waiting for" {
 
 test "a fill that would take the hedge past 10^18 contracts is refused" {
   most = 1_000_000_000_000_000_000
-  var keeper = Keeper.new(0.000001)
+  var keeper = new_keeper(contract_size: 0.000001)
   no_cap = limits(max_working: Int.max_value())
   events = [
     no_cap,
@@ -386,21 +388,6 @@ test "a fill that would take the hedge past 10^18 contracts is refused" {
   for event in events { _ = keeper.handle(event) }
   expect keeper.handle(report(1, :filled(1))) fails :position_too_large
   expect keeper.handle(deal(2, Tonnes.units(-2 * most))) == [place(3, :buy, 2 * most, 1040)]
-}
-
-fn desk_limits(sell_price: Price = 1050) -> Event { limits(sell_price, max_working: 50) }
-
-fn keeper_with_desk_limits() -> Keeper {
-  var keeper = new_keeper()
-  for month in [may, july] { keeper.takes(limits(max_working: 50, month: month)) }
-  keeper
-}
-
-// Returns a keeper that has 1,000 t, and whose order 1 to sell 10 has had no answer.
-fn keeper_placing_ten() -> Keeper {
-  var keeper = keeper_with_desk_limits()
-  expect keeper.handle(deal(1, 1000)) == [place(1, :sell, 10, 1050)]
-  keeper
 }
 
 fn Keeper.takes(edit self, event: Event) { expect @handle(event) == [] }
@@ -429,7 +416,7 @@ test "a rejected order's acceptance is refused, even once the order has been rep
   keeper.finds_conflict(accepted(1))
   expect keeper.status(may) is Status { is_paused: true, selling: 0, .. }
   keeper.takes(report(1, :rejected(0)))
-  expect keeper.handle(desk_limits()) == [place(2, :sell, 10, 1050)]
+  expect keeper.handle(limits()) == [place(2, :sell, 10, 1050)]
   keeper.finds_conflict(accepted(1))
 }
 
@@ -444,12 +431,11 @@ test "a rejected order's fills count, but not the total in its acceptance" {
   keeper.finds_conflict(accepted(1, 0, 3))
   keeper.takes(report(1, :canceled(4)))
   expect keeper.status(may).hedged == -4
-  expect keeper.handle(desk_limits()) == [place(2, :sell, 6, 1050)]
+  expect keeper.handle(limits()) == [place(2, :sell, 6, 1050)]
 }
 
 test "an accepted order's rejection is harmless once the order has ended" {
-  var keeper = keeper_placing_ten()
-  keeper.takes(accepted(1))
+  var keeper = keeper_selling_ten()
   expect keeper.handle(report(1, :rejected(0))) fails :already_accepted
   for event in [report(1, :filled(10)), report(1, :rejected(0)), accepted(1)] {
     keeper.takes(event)
@@ -468,7 +454,7 @@ test "an order that's canceled before any answer can still be rejected, unless i
 
 test "an acceptance that conflicts and would pass 10^18 contracts is refused for its size" {
   most = 1_000_000_000_000_000_000
-  var keeper = Keeper.new(0.000001)
+  var keeper = new_keeper(contract_size: 0.000001)
   no_cap = limits(max_working: Int.max_value())
   for event in [no_cap, deal(1, Tonnes.units(most)), report(1, :rejected(0)), no_cap] {
     _ = keeper.handle(event)
@@ -480,8 +466,7 @@ test "an acceptance that conflicts and would pass 10^18 contracts is refused for
 }
 
 test "an accepted amendment's rejection is refused, even once the order has filled" {
-  var keeper = keeper_placing_ten()
-  keeper.takes(accepted(1))
+  var keeper = keeper_selling_ten()
   expect keeper.handle(deal(2, -400)) == [amend(1, 1, 6, 1050)]
   keeper.takes(accepted(1, 1))
   keeper.finds_conflict(report(1, :rejected(1)))
@@ -489,15 +474,14 @@ test "an accepted amendment's rejection is refused, even once the order has fill
   keeper.takes(report(1, :filled(6)))
   keeper.finds_conflict(report(1, :rejected(1)))
   keeper.pauses_at(report(1, :filled(8)))
-  expect keeper.handle(desk_limits()) == [place(2, :buy, 2, 1040)]
+  expect keeper.handle(limits()) == [place(2, :buy, 2, 1040)]
   expect keeper.status(may).hedged == -8
 }
 
 test "a rejected amendment's acceptance is refused" {
-  var keeper = keeper_placing_ten()
-  keeper.takes(accepted(1))
-  expect keeper.handle(desk_limits(1045)) == [amend(1, 1, 10, 1045)]
-  keeper.takes(desk_limits(1050))
+  var keeper = keeper_selling_ten()
+  expect keeper.handle(limits(sell_price: 1045)) == [amend(1, 1, 10, 1045)]
+  keeper.takes(limits(sell_price: 1050))
   keeper.takes(report(1, :rejected(1)))
   keeper.finds_conflict(accepted(1, 1))
   expect keeper.open_orders().map(listed => (Int(listed.order), listed.terms, listed.stage))
@@ -505,11 +489,10 @@ test "a rejected amendment's acceptance is refused" {
 }
 
 test "each amendment's first answer stands after newer requests, and after the order is canceled" {
-  var keeper = keeper_placing_ten()
-  keeper.takes(accepted(1))
-  expect keeper.handle(desk_limits(1051)) == [amend(1, 1, 10, 1051)]
+  var keeper = keeper_selling_ten()
+  expect keeper.handle(limits(sell_price: 1051)) == [amend(1, 1, 10, 1051)]
   keeper.takes(accepted(1, 1))
-  expect keeper.handle(desk_limits(1052)) == [amend(1, 2, 10, 1052)]
+  expect keeper.handle(limits(sell_price: 1052)) == [amend(1, 2, 10, 1052)]
   expect keeper.handle(report(1, :rejected(2))) == [Instruction { ..cancel(1, 3, 10), price: 1051 }]
 
   second_answers = [report(1, :rejected(1)), accepted(1, 2)]
@@ -520,13 +503,12 @@ test "each amendment's first answer stands after newer requests, and after the o
 }
 
 test "a cancel can be both accepted and rejected" {
-  var keeper = keeper_placing_ten()
-  keeper.takes(accepted(1))
+  var keeper = keeper_selling_ten()
   expect keeper.handle(deal(2, -1000)) == [cancel(1, 1, 10)]
   for answer in [accepted(1, 1), report(1, :rejected(1)), accepted(1, 1)] { keeper.takes(answer) }
   expect keeper.open_orders().map(listed => listed.stage) == [:cancel_rejected]
 
-  expect keeper.handle(desk_limits()) == [cancel(1, 2, 10)]
+  expect keeper.handle(limits()) == [cancel(1, 2, 10)]
   for answer in [accepted(1, 1), report(1, :rejected(1))] { keeper.takes(answer) }
   expect keeper.status(may).selling == 10
 }
@@ -534,7 +516,7 @@ test "a cancel can be both accepted and rejected" {
 test "a person can settle a conflict as README.md says, and nothing is ordered meanwhile" {
   var keeper = keeper_placing_ten()
   keeper.takes(report(1, :rejected(0)))
-  expect keeper.handle(desk_limits()) == [place(2, :sell, 10, 1050)]
+  expect keeper.handle(limits()) == [place(2, :sell, 10, 1050)]
   keeper.takes(accepted(2))
   keeper.finds_conflict(accepted(1))
   expect not keeper.status(may).is_paused
@@ -542,7 +524,7 @@ test "a person can settle a conflict as README.md says, and nothing is ordered m
   expect keeper.handle(limits(max_working: 0)) == [cancel(2, 1, 10)]
   keeper.takes(report(2, :canceled(1)))
   keeper.takes(report(1, :canceled(4)))
-  expect keeper.handle(desk_limits()) == [place(3, :sell, 5, 1050)]
+  expect keeper.handle(limits()) == [place(3, :sell, 5, 1050)]
 }
 
 test "busted contracts are ordered again, once, however late or often they're reported" {
@@ -594,7 +576,7 @@ test "a bust is only an acceptance if its total is above 0" {
 }
 
 test "the bust of a purchase shrinks the sale that followed it" {
-  var keeper = keeper_with_limits()
+  var keeper = new_keeper([limits()])
   for event in [deal(1, -400), report(1, :filled(4)), deal(2, 1000), accepted(2)] {
     _ = keeper.handle(event)
   }
@@ -605,7 +587,7 @@ test "the bust of a purchase shrinks the sale that followed it" {
 
 test "a bust is judged on the hedge after the whole report" {
   most = 1_000_000_000_000_000_000
-  var keeper = Keeper.new(0.000001)
+  var keeper = new_keeper(contract_size: 0.000001)
   no_cap = limits(max_working: Int.max_value())
   for event in [no_cap, deal(1, Tonnes.units(most)), report(1, :canceled(0)), no_cap] {
     _ = keeper.handle(event)
@@ -623,7 +605,7 @@ test "an opening position is booked before there are limits, and shares its id w
   keeper.takes(opening)
   expect keeper.status(may) is Status { target: -12, hedged: -10, booked: -10, .. }
   expect keeper.status(may).physical == 1250 and keeper.status(may).carried == 50
-  expect keeper.handle(desk_limits()) == [place(1, :sell, 2, 1050)]
+  expect keeper.handle(limits()) == [place(1, :sell, 2, 1050)]
   keeper.ignores(opening)
   keeper.refuses(deal(1, 1250), :deal_id_reused)
 
@@ -642,8 +624,7 @@ test "an exchange of futures only trades what the buyer didn't hand over" {
 }
 
 test "a manual trade that crosses with a fill is traded back" {
-  var keeper = keeper_placing_ten()
-  keeper.takes(accepted(1))
+  var keeper = keeper_selling_ten()
   expect keeper.handle(booking(2, [(may, 0, -4)])) == [amend(1, 1, 6, 1050)]
   expect keeper.status(may).selling == 10
   expect keeper.handle(report(1, :filled(10))) == [place(2, :buy, 4, 1040)]
@@ -651,7 +632,7 @@ test "a manual trade that crosses with a fill is traded back" {
 }
 
 test "a roll moves both months at once" {
-  var keeper = keeper_with_desk_limits()
+  var keeper = new_keeper([limits(), limits(month: july)])
   expect keeper.handle(deal(1, 1050)) == [place(1, :sell, 10, 1050)]
   keeper.takes(accepted(1, 0, 6))
   expect keeper.handle(booking(2, [(july, 1050, -6), (may, -1050, 6)]))
@@ -664,7 +645,7 @@ test "a roll moves both months at once" {
 }
 
 test "a booking is refused whole, and doesn't use up its id" {
-  var keeper = keeper_with_desk_limits()
+  var keeper = new_keeper([limits(), limits(month: july)])
   keeper.refuses(booking(1, []), :bad_booking)
   keeper.refuses(booking(1, [(may, 500, 0), (may, 0, -5)]), :bad_booking)
   keeper.refuses(booking(1, [(may, 500, 0), (Month(202713), 0, 1)]), :bad_month)
@@ -684,7 +665,7 @@ test "neither a bust nor a booking ends a pause" {
   expect keeper.status(may) is Status { hedged: 0, is_paused: true, .. }
   keeper.takes(booking(2, [(may, 0, -3)]))
   expect keeper.status(may).is_paused
-  expect keeper.handle(desk_limits()) == [place(2, :sell, 7, 1050)]
+  expect keeper.handle(limits()) == [place(2, :sell, 7, 1050)]
 }
 
 test "a booking gets the first reason that applies to any of its legs" {
@@ -718,7 +699,7 @@ test "an id stands for just its legs, even those that are empty" {
 }
 
 test "a booking's instructions come lowest order number first, across its months" {
-  var keeper = keeper_with_desk_limits()
+  var keeper = new_keeper([limits(), limits(month: july)])
   september = Month(202709)
   keeper.takes(limits(month: september))
   for at, month in [july, september, july] {
@@ -732,7 +713,7 @@ test "a booking's instructions come lowest order number first, across its months
 }
 
 test "booked contracts don't use up the cap, and an excess is traded back within it" {
-  var keeper = keeper_with_desk_limits()
+  var keeper = new_keeper([limits(), limits(month: july)])
   expect keeper.handle(booking(1, [(may, 10_000, -40), (july, 0, -70)]))
     == [place(1, :sell, 50, 1050), place(2, :buy, 50, 1040, july)]
 }
@@ -740,7 +721,7 @@ test "booked contracts don't use up the cap, and an excess is traded back within
 test "tonnage, the hedge and the booked contracts each keep to their limits" {
   most = 1_000_000_000_000_000_000
   sign = each(1, -1)
-  var keeper = Keeper.new(0.000001)
+  var keeper = new_keeper(contract_size: 0.000001)
   full = booking(1, [(may, 0, sign * most), (july, Tonnes.units(sign * most), 0)])
   keeper.takes(full)
   keeper.ignores(full)
@@ -771,16 +752,8 @@ test "a bust that would take the hedge past 10^18 contracts is refused" {
   expect keeper.status(may).hedged == most
 }
 
-fn tolerance_of(contracts: Int) -> Event { limits(max_working: 50, tolerance: contracts) }
-
-fn tolerant_keeper() -> Keeper {
-  var keeper = new_keeper()
-  keeper.takes(tolerance_of(2))
-  keeper
-}
-
 test "weight corrections within the tolerance trade nothing, and the status stays true" {
-  var keeper = tolerant_keeper()
+  var keeper = new_keeper([limits(tolerance: 2)])
   expect keeper.handle(deal(1, 1000)) == [place(1, :sell, 10, 1050)]
   keeper.takes(report(1, :filled(10)))
   keeper.takes(deal(2, -1))
@@ -790,7 +763,7 @@ test "weight corrections within the tolerance trade nothing, and the status stay
 }
 
 test "one contract past the tolerance, on either side, orders all the way to the target" {
-  var keeper = tolerant_keeper()
+  var keeper = new_keeper([limits(tolerance: 2)])
   keeper.takes(deal(1, 299))
   expect keeper.handle(deal(2, 1)) == [place(1, :sell, 3, 1050)]
   keeper.takes(report(1, :filled(3)))
@@ -799,7 +772,7 @@ test "one contract past the tolerance, on either side, orders all the way to the
 }
 
 test "contracts on order don't make a month close enough, and stay on order once it is" {
-  var keeper = tolerant_keeper()
+  var keeper = new_keeper([limits(tolerance: 2)])
   expect keeper.handle(deal(1, 1000)) == [place(1, :sell, 10, 1050)]
   keeper.takes(accepted(1))
   expect keeper.handle(deal(2, 100)) == [place(2, :sell, 1, 1050)]
@@ -812,14 +785,14 @@ test "contracts on order don't make a month close enough, and stay on order once
 }
 
 test "what the cap held back isn't ordered if it's within the tolerance, until that's lowered" {
-  var keeper = tolerant_keeper()
+  var keeper = new_keeper([limits(tolerance: 2)])
   expect keeper.handle(deal(1, 5200)) == [place(1, :sell, 50, 1050)]
   keeper.takes(report(1, :filled(50)))
-  expect keeper.handle(tolerance_of(1)) == [place(2, :sell, 2, 1050)]
+  expect keeper.handle(limits(tolerance: 1)) == [place(2, :sell, 2, 1050)]
 }
 
 test "bookings and busts go by their own month's tolerance, which is 0 if it's left out" {
-  var keeper = tolerant_keeper()
+  var keeper = new_keeper([limits(tolerance: 2)])
   keeper.takes(:limits(Limits { month: july, sell_price: 1050, buy_price: 1040, max_working: 50 }))
   expect keeper.handle(booking(1, [(may, 1000, -8), (july, 1000, -8)]))
     == [place(1, :sell, 2, 1050, july)]
@@ -830,18 +803,18 @@ test "bookings and busts go by their own month's tolerance, which is 0 if it's l
 }
 
 test "a month that's close enough can pause, and any tolerance but a negative one ends that" {
-  var keeper = tolerant_keeper()
+  var keeper = new_keeper([limits(tolerance: 2)])
   expect keeper.handle(deal(1, 1000)) == [place(1, :sell, 10, 1050)]
   keeper.takes(report(1, :canceled(8)))
-  keeper.refuses(tolerance_of(each(-1, Int.min_value())), :bad_limits)
+  keeper.refuses(limits(tolerance: each(-1, Int.min_value())), :bad_limits)
   expect keeper.status(may).is_paused
-  keeper.takes(tolerance_of(Int.max_value()))
+  keeper.takes(limits(tolerance: Int.max_value()))
   expect not keeper.status(may).is_paused
-  expect keeper.handle(tolerance_of(0)) == [place(2, :sell, 2, 1050)]
+  expect keeper.handle(limits(tolerance: 0)) == [place(2, :sell, 2, 1050)]
 }
 
 test "later limits replace a tolerance, even if they leave it out" {
-  var keeper = tolerant_keeper()
+  var keeper = new_keeper([limits(tolerance: 2)])
   keeper.takes(deal(1, 200))
   without = Limits { month: may, sell_price: 1050, buy_price: 1040, max_working: 50 }
   expect keeper.handle(:limits(without)) == [place(1, :sell, 2, 1050)]
@@ -849,23 +822,23 @@ test "later limits replace a tolerance, even if they leave it out" {
 
 test "fills that cross a cancel are only traded back once they pass the tolerance" {
   var keeper = keeper_selling_ten()
-  keeper.takes(tolerance_of(2))
+  keeper.takes(limits(tolerance: 2))
   expect keeper.handle(deal(2, -1000)) == [cancel(1, 1, 10)]
   var past = copy keeper
   expect past.handle(report(1, :canceled(3))) == [place(2, :buy, 3, 1040)]
   keeper.carries_on(report(1, :canceled(2)))
   keeper.pauses_at(report(1, :filled(3)))
-  expect keeper.handle(tolerance_of(2)) == [place(2, :buy, 3, 1040)]
+  expect keeper.handle(limits(tolerance: 2)) == [place(2, :buy, 3, 1040)]
 }
 
 test "the tolerance is exact when the hedge is as far from its target as it can be" {
   most = 1_000_000_000_000_000_000
   sign = each(1, -1)
-  var keeper = Keeper.new(0.000001)
-  keeper.takes(tolerance_of(Int.max_value()))
+  var keeper = new_keeper(contract_size: 0.000001)
+  keeper.takes(limits(tolerance: Int.max_value()))
   keeper.takes(booking(1, [(may, Tonnes.units(sign * most), sign * most)]))
-  keeper.takes(tolerance_of(2 * most))
-  expect keeper.handle(tolerance_of(2 * most - 1))
+  keeper.takes(limits(tolerance: 2 * most))
+  expect keeper.handle(limits(tolerance: 2 * most - 1))
     == [if sign > 0 { place(1, :sell, 50, 1050) } else { place(1, :buy, 50, 1040) }]
 }
 
@@ -893,7 +866,7 @@ fn Keeper.carries_on(edit self, event: Event, sent: [Instruction] = []) {
 fn keeper_repricing() -> Keeper {
   var keeper = keeper_placing_ten()
   keeper.carries_on(report(1, :filled(4)))
-  keeper.carries_on(desk_limits(1049), [amend(1, 1, 10, 1049)])
+  keeper.carries_on(limits(sell_price: 1049), [amend(1, 1, 10, 1049)])
   keeper
 }
 
@@ -903,7 +876,7 @@ test "a bust that crosses an amendment pauses its month, once" {
   expect keeper.status(may) is Status { hedged: 0, selling: 6, .. }
   keeper.takes(accepted(1, 1, 4))
   keeper.takes(report(1, :canceled(4)))
-  keeper.carries_on(desk_limits(1049), [place(2, :sell, 10, 1049)])
+  keeper.carries_on(limits(sell_price: 1049), [place(2, :sell, 10, 1049)])
   keeper.ignores(busted(1, 4, 4))
 }
 
@@ -914,7 +887,7 @@ test "busted contracts that an amendment put back are booked if they fill" {
   keeper.refuses(report(1, :filled(14)), :impossible_fill)
   keeper.takes(report(1, :filled(10)))
   keeper.takes(booking(2, [(may, 0, -4)]))
-  keeper.carries_on(desk_limits(1049))
+  keeper.carries_on(limits(sell_price: 1049))
   expect keeper.status(may) is Status { hedged: -10, selling: 0, buying: 0, .. }
 }
 
@@ -922,7 +895,7 @@ test "a bust doesn't pause if the amendment was accepted, the bust is old or the
   var keeper = keeper_repricing()
   keeper.carries_on(accepted(1, 1, 4))
   keeper.carries_on(busted(1, 4, 2), [place(2, :sell, 2, 1049)])
-  keeper.carries_on(desk_limits(1048), [amend(1, 2, 10, 1048)])
+  keeper.carries_on(limits(sell_price: 1048), [amend(1, 2, 10, 1048)])
   keeper.carries_on(busted(1, 4, 2))
   keeper.carries_on(busted(1, 5, 2))
   expect keeper.status(may).hedged == -3
@@ -939,7 +912,7 @@ test "a bust crosses an amendment even if its total is late, or ends the order" 
 test "a rejected order's fill pauses its month, whose orders still make way for it" {
   var keeper = keeper_placing_ten()
   keeper.takes(report(1, :rejected(0)))
-  keeper.carries_on(desk_limits(), [place(2, :sell, 10, 1050)])
+  keeper.carries_on(limits(), [place(2, :sell, 10, 1050)])
   keeper.carries_on(accepted(2))
   keeper.finds_conflict(accepted(1, 0, 4))
   expect keeper.handle(report(1, :filled(4))) == [amend(2, 1, 6, 1050)]
@@ -950,14 +923,13 @@ test "a rejected order's fill pauses its month, whose orders still make way for 
   }
 
   expect keeper.status(may).hedged == -16
-  keeper.carries_on(desk_limits(), [place(3, :buy, 6, 1040)])
+  keeper.carries_on(limits(), [place(3, :buy, 6, 1040)])
   keeper.ignores(report(1, :filled(10)))
 }
 
 // Returns a keeper whose amendment of order 1, from 10 to 4, has had no answer.
 fn keeper_cutting_to_four() -> Keeper {
-  var keeper = keeper_placing_ten()
-  keeper.carries_on(accepted(1))
+  var keeper = keeper_selling_ten()
   keeper.carries_on(deal(2, -600), [amend(1, 1, 4, 1050)])
   keeper
 }
@@ -969,7 +941,7 @@ test "a fill beyond an accepted amendment pauses its month, and is traded back o
   keeper.pauses_at(report(1, :filled(6)))
   expect keeper.status(may).hedged == -6
   keeper.takes(report(1, :canceled(6)))
-  keeper.carries_on(desk_limits(), [place(2, :buy, 2, 1040)])
+  keeper.carries_on(limits(), [place(2, :buy, 2, 1040)])
 }
 
 test "one contract too many pauses a month, whichever kind of report brings it" {
@@ -977,7 +949,7 @@ test "one contract too many pauses a month, whichever kind of report brings it" 
   keeper.carries_on(accepted(1, 1))
   beyond = each(report(1, :filled(5)), report(1, :canceled(5)), accepted(1, 1, 5), busted(1, 5, 0))
   keeper.pauses_at(beyond)
-  keeper.carries_on(desk_limits(), [place(2, :buy, 1, 1040)])
+  keeper.carries_on(limits(), [place(2, :buy, 1, 1040)])
   keeper.ignores(beyond)
 }
 
@@ -990,20 +962,20 @@ test "a fill that crosses an amendment doesn't pause, whichever is reported firs
 }
 
 test "a higher total after a cancel pauses its month, even if it's all busted" {
-  var keeper = keeper_placing_ten()
-  keeper.carries_on(accepted(1))
+  var keeper = keeper_selling_ten()
+  keeper.takes(limits(month: july))
   keeper.carries_on(deal(2, -1000), [cancel(1, 1, 10)])
   keeper.carries_on(report(1, :canceled(0)))
   expect keeper.months() == []
   keeper.refuses(report(1, :filled(11)), :impossible_fill)
   keeper.pauses_at(busted(1, 2, 2))
   expect keeper.status(may).hedged == 0 and keeper.months() == [may]
-  keeper.carries_on(desk_limits())
+  keeper.carries_on(limits())
   expect keeper.months() == []
 
   keeper.pauses_at(report(1, :canceled(3)))
   expect keeper.status(may).hedged == -1
-  keeper.carries_on(desk_limits(), [place(2, :buy, 1, 1040)])
+  keeper.carries_on(limits(), [place(2, :buy, 1, 1040)])
 }
 
 test "every month with beans, futures or an open order can be found, earliest first" {
@@ -1011,6 +983,7 @@ test "every month with beans, futures or an open order can be found, earliest fi
   june = Month(202706)
   september = Month(202709)
   var keeper = keeper_placing_ten()
+  keeper.takes(limits(month: july))
   keeper.takes(deal(2, 5000, june))
   keeper.takes(deal(3, 0.000001, march))
   expect keeper.months() == [march, may, june]
@@ -1027,10 +1000,9 @@ test "every month with beans, futures or an open order can be found, earliest fi
 }
 
 test "a cap of 0 leaves an order resting until it's answered, or a person has it canceled" {
-  var keeper = keeper_placing_ten()
-  keeper.takes(accepted(1))
-  expect keeper.handle(desk_limits(1100)) == [amend(1, 1, 10, 1100)]
-  keeper.takes(limits(1100, max_working: 0))
+  var keeper = keeper_selling_ten()
+  expect keeper.handle(limits(sell_price: 1100)) == [amend(1, 1, 10, 1100)]
+  keeper.takes(limits(sell_price: 1100, max_working: 0))
   expect keeper.status(may).selling == 10
 
   var by_hand = copy keeper
@@ -1042,13 +1014,12 @@ test "a cap of 0 leaves an order resting until it's answered, or a person has it
 
 test "a pause keeps to its month" {
   var keeper = keeper_placing_ten()
-  july_limits = limits(max_working: 50, month: july)
-  keeper.takes(july_limits)
+  keeper.takes(limits(month: july))
   keeper.pauses_at(report(1, :rejected(0)))
   expect keeper.handle(deal(2, 300, july)) == [place(2, :sell, 3, 1050, july)]
-  keeper.takes(july_limits)
+  keeper.takes(limits(month: july))
   expect keeper.status(may).is_paused and not keeper.status(july).is_paused
-  keeper.carries_on(desk_limits(), [place(3, :sell, 10, 1050)])
+  keeper.carries_on(limits(), [place(3, :sell, 10, 1050)])
 }
 
 test "a bust that crosses a cancel doesn't pause" {
@@ -1062,7 +1033,7 @@ test "a bust that crosses a cancel doesn't pause" {
 
 test "a bust after a rejected amendment doesn't pause" {
   var keeper = keeper_repricing()
-  keeper.carries_on(desk_limits(1050))
+  keeper.carries_on(limits(sell_price: 1050))
   keeper.carries_on(report(1, :rejected(1)))
   keeper.carries_on(busted(1, 4, 2), [place(2, :sell, 2, 1050)])
   expect keeper.status(may) is Status { hedged: -2, selling: 8, .. }
@@ -1070,7 +1041,7 @@ test "a bust after a rejected amendment doesn't pause" {
 
 test "a bust that crosses a purchase's amendment pauses, even if that's then rejected" {
   var keeper = keeper_placing_ten()
-  higher_bid = limits(buy_price: 1041, max_working: 50)
+  higher_bid = limits(buy_price: 1041)
   keeper.carries_on(report(1, :filled(10)))
   keeper.carries_on(deal(2, -1000), [place(2, :buy, 10, 1040)])
   keeper.carries_on(report(2, :filled(3)))
@@ -1095,9 +1066,8 @@ test "carried tonnage passes through zero" {
 }
 
 test "refused limits leave the old ones whole" {
-  var keeper = keeper_placing_ten()
-  keeper.takes(accepted(1))
-  keeper.refuses(limits(sell_price: 1049, buy_price: 0, max_working: 50), :bad_limits)
+  var keeper = keeper_selling_ten()
+  keeper.refuses(limits(sell_price: 1049, buy_price: 0), :bad_limits)
   expect keeper.handle(deal(2, 100)) == [place(2, :sell, 1, 1050)]
 }
 
@@ -1126,8 +1096,7 @@ type Desk { side: Side, keeper: Keeper, deals: Int = 0 }
 
 // Returns a desk with a cap of 50, and with a working order of each of these sizes.
 fn Desk.new(side: Side, orders: [Int]) -> Desk {
-  var desk = Desk { side, keeper: new_keeper() }
-  _ = desk.hear(limits(max_working: 50))
+  var desk = Desk { side, keeper: new_keeper([limits()]) }
   for at, contracts in orders {
     expect desk.need(contracts) == [(:place, at + 1, contracts)]
     expect desk.hear(accepted(at + 1)) == []
@@ -1190,7 +1159,7 @@ test "the newest order is still withdrawn first after an older one has filled" {
 // Returns a desk that's just close enough, whose order 1 has filled 8 of 10.
 fn close_enough_desk(side: Side) -> Desk {
   var desk = Desk(side, [10])
-  expect desk.hear(report(1, :filled(8))) == [] and desk.hear(tolerance_of(2)) == []
+  expect desk.hear(report(1, :filled(8))) == [] and desk.hear(limits(tolerance: 2)) == []
   desk
 }
 
@@ -1251,7 +1220,8 @@ fn wild_event(edit rng: random.Rng) -> Event {
 test "an old deal, booking or report does nothing if it comes again, even when reports conflict" (
   seed: u64,
 ) {
-  var rng = random.new(seed), keeper = keeper_with_limits(), heard = List<Event>()
+  var rng = random.new(seed), keeper = new_keeper([limits(max_working: 1000)])
+  var heard = List<Event>()
   for _ in 0..100 {
     event = wild_event(edit rng)
     _ = keeper.handle(event) catch _ { continue }
@@ -1308,7 +1278,8 @@ fn Logbook.next_event(self, edit rng: random.Rng) -> Event {
 test "an answer is refused as conflicting just when the gateway's log shows that it is" (
   seed: u64,
 ) {
-  var rng = random.new(seed), keeper = keeper_with_limits(), log = Logbook {}
+  var rng = random.new(seed), keeper = new_keeper([limits(max_working: 1000)])
+  var log = Logbook {}
   for _ in 0..200 {
     event = log.next_event(edit rng)
     before = copy keeper
