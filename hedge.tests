@@ -93,24 +93,22 @@ test "a deal that's reported again counts once, and its id can't be reused" {
   var keeper = new_keeper()
   _ = keeper.handle(deal(1, 260))
   _ = keeper.handle(deal(1, 260))
-  expect keeper.handle(deal(1, 261)) fails :deal_id_reused
-  expect keeper.handle(deal(1, 260, july)) fails :deal_id_reused
+  keeper.refuses(deal(1, 261), :deal_id_reused)
+  keeper.refuses(deal(1, 260, july), :deal_id_reused)
   expect keeper.status(may).physical == 260 and keeper.status(july).physical == 0
 }
 
 test "a month has to be YYYYMM" {
   var keeper = new_keeper()
   month = Month(each(0, -202705, 2705, 202700, 202713, 20270501))
-  expect keeper.handle(deal(1, 1, month)) fails :bad_month
+  keeper.refuses(deal(1, 1, month), :bad_month)
   _ = keeper.handle(deal(1, 1, Month(each(202701, 202712))))
 }
 
 test "a deal that's too large is refused, and doesn't use up its id" {
   var keeper = new_keeper()
   _ = keeper.handle(deal(1, 1_000_000_000_000))
-  expect keeper.handle(
-    deal(2, each(0.000001, Tonnes.units(Int.max_value())))
-  ) fails :position_too_large
+  keeper.refuses(deal(2, each(0.000001, Tonnes.units(Int.max_value()))), :position_too_large)
   _ = keeper.handle(deal(2, -1_000_000_000_000))
   expect keeper.status(may).physical == 0
 }
@@ -153,8 +151,8 @@ test "no more is on order than the traders' cap" {
 test "limits that make no sense are refused" {
   var keeper = new_keeper()
   bad = each(limits(sell_price: 0), limits(buy_price: -1), limits(max_working: -1))
-  expect keeper.handle(bad) fails :bad_limits
-  expect keeper.handle(limits(month: Month(5))) fails :bad_month
+  keeper.refuses(bad, :bad_limits)
+  keeper.refuses(limits(month: Month(5)), :bad_month)
 }
 
 test "fills move contracts from the order to the hedge, once each" {
@@ -181,9 +179,9 @@ test "a fill makes room under the cap" {
 test "a report that can't be true changes nothing" {
   var keeper = keeper_selling_ten()
   before = copy keeper
-  expect keeper.handle(report(each(0, 2, Int.min_value()), :filled(1))) fails :unknown_order
-  expect keeper.handle(report(1, :filled(11))) fails :impossible_fill
-  expect keeper.handle(accepted(1, 1, 5)) fails :unknown_revision
+  keeper.refuses(report(each(0, 2, Int.min_value()), :filled(1)), :unknown_order)
+  keeper.refuses(report(1, :filled(11)), :impossible_fill)
+  keeper.refuses(accepted(1, 1, 5), :unknown_revision)
   expect keeper == before
 }
 
@@ -288,7 +286,7 @@ test "a total of 0 isn't an acceptance, so the order can still be rejected" {
 test "an order's rejection isn't ignored when it comes after the acceptance" {
   var keeper = keeper_selling_ten()
   _ = keeper.handle(limits(sell_price: each(1050, 1051)))  // The second starts an amendment.
-  expect keeper.handle(report(1, :rejected(0))) fails :already_accepted
+  keeper.refuses(report(1, :rejected(0)), :already_accepted)
   expect keeper.status(may).selling == 10
 
   // A person finds that the order is really gone.
@@ -343,8 +341,8 @@ test "if an amendment is both accepted and rejected, the first answer stands" {
   answers = [accepted(1, 1), report(1, :rejected(1))]
   _ = taken.handle(answers[0])
   _ = turned_down.handle(answers[1])
-  taken.finds_conflict(answers[1])
-  turned_down.finds_conflict(answers[0])
+  taken.refuses(answers[1], :conflicting_answer)
+  turned_down.refuses(answers[0], :conflicting_answer)
   expect taken.status(may).selling == 6 and turned_down.status(may).selling == 10
 }
 
@@ -386,7 +384,7 @@ test "a fill that would take the hedge past 10^18 contracts is refused" {
     report(2, :filled(most)),
   ]
   for event in events { _ = keeper.handle(event) }
-  expect keeper.handle(report(1, :filled(1))) fails :position_too_large
+  keeper.refuses(report(1, :filled(1)), :position_too_large)
   expect keeper.handle(deal(2, Tonnes.units(-2 * most))) == [place(3, :buy, 2 * most, 1040)]
 }
 
@@ -408,27 +406,25 @@ fn Keeper.refuses(edit self, event: Event, reason: Refusal) {
   panic("the event was taken, and sent {sent}")
 }
 
-fn Keeper.finds_conflict(edit self, event: Event) { @refuses(event, :conflicting_answer) }
-
 test "a rejected order's acceptance is refused, even once the order has been replaced" {
   var keeper = keeper_placing_ten()
   keeper.takes(report(1, :rejected(0)))
-  keeper.finds_conflict(accepted(1))
+  keeper.refuses(accepted(1), :conflicting_answer)
   expect keeper.status(may) is Status { is_paused: true, selling: 0, .. }
   keeper.takes(report(1, :rejected(0)))
   expect keeper.handle(limits()) == [place(2, :sell, 10, 1050)]
-  keeper.finds_conflict(accepted(1))
+  keeper.refuses(accepted(1), :conflicting_answer)
 }
 
 test "a rejected order's fills count, but not the total in its acceptance" {
   var keeper = keeper_placing_ten()
   keeper.takes(report(1, :rejected(0)))
-  expect keeper.handle(accepted(1, 0, 11)) fails :impossible_fill
-  keeper.finds_conflict(accepted(1, 0, 3))
+  keeper.refuses(accepted(1, 0, 11), :impossible_fill)
+  keeper.refuses(accepted(1, 0, 3), :conflicting_answer)
   expect keeper.status(may).hedged == 0
   keeper.takes(report(1, :filled(3)))
   expect keeper.status(may) is Status { hedged: -3, selling: 0, is_paused: true, .. }
-  keeper.finds_conflict(accepted(1, 0, 3))
+  keeper.refuses(accepted(1, 0, 3), :conflicting_answer)
   keeper.takes(report(1, :canceled(4)))
   expect keeper.status(may).hedged == -4
   expect keeper.handle(limits()) == [place(2, :sell, 6, 1050)]
@@ -436,7 +432,7 @@ test "a rejected order's fills count, but not the total in its acceptance" {
 
 test "an accepted order's rejection is harmless once the order has ended" {
   var keeper = keeper_selling_ten()
-  expect keeper.handle(report(1, :rejected(0))) fails :already_accepted
+  keeper.refuses(report(1, :rejected(0)), :already_accepted)
   for event in [report(1, :filled(10)), report(1, :rejected(0)), accepted(1)] {
     keeper.takes(event)
   }
@@ -449,7 +445,11 @@ test "an order that's canceled before any answer can still be rejected, unless i
   total = each(0, 3)
   keeper.takes(report(1, :canceled(total)))
   keeper.takes(report(1, :rejected(0)))
-  if total == 0 { keeper.finds_conflict(accepted(1)) } else { keeper.takes(accepted(1)) }
+  if total == 0 {
+    keeper.refuses(accepted(1), :conflicting_answer)
+  } else {
+    keeper.takes(accepted(1))
+  }
 }
 
 test "an acceptance that conflicts and would pass 10^18 contracts is refused for its size" {
@@ -461,18 +461,18 @@ test "an acceptance that conflicts and would pass 10^18 contracts is refused for
   }
 
   keeper.takes(report(2, :filled(most)))
-  expect keeper.handle(accepted(1, 0, 1)) fails :position_too_large
-  keeper.finds_conflict(accepted(1))
+  keeper.refuses(accepted(1, 0, 1), :position_too_large)
+  keeper.refuses(accepted(1), :conflicting_answer)
 }
 
 test "an accepted amendment's rejection is refused, even once the order has filled" {
   var keeper = keeper_selling_ten()
   expect keeper.handle(deal(2, -400)) == [amend(1, 1, 6, 1050)]
   keeper.takes(accepted(1, 1))
-  keeper.finds_conflict(report(1, :rejected(1)))
+  keeper.refuses(report(1, :rejected(1)), :conflicting_answer)
   expect keeper.status(may).selling == 6
   keeper.takes(report(1, :filled(6)))
-  keeper.finds_conflict(report(1, :rejected(1)))
+  keeper.refuses(report(1, :rejected(1)), :conflicting_answer)
   keeper.pauses_at(report(1, :filled(8)))
   expect keeper.handle(limits()) == [place(2, :buy, 2, 1040)]
   expect keeper.status(may).hedged == -8
@@ -483,7 +483,7 @@ test "a rejected amendment's acceptance is refused" {
   expect keeper.handle(limits(sell_price: 1045)) == [amend(1, 1, 10, 1045)]
   keeper.takes(limits(sell_price: 1050))
   keeper.takes(report(1, :rejected(1)))
-  keeper.finds_conflict(accepted(1, 1))
+  keeper.refuses(accepted(1, 1), :conflicting_answer)
   expect keeper.open_orders().map(listed => (Int(listed.order), listed.terms, listed.stage))
     == [(1, Terms { quantity: 10, price: 1050 }, :amend_rejected)]
 }
@@ -496,10 +496,10 @@ test "each amendment's first answer stands after newer requests, and after the o
   expect keeper.handle(report(1, :rejected(2))) == [Instruction { ..cancel(1, 3, 10), price: 1051 }]
 
   second_answers = [report(1, :rejected(1)), accepted(1, 2)]
-  for answer in second_answers { keeper.finds_conflict(answer) }
+  for answer in second_answers { keeper.refuses(answer, :conflicting_answer) }
   for answer in [accepted(1), accepted(1, 1), report(1, :rejected(2))] { keeper.takes(answer) }
   expect keeper.handle(report(1, :canceled(0))) == [place(2, :sell, 10, 1052)]
-  for answer in second_answers { keeper.finds_conflict(answer) }
+  for answer in second_answers { keeper.refuses(answer, :conflicting_answer) }
 }
 
 test "a cancel can be both accepted and rejected" {
@@ -518,7 +518,7 @@ test "a person can settle a conflict as README.md says, and nothing is ordered m
   keeper.takes(report(1, :rejected(0)))
   expect keeper.handle(limits()) == [place(2, :sell, 10, 1050)]
   keeper.takes(accepted(2))
-  keeper.finds_conflict(accepted(1))
+  keeper.refuses(accepted(1), :conflicting_answer)
   expect not keeper.status(may).is_paused
 
   expect keeper.handle(limits(max_working: 0)) == [cancel(2, 1, 10)]
@@ -914,7 +914,7 @@ test "a rejected order's fill pauses its month, whose orders still make way for 
   keeper.takes(report(1, :rejected(0)))
   keeper.carries_on(limits(), [place(2, :sell, 10, 1050)])
   keeper.carries_on(accepted(2))
-  keeper.finds_conflict(accepted(1, 0, 4))
+  keeper.refuses(accepted(1, 0, 4), :conflicting_answer)
   expect keeper.handle(report(1, :filled(4))) == [amend(2, 1, 6, 1050)]
   expect keeper.status(may).is_paused
 
