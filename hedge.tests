@@ -51,12 +51,12 @@ fn place(order: Int, side: Side, quantity: Int, price: Price, month: Month = may
   Instruction { action: :place, order: OrderId(order), revision: 0, month, side, quantity, price }
 }
 
-fn amend(order: Int, revision: Int, quantity: Int, price: Price) -> Instruction {
-  Instruction { ..place(order, :sell, quantity, price), action: :amend, revision }
+fn amend(order: Int, revision: Int, side: Side, quantity: Int, price: Price) -> Instruction {
+  Instruction { ..place(order, side, quantity, price), action: :amend, revision }
 }
 
-fn cancel(order: Int, revision: Int, quantity: Int) -> Instruction {
-  Instruction { ..place(order, :sell, quantity, 1050), action: :cancel, revision }
+fn cancel(order: Int, revision: Int, side: Side, quantity: Int, price: Price) -> Instruction {
+  Instruction { ..place(order, side, quantity, price), action: :cancel, revision }
 }
 
 // Returns a keeper with limits and 1,000 t in May, whose order 1 to sell 10 has had no answer.
@@ -188,7 +188,7 @@ test "a report that can't be true changes nothing" {
 test "an amendment's quantity includes what has filled" {
   var keeper = keeper_selling_ten()
   _ = keeper.handle(report(1, :filled(3)))
-  expect keeper.handle(deal(2, -400)) == [amend(1, 1, 6, 1050)]
+  expect keeper.handle(deal(2, -400)) == [amend(1, 1, :sell, 6, 1050)]
   expect keeper.status(may).selling == 7
   expect keeper.handle(accepted(1, 1, 3)) == []
   expect keeper.status(may).selling == 3
@@ -208,32 +208,33 @@ test "the newest orders are withdrawn first" {
     _ = keeper.handle(accepted(id))
   }
 
-  expect keeper.handle(deal(4, -700)) == [amend(2, 1, 3, 1050), cancel(3, 1, 5)]
+  expect keeper.handle(deal(4, -700)) == [amend(2, 1, :sell, 3, 1050), cancel(3, 1, :sell, 5, 1050)]
 }
 
 test "a new price moves the orders, one request at a time" {
   var keeper = keeper_selling_ten()
-  expect keeper.handle(limits(sell_price: 1051)) == [amend(1, 1, 10, 1051)]
+  expect keeper.handle(limits(sell_price: 1051)) == [amend(1, 1, :sell, 10, 1051)]
   expect keeper.handle(limits(sell_price: 1052)) == []
-  expect keeper.handle(accepted(1, 1)) == [amend(1, 2, 10, 1052)]
+  expect keeper.handle(accepted(1, 1)) == [amend(1, 2, :sell, 10, 1052)]
   expect keeper.handle(accepted(1, 2)) == []
 }
 
 test "tighter limits withdraw orders" {
   var capped = keeper_selling_ten(), pulled = keeper_selling_ten()
-  expect capped.handle(limits(max_working: 4)) == [amend(1, 1, 4, 1050)]
-  expect pulled.handle(each(limits(sell_price: none), limits(max_working: 0))) == [cancel(1, 1, 10)]
+  expect capped.handle(limits(max_working: 4)) == [amend(1, 1, :sell, 4, 1050)]
+  expect pulled.handle(each(limits(sell_price: none), limits(max_working: 0)))
+    == [cancel(1, 1, :sell, 10, 1050)]
 }
 
 test "an order is canceled as soon as it's accepted, if it's no longer needed" {
   var keeper = keeper_placing_ten()
   expect keeper.handle(deal(2, -1000)) == []
-  expect keeper.handle(accepted(1)) == [cancel(1, 1, 10)]
+  expect keeper.handle(accepted(1)) == [cancel(1, 1, :sell, 10, 1050)]
 }
 
 test "an order that's being canceled isn't replaced until that's confirmed" {
   var keeper = keeper_selling_ten()
-  expect keeper.handle(deal(2, -1000)) == [cancel(1, 1, 10)]
+  expect keeper.handle(deal(2, -1000)) == [cancel(1, 1, :sell, 10, 1050)]
   expect keeper.handle(deal(3, 1200)) == [place(2, :sell, 2, 1050)]
   expect keeper.handle(accepted(1, 1)) == []
   expect keeper.handle(report(1, :canceled(4))) == [place(3, :sell, 6, 1050)]
@@ -243,7 +244,7 @@ test "an order that's being canceled isn't replaced until that's confirmed" {
 
 test "buying waits until the last sale is canceled" {
   var keeper = keeper_selling_ten()
-  expect keeper.handle(deal(2, -1300)) == [cancel(1, 1, 10)]
+  expect keeper.handle(deal(2, -1300)) == [cancel(1, 1, :sell, 10, 1050)]
   expect keeper.handle(report(1, :filled(2))) == []
   expect keeper.handle(report(1, :canceled(2))) == [place(2, :buy, 5, 1040)]
 }
@@ -251,7 +252,7 @@ test "buying waits until the last sale is canceled" {
 test "an order that can't be amended is replaced" {
   var keeper = keeper_selling_ten()
   _ = keeper.handle(limits(sell_price: 1051))
-  expect keeper.handle(report(1, :rejected(1))) == [cancel(1, 2, 10)]
+  expect keeper.handle(report(1, :rejected(1))) == [cancel(1, 2, :sell, 10, 1050)]
   expect keeper.handle(report(1, :canceled(1))) == [place(2, :sell, 9, 1051)]
 }
 
@@ -259,8 +260,8 @@ test "older orders make way for one that can't be canceled" {
   var keeper = keeper_selling_ten()
   _ = keeper.handle(deal(2, 300))
   _ = keeper.handle(accepted(2))
-  expect keeper.handle(deal(3, -300)) == [cancel(2, 1, 3)]
-  expect keeper.handle(report(2, :rejected(1))) == [amend(1, 1, 7, 1050)]
+  expect keeper.handle(deal(3, -300)) == [cancel(2, 1, :sell, 3, 1050)]
+  expect keeper.handle(report(2, :rejected(1))) == [amend(1, 1, :sell, 7, 1050)]
   expect keeper.handle(report(2, :filled(3))) == []
 }
 
@@ -299,7 +300,7 @@ test "a paused month still withdraws orders" {
   var keeper = keeper_selling_ten()
   _ = keeper.handle(deal(2, 100))
   _ = keeper.handle(report(2, :rejected(0)))
-  expect keeper.handle(deal(3, -1100)) == [cancel(1, 1, 10)]
+  expect keeper.handle(deal(3, -1100)) == [cancel(1, 1, :sell, 10, 1050)]
 }
 
 test "an order that's canceled during an amendment only pauses if more of it was wanted" {
@@ -314,14 +315,14 @@ test "a cancel that's rejected is tried again when limits are sent" {
   var keeper = keeper_selling_ten()
   _ = keeper.handle(deal(2, -1000))
   expect keeper.handle(report(1, :rejected(1))) == [] and keeper.status(may).selling == 10
-  expect keeper.handle(limits()) == [cancel(1, 2, 10)]
+  expect keeper.handle(limits()) == [cancel(1, 2, :sell, 10, 1050)]
   expect keeper.handle(report(1, :rejected(1))) == []
   expect keeper.handle(report(1, :canceled(0))) == [] and not keeper.status(may).is_paused
 }
 
 test "an order that can't be canceled holds up the other side, and only open_orders says why" {
   var keeper = keeper_selling_ten()
-  expect keeper.handle(deal(2, -2000)) == [cancel(1, 1, 10)]
+  expect keeper.handle(deal(2, -2000)) == [cancel(1, 1, :sell, 10, 1050)]
   expect keeper.handle(report(1, :rejected(1))) == [] and keeper.handle(report(1, :filled(1))) == []
   expect keeper.status(may) is Status { target: 10, selling: 9, buying: 0, is_paused: false, .. }
   expect keeper.open_orders().map(listed => listed.stage) == [:cancel_rejected]
@@ -331,7 +332,7 @@ test "an order that could be neither amended nor canceled starts afresh when lim
   var keeper = keeper_selling_ten()
   _ = keeper.handle(limits(sell_price: 1051))
   for revision in [1, 2] { _ = keeper.handle(report(1, :rejected(revision))) }
-  expect keeper.handle(limits(sell_price: 1051)) == [amend(1, 3, 10, 1051)]
+  expect keeper.handle(limits(sell_price: 1051)) == [amend(1, 3, :sell, 10, 1051)]
 }
 
 test "if an amendment is both accepted and rejected, the first answer stands" {
@@ -467,7 +468,7 @@ test "an acceptance that conflicts and would pass 10^18 contracts is refused for
 
 test "an accepted amendment's rejection is refused, even once the order has filled" {
   var keeper = keeper_selling_ten()
-  expect keeper.handle(deal(2, -400)) == [amend(1, 1, 6, 1050)]
+  expect keeper.handle(deal(2, -400)) == [amend(1, 1, :sell, 6, 1050)]
   keeper.takes(accepted(1, 1))
   keeper.refuses(report(1, :rejected(1)), :conflicting_answer)
   expect keeper.status(may).selling == 6
@@ -480,7 +481,7 @@ test "an accepted amendment's rejection is refused, even once the order has fill
 
 test "a rejected amendment's acceptance is refused" {
   var keeper = keeper_selling_ten()
-  expect keeper.handle(limits(sell_price: 1045)) == [amend(1, 1, 10, 1045)]
+  expect keeper.handle(limits(sell_price: 1045)) == [amend(1, 1, :sell, 10, 1045)]
   keeper.takes(limits(sell_price: 1050))
   keeper.takes(report(1, :rejected(1)))
   keeper.refuses(accepted(1, 1), :conflicting_answer)
@@ -490,10 +491,10 @@ test "a rejected amendment's acceptance is refused" {
 
 test "each amendment's first answer stands after newer requests, and after the order is canceled" {
   var keeper = keeper_selling_ten()
-  expect keeper.handle(limits(sell_price: 1051)) == [amend(1, 1, 10, 1051)]
+  expect keeper.handle(limits(sell_price: 1051)) == [amend(1, 1, :sell, 10, 1051)]
   keeper.takes(accepted(1, 1))
-  expect keeper.handle(limits(sell_price: 1052)) == [amend(1, 2, 10, 1052)]
-  expect keeper.handle(report(1, :rejected(2))) == [Instruction { ..cancel(1, 3, 10), price: 1051 }]
+  expect keeper.handle(limits(sell_price: 1052)) == [amend(1, 2, :sell, 10, 1052)]
+  expect keeper.handle(report(1, :rejected(2))) == [cancel(1, 3, :sell, 10, 1051)]
 
   second_answers = [report(1, :rejected(1)), accepted(1, 2)]
   for answer in second_answers { keeper.refuses(answer, :conflicting_answer) }
@@ -504,11 +505,11 @@ test "each amendment's first answer stands after newer requests, and after the o
 
 test "a cancel can be both accepted and rejected" {
   var keeper = keeper_selling_ten()
-  expect keeper.handle(deal(2, -1000)) == [cancel(1, 1, 10)]
+  expect keeper.handle(deal(2, -1000)) == [cancel(1, 1, :sell, 10, 1050)]
   for answer in [accepted(1, 1), report(1, :rejected(1)), accepted(1, 1)] { keeper.takes(answer) }
   expect keeper.open_orders().map(listed => listed.stage) == [:cancel_rejected]
 
-  expect keeper.handle(limits()) == [cancel(1, 2, 10)]
+  expect keeper.handle(limits()) == [cancel(1, 2, :sell, 10, 1050)]
   for answer in [accepted(1, 1), report(1, :rejected(1))] { keeper.takes(answer) }
   expect keeper.status(may).selling == 10
 }
@@ -521,7 +522,7 @@ test "a person can settle a conflict as README.md says, and nothing is ordered m
   keeper.refuses(accepted(1), :conflicting_answer)
   expect not keeper.status(may).is_paused
 
-  expect keeper.handle(limits(max_working: 0)) == [cancel(2, 1, 10)]
+  expect keeper.handle(limits(max_working: 0)) == [cancel(2, 1, :sell, 10, 1050)]
   keeper.takes(report(2, :canceled(1)))
   keeper.takes(report(1, :canceled(4)))
   expect keeper.handle(limits()) == [place(3, :sell, 5, 1050)]
@@ -558,7 +559,7 @@ test "a bust can come before its fill, and its contracts don't go back on the or
 
   keeper.ignores(report(1, :filled(5)))
   keeper.takes(accepted(2))
-  expect keeper.handle(deal(2, -300)) == [amend(1, 1, 9, 1050), cancel(2, 1, 2)]
+  expect keeper.handle(deal(2, -300)) == [amend(1, 1, :sell, 9, 1050), cancel(2, 1, :sell, 2, 1050)]
 }
 
 test "the highest total and the highest bust can come in different reports" {
@@ -581,7 +582,7 @@ test "the bust of a purchase shrinks the sale that followed it" {
     _ = keeper.handle(event)
   }
 
-  expect keeper.handle(busted(1, 4, 3)) == [amend(2, 1, 7, 1050)]
+  expect keeper.handle(busted(1, 4, 3)) == [amend(2, 1, :sell, 7, 1050)]
   expect keeper.status(may).hedged == 1
 }
 
@@ -625,7 +626,7 @@ test "an exchange of futures only trades what the buyer didn't hand over" {
 
 test "a manual trade that crosses with a fill is traded back" {
   var keeper = keeper_selling_ten()
-  expect keeper.handle(booking(2, [(may, 0, -4)])) == [amend(1, 1, 6, 1050)]
+  expect keeper.handle(booking(2, [(may, 0, -4)])) == [amend(1, 1, :sell, 6, 1050)]
   expect keeper.status(may).selling == 10
   expect keeper.handle(report(1, :filled(10))) == [place(2, :buy, 4, 1040)]
   expect keeper.status(may).hedged == -14
@@ -636,7 +637,7 @@ test "a roll moves both months at once" {
   expect keeper.handle(deal(1, 1050)) == [place(1, :sell, 10, 1050)]
   keeper.takes(accepted(1, 0, 6))
   expect keeper.handle(booking(2, [(july, 1050, -6), (may, -1050, 6)]))
-    == [cancel(1, 1, 10), place(2, :sell, 4, 1050, july)]
+    == [cancel(1, 1, :sell, 10, 1050), place(2, :sell, 4, 1050, july)]
   expect keeper.status(may).physical == 0 and keeper.status(july).carried == 50
   expect keeper.status(may) is Status { hedged: 0, selling: 4, .. }
   expect keeper.status(july) is Status { target: -10, hedged: -6, .. }
@@ -823,7 +824,7 @@ test "later limits replace a tolerance, even if they leave it out" {
 test "fills that cross a cancel are only traded back once they pass the tolerance" {
   var keeper = keeper_selling_ten()
   keeper.takes(limits(tolerance: 2))
-  expect keeper.handle(deal(2, -1000)) == [cancel(1, 1, 10)]
+  expect keeper.handle(deal(2, -1000)) == [cancel(1, 1, :sell, 10, 1050)]
   var past = copy keeper
   expect past.handle(report(1, :canceled(3))) == [place(2, :buy, 3, 1040)]
   keeper.carries_on(report(1, :canceled(2)))
@@ -866,7 +867,7 @@ fn Keeper.carries_on(edit self, event: Event, sent: [Instruction] = []) {
 fn keeper_repricing() -> Keeper {
   var keeper = keeper_placing_ten()
   keeper.carries_on(report(1, :filled(4)))
-  keeper.carries_on(limits(sell_price: 1049), [amend(1, 1, 10, 1049)])
+  keeper.carries_on(limits(sell_price: 1049), [amend(1, 1, :sell, 10, 1049)])
   keeper
 }
 
@@ -895,7 +896,7 @@ test "a bust doesn't pause if the amendment was accepted, the bust is old or the
   var keeper = keeper_repricing()
   keeper.carries_on(accepted(1, 1, 4))
   keeper.carries_on(busted(1, 4, 2), [place(2, :sell, 2, 1049)])
-  keeper.carries_on(limits(sell_price: 1048), [amend(1, 2, 10, 1048)])
+  keeper.carries_on(limits(sell_price: 1048), [amend(1, 2, :sell, 10, 1048)])
   keeper.carries_on(busted(1, 4, 2))
   keeper.carries_on(busted(1, 5, 2))
   expect keeper.status(may).hedged == -3
@@ -915,7 +916,7 @@ test "a rejected order's fill pauses its month, whose orders still make way for 
   keeper.carries_on(limits(), [place(2, :sell, 10, 1050)])
   keeper.carries_on(accepted(2))
   keeper.refuses(accepted(1, 0, 4), :conflicting_answer)
-  expect keeper.handle(report(1, :filled(4))) == [amend(2, 1, 6, 1050)]
+  expect keeper.handle(report(1, :filled(4))) == [amend(2, 1, :sell, 6, 1050)]
   expect keeper.status(may).is_paused
 
   for event in [accepted(2, 1), report(2, :filled(6)), report(1, :filled(10))] {
@@ -930,7 +931,7 @@ test "a rejected order's fill pauses its month, whose orders still make way for 
 // Returns a keeper whose amendment of order 1, from 10 to 4, has had no answer.
 fn keeper_cutting_to_four() -> Keeper {
   var keeper = keeper_selling_ten()
-  keeper.carries_on(deal(2, -600), [amend(1, 1, 4, 1050)])
+  keeper.carries_on(deal(2, -600), [amend(1, 1, :sell, 4, 1050)])
   keeper
 }
 
@@ -964,7 +965,7 @@ test "a fill that crosses an amendment doesn't pause, whichever is reported firs
 test "a higher total after a cancel pauses its month, even if it's all busted" {
   var keeper = keeper_selling_ten()
   keeper.takes(limits(month: july))
-  keeper.carries_on(deal(2, -1000), [cancel(1, 1, 10)])
+  keeper.carries_on(deal(2, -1000), [cancel(1, 1, :sell, 10, 1050)])
   keeper.carries_on(report(1, :canceled(0)))
   expect keeper.months() == []
   keeper.refuses(report(1, :filled(11)), :impossible_fill)
@@ -994,14 +995,14 @@ test "every month with beans, futures or an open order can be found, earliest fi
 
   expect keeper.handle(report(1, :filled(10))) == [place(2, :buy, 10, 1040)]
   keeper.takes(booking(6, [(may, 0, 10), (september, 0, -10)]))
-  expect keeper.handle(accepted(2)) == [Instruction { ..cancel(2, 1, 10), side: :buy, price: 1040 }]
+  expect keeper.handle(accepted(2)) == [cancel(2, 1, :buy, 10, 1040)]
   keeper.takes(report(2, :canceled(0)))
   expect keeper.months() == [march, september] and keeper.status(may).booked == 10
 }
 
 test "a cap of 0 leaves an order resting until it's answered, or a person has it canceled" {
   var keeper = keeper_selling_ten()
-  expect keeper.handle(limits(sell_price: 1100)) == [amend(1, 1, 10, 1100)]
+  expect keeper.handle(limits(sell_price: 1100)) == [amend(1, 1, :sell, 10, 1100)]
   keeper.takes(limits(sell_price: 1100, max_working: 0))
   expect keeper.status(may).selling == 10
 
@@ -1009,7 +1010,7 @@ test "a cap of 0 leaves an order resting until it's answered, or a person has it
   by_hand.pauses_at(report(1, :canceled(3)))
   expect by_hand.status(may) is Status { hedged: -3, selling: 0, .. }
 
-  expect keeper.handle(accepted(1, 1)) == [Instruction { ..cancel(1, 2, 10), price: 1100 }]
+  expect keeper.handle(accepted(1, 1)) == [cancel(1, 2, :sell, 10, 1100)]
 }
 
 test "a pause keeps to its month" {
@@ -1025,7 +1026,7 @@ test "a pause keeps to its month" {
 test "a bust that crosses a cancel doesn't pause" {
   var keeper = keeper_placing_ten()
   keeper.carries_on(report(1, :filled(4)))
-  keeper.carries_on(deal(2, -600), [cancel(1, 1, 10)])
+  keeper.carries_on(deal(2, -600), [cancel(1, 1, :sell, 10, 1050)])
   keeper.carries_on(busted(1, 4, 1))
   expect keeper.status(may) is Status { hedged: -3, selling: 6, .. }
   keeper.carries_on(report(1, :canceled(4)), [place(2, :sell, 1, 1050)])
@@ -1045,12 +1046,11 @@ test "a bust that crosses a purchase's amendment pauses, even if that's then rej
   keeper.carries_on(report(1, :filled(10)))
   keeper.carries_on(deal(2, -1000), [place(2, :buy, 10, 1040)])
   keeper.carries_on(report(2, :filled(3)))
-  keeper.carries_on(higher_bid, [Instruction { ..amend(2, 1, 10, 1041), side: :buy }])
+  keeper.carries_on(higher_bid, [amend(2, 1, :buy, 10, 1041)])
   keeper.pauses_at(busted(2, 3, 1))
   expect keeper.status(may) is Status { hedged: -8, buying: 7, .. }
 
-  expect keeper.handle(report(2, :rejected(1)))
-    == [Instruction { ..cancel(2, 2, 10), side: :buy, price: 1040 }]
+  expect keeper.handle(report(2, :rejected(1))) == [cancel(2, 2, :buy, 10, 1040)]
   expect keeper.status(may).is_paused
   keeper.takes(report(2, :canceled(3)))
   keeper.carries_on(higher_bid, [place(3, :buy, 8, 1041)])
