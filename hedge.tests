@@ -373,18 +373,20 @@ test "open orders are listed across months, with what each is waiting for" {
   }
 }
 
-test "a fill that would take the hedge past 10^18 contracts is refused" {
-  most = 1_000_000_000_000_000_000
-  var keeper = new_keeper(contract_size: 0.000001)
+// The most contracts, or grams, that a month can hold.
+const most = 1_000_000_000_000_000_000
+
+// Returns a keeper whose order 2 has sold that many, after order 1 ended with none filled.
+fn keeper_short_the_most(ending: Outcome) -> Keeper {
   no_cap = limits(max_working: Int.max_value())
-  events = [
-    no_cap,
-    deal(1, Tonnes.units(most)),
-    report(1, :canceled(0)),
-    no_cap,
-    report(2, :filled(most)),
-  ]
-  for event in events { _ = keeper.handle(event) }
+  var keeper = new_keeper([no_cap], contract_size: 0.000001)
+  for event in [deal(1, Tonnes.units(most)), report(1, ending), no_cap] { _ = keeper.handle(event) }
+  keeper.takes(report(2, :filled(most)))
+  keeper
+}
+
+test "a fill that would take the hedge past 10^18 contracts is refused" {
+  var keeper = keeper_short_the_most(:canceled(0))
   keeper.refuses(report(1, :filled(1)), :position_too_large)
   expect keeper.handle(deal(2, Tonnes.units(-2 * most))) == [place(3, :buy, 2 * most, 1040)]
 }
@@ -454,14 +456,7 @@ test "an order that's canceled before any answer can still be rejected, unless i
 }
 
 test "an acceptance that conflicts and would pass 10^18 contracts is refused for its size" {
-  most = 1_000_000_000_000_000_000
-  var keeper = new_keeper(contract_size: 0.000001)
-  no_cap = limits(max_working: Int.max_value())
-  for event in [no_cap, deal(1, Tonnes.units(most)), report(1, :rejected(0)), no_cap] {
-    _ = keeper.handle(event)
-  }
-
-  keeper.takes(report(2, :filled(most)))
+  var keeper = keeper_short_the_most(:rejected(0))
   keeper.refuses(accepted(1, 0, 1), :position_too_large)
   keeper.refuses(accepted(1), :conflicting_answer)
 }
@@ -587,14 +582,7 @@ test "the bust of a purchase shrinks the sale that followed it" {
 }
 
 test "a bust is judged on the hedge after the whole report" {
-  most = 1_000_000_000_000_000_000
-  var keeper = new_keeper(contract_size: 0.000001)
-  no_cap = limits(max_working: Int.max_value())
-  for event in [no_cap, deal(1, Tonnes.units(most)), report(1, :canceled(0)), no_cap] {
-    _ = keeper.handle(event)
-  }
-
-  keeper.takes(report(2, :filled(most)))
+  var keeper = keeper_short_the_most(:canceled(0))
   keeper.refuses(busted(1, 5, 4), :position_too_large)
   keeper.takes(busted(1, 5, 5))
   expect keeper.status(may).hedged == -most
@@ -720,7 +708,6 @@ test "booked contracts don't use up the cap, and an excess is traded back within
 }
 
 test "tonnage, the hedge and the booked contracts each keep to their limits" {
-  most = 1_000_000_000_000_000_000
   sign = each(1, -1)
   var keeper = new_keeper(contract_size: 0.000001)
   full = booking(1, [(may, 0, sign * most), (july, Tonnes.units(sign * most), 0)])
@@ -742,7 +729,6 @@ test "tonnage, the hedge and the booked contracts each keep to their limits" {
 }
 
 test "a bust that would take the hedge past 10^18 contracts is refused" {
-  most = 1_000_000_000_000_000_000
   var keeper = keeper_placing_ten()
   keeper.takes(report(1, :filled(10)))
   expect keeper.handle(deal(2, -400)) == [place(2, :buy, 4, 1040)]
@@ -833,7 +819,6 @@ test "fills that cross a cancel are only traded back once they pass the toleranc
 }
 
 test "the tolerance is exact when the hedge is as far from its target as it can be" {
-  most = 1_000_000_000_000_000_000
   sign = each(1, -1)
   var keeper = new_keeper(contract_size: 0.000001)
   keeper.takes(limits(tolerance: Int.max_value()))
