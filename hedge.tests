@@ -1,76 +1,10 @@
 import random
 
-import ./core/messages { Acceptance, Action, Bust, Outcome, Price, Side, Terms }
-
-const may = Month(202705)
-const july = Month(202707)
-
-// Returns a keeper that has taken these events, and sent nothing. Contracts of 100 t keep the sums
-// easy to follow.
-fn new_keeper(events: [Event] = [], contract_size: Tonnes = 100) -> Keeper {
-  var keeper = Keeper.new(contract_size)
-  for event in events { keeper.takes(event) }
-  keeper
-}
-
-fn deal(id: Int, tonnes: Tonnes, month: Month = may) -> Event {
-  :deal(Deal { id: DealId(id), month, tonnes })
-}
-
-// Each leg is a month, its tonnes and its contracts.
-fn booking(id: Int, legs: [(Month, Tonnes, Int)]) -> Event {
-  :booking(Booking {
-    id: DealId(id),
-    legs: legs.map(((month, tonnes, contracts)) => Leg { month, tonnes, contracts }),
-  })
-}
-
-fn limits(
-  sell_price: Price? = 1050,
-  buy_price: Price? = 1040,
-  max_working: Int = 50,
-  month: Month = may,
-  tolerance: Int = 0,
-) -> Event {
-  :limits(Limits { month, sell_price, buy_price, max_working, tolerance })
-}
-
-fn report(order: Int, outcome: Outcome) -> Event {
-  :report(Report { order: OrderId(order), outcome })
-}
-
-fn accepted(order: Int, revision: Int = 0, total_filled: Int = 0) -> Event {
-  report(order, :accepted(Acceptance { revision, total_filled }))
-}
-
-fn busted(order: Int, total_filled: Int, total_busted: Int) -> Event {
-  report(order, :busted(Bust { total_filled, total_busted }))
-}
-
-fn place(order: Int, side: Side, quantity: Int, price: Price, month: Month = may) -> Instruction {
-  Instruction { action: :place, order: OrderId(order), revision: 0, month, side, quantity, price }
-}
-
-fn amend(order: Int, revision: Int, side: Side, quantity: Int, price: Price) -> Instruction {
-  Instruction { ..place(order, side, quantity, price), action: :amend, revision }
-}
-
-fn cancel(order: Int, revision: Int, side: Side, quantity: Int, price: Price) -> Instruction {
-  Instruction { ..place(order, side, quantity, price), action: :cancel, revision }
-}
-
-// Returns a keeper with limits and 1,000 t in May, whose order 1 to sell 10 has had no answer.
-fn keeper_placing_ten() -> Keeper {
-  var keeper = new_keeper([limits()])
-  keeper.carries_on(deal(1, 1000), [place(1, :sell, 10, 1050)])
-  keeper
-}
-
-// The same, once that order has been accepted.
-fn keeper_selling_ten() -> Keeper {
-  var keeper = keeper_placing_ten()
-  keeper.carries_on(accepted(1))
-  keeper
+import ./core/messages { Price, Side, Terms }
+import ./tests/helpers {
+  Desk, accepted, amend, booking, busted, cancel, deal, expect_ignored, expect_no_pause,
+  expect_pause, expect_quiet, expect_refused, july, keeper_placing_ten, keeper_selling_ten, limits,
+  may, new_keeper, place, report,
 }
 
 test "small deals add up to a contract, to the gram" {
@@ -93,22 +27,26 @@ test "a deal that's reported again counts once, and its id can't be reused" {
   var keeper = new_keeper()
   _ = keeper.handle(deal(1, 260))
   _ = keeper.handle(deal(1, 260))
-  keeper.refuses(deal(1, 261), :deal_id_reused)
-  keeper.refuses(deal(1, 260, july), :deal_id_reused)
+  expect_refused(edit keeper, deal(1, 261), :deal_id_reused)
+  expect_refused(edit keeper, deal(1, 260, july), :deal_id_reused)
   expect keeper.status(may).physical == 260 and keeper.status(july).physical == 0
 }
 
 test "a month has to be YYYYMM" {
   var keeper = new_keeper()
   month = Month(each(0, -202705, 2705, 202700, 202713, 20270501))
-  keeper.refuses(deal(1, 1, month), :bad_month)
+  expect_refused(edit keeper, deal(1, 1, month), :bad_month)
   _ = keeper.handle(deal(1, 1, Month(each(202701, 202712))))
 }
 
 test "a deal that's too large is refused, and doesn't use up its id" {
   var keeper = new_keeper()
   _ = keeper.handle(deal(1, 1_000_000_000_000))
-  keeper.refuses(deal(2, each(0.000001, Tonnes.units(Int.max_value()))), :position_too_large)
+  expect_refused(
+    edit keeper,
+    deal(2, each(0.000001, Tonnes.units(Int.max_value()))),
+    :position_too_large,
+  )
   _ = keeper.handle(deal(2, -1_000_000_000_000))
   expect keeper.status(may).physical == 0
 }
@@ -151,8 +89,8 @@ test "no more is on order than the traders' cap" {
 test "limits that make no sense are refused" {
   var keeper = new_keeper()
   bad = each(limits(sell_price: 0), limits(buy_price: -1), limits(max_working: -1))
-  keeper.refuses(bad, :bad_limits)
-  keeper.refuses(limits(month: Month(5)), :bad_month)
+  expect_refused(edit keeper, bad, :bad_limits)
+  expect_refused(edit keeper, limits(month: Month(5)), :bad_month)
 }
 
 test "fills move contracts from the order to the hedge, once each" {
@@ -179,9 +117,9 @@ test "a fill makes room under the cap" {
 test "a report that can't be true changes nothing" {
   var keeper = keeper_selling_ten()
   before = copy keeper
-  keeper.refuses(report(each(0, 2, Int.min_value()), :filled(1)), :unknown_order)
-  keeper.refuses(report(1, :filled(11)), :impossible_fill)
-  keeper.refuses(accepted(1, 1, 5), :unknown_revision)
+  expect_refused(edit keeper, report(each(0, 2, Int.min_value()), :filled(1)), :unknown_order)
+  expect_refused(edit keeper, report(1, :filled(11)), :impossible_fill)
+  expect_refused(edit keeper, accepted(1, 1, 5), :unknown_revision)
   expect keeper == before
 }
 
@@ -287,7 +225,7 @@ test "a total of 0 isn't an acceptance, so the order can still be rejected" {
 test "an order's rejection isn't ignored when it comes after the acceptance" {
   var keeper = keeper_selling_ten()
   _ = keeper.handle(limits(sell_price: each(1050, 1051)))  // The second starts an amendment.
-  keeper.refuses(report(1, :rejected(0)), :already_accepted)
+  expect_refused(edit keeper, report(1, :rejected(0)), :already_accepted)
   expect keeper.status(may).selling == 10
 
   // A person finds that the order is really gone.
@@ -342,8 +280,8 @@ test "if an amendment is both accepted and rejected, the first answer stands" {
   answers = [accepted(1, 1), report(1, :rejected(1))]
   _ = taken.handle(answers[0])
   _ = turned_down.handle(answers[1])
-  taken.refuses(answers[1], :conflicting_answer)
-  turned_down.refuses(answers[0], :conflicting_answer)
+  expect_refused(edit taken, answers[1], :conflicting_answer)
+  expect_refused(edit turned_down, answers[0], :conflicting_answer)
   expect taken.status(may).selling == 6 and turned_down.status(may).selling == 10
 }
 
@@ -381,63 +319,45 @@ fn keeper_short_the_most(ending: Outcome) -> Keeper {
   no_cap = limits(max_working: Int.max_value())
   var keeper = new_keeper([no_cap], contract_size: 0.000001)
   for event in [deal(1, Tonnes.units(most)), report(1, ending), no_cap] { _ = keeper.handle(event) }
-  keeper.takes(report(2, :filled(most)))
+  expect_quiet(edit keeper, report(2, :filled(most)))
   keeper
 }
 
 test "a fill that would take the hedge past 10^18 contracts is refused" {
   var keeper = keeper_short_the_most(:canceled(0))
-  keeper.refuses(report(1, :filled(1)), :position_too_large)
+  expect_refused(edit keeper, report(1, :filled(1)), :position_too_large)
   expect keeper.handle(deal(2, Tonnes.units(-2 * most))) == [place(3, :buy, 2 * most, 1040)]
-}
-
-fn Keeper.takes(edit self, event: Event) { expect @handle(event) == [] }
-
-fn Keeper.ignores(edit self, event: Event) {
-  before = copy self
-  @takes(event)
-  expect self == before
-}
-
-fn Keeper.refuses(edit self, event: Event, reason: Refusal) {
-  before = copy self
-  sent = @handle(event) catch given {
-    expect given == reason and self == before
-    return
-  }
-
-  panic("the event was taken, and sent {sent}")
 }
 
 test "a rejected order's acceptance is refused, even once the order has been replaced" {
   var keeper = keeper_placing_ten()
-  keeper.takes(report(1, :rejected(0)))
-  keeper.refuses(accepted(1), :conflicting_answer)
+  expect_quiet(edit keeper, report(1, :rejected(0)))
+  expect_refused(edit keeper, accepted(1), :conflicting_answer)
   expect keeper.status(may) is Status { is_paused: true, selling: 0, .. }
-  keeper.takes(report(1, :rejected(0)))
+  expect_quiet(edit keeper, report(1, :rejected(0)))
   expect keeper.handle(limits()) == [place(2, :sell, 10, 1050)]
-  keeper.refuses(accepted(1), :conflicting_answer)
+  expect_refused(edit keeper, accepted(1), :conflicting_answer)
 }
 
 test "a rejected order's fills count, but not the total in its acceptance" {
   var keeper = keeper_placing_ten()
-  keeper.takes(report(1, :rejected(0)))
-  keeper.refuses(accepted(1, 0, 11), :impossible_fill)
-  keeper.refuses(accepted(1, 0, 3), :conflicting_answer)
+  expect_quiet(edit keeper, report(1, :rejected(0)))
+  expect_refused(edit keeper, accepted(1, 0, 11), :impossible_fill)
+  expect_refused(edit keeper, accepted(1, 0, 3), :conflicting_answer)
   expect keeper.status(may).hedged == 0
-  keeper.takes(report(1, :filled(3)))
+  expect_quiet(edit keeper, report(1, :filled(3)))
   expect keeper.status(may) is Status { hedged: -3, selling: 0, is_paused: true, .. }
-  keeper.refuses(accepted(1, 0, 3), :conflicting_answer)
-  keeper.takes(report(1, :canceled(4)))
+  expect_refused(edit keeper, accepted(1, 0, 3), :conflicting_answer)
+  expect_quiet(edit keeper, report(1, :canceled(4)))
   expect keeper.status(may).hedged == -4
   expect keeper.handle(limits()) == [place(2, :sell, 6, 1050)]
 }
 
 test "an accepted order's rejection is harmless once the order has ended" {
   var keeper = keeper_selling_ten()
-  keeper.refuses(report(1, :rejected(0)), :already_accepted)
+  expect_refused(edit keeper, report(1, :rejected(0)), :already_accepted)
   for event in [report(1, :filled(10)), report(1, :rejected(0)), accepted(1)] {
-    keeper.takes(event)
+    expect_quiet(edit keeper, event)
   }
 
   expect keeper.status(may) is Status { hedged: -10, is_paused: false, .. }
@@ -446,30 +366,30 @@ test "an accepted order's rejection is harmless once the order has ended" {
 test "an order that's canceled before any answer can still be rejected, unless it had filled" {
   var keeper = keeper_placing_ten()
   total = each(0, 3)
-  keeper.takes(report(1, :canceled(total)))
-  keeper.takes(report(1, :rejected(0)))
+  expect_quiet(edit keeper, report(1, :canceled(total)))
+  expect_quiet(edit keeper, report(1, :rejected(0)))
   if total == 0 {
-    keeper.refuses(accepted(1), :conflicting_answer)
+    expect_refused(edit keeper, accepted(1), :conflicting_answer)
   } else {
-    keeper.takes(accepted(1))
+    expect_quiet(edit keeper, accepted(1))
   }
 }
 
 test "an acceptance that conflicts and would pass 10^18 contracts is refused for its size" {
   var keeper = keeper_short_the_most(:rejected(0))
-  keeper.refuses(accepted(1, 0, 1), :position_too_large)
-  keeper.refuses(accepted(1), :conflicting_answer)
+  expect_refused(edit keeper, accepted(1, 0, 1), :position_too_large)
+  expect_refused(edit keeper, accepted(1), :conflicting_answer)
 }
 
 test "an accepted amendment's rejection is refused, even once the order has filled" {
   var keeper = keeper_selling_ten()
   expect keeper.handle(deal(2, -400)) == [amend(1, 1, :sell, 6, 1050)]
-  keeper.takes(accepted(1, 1))
-  keeper.refuses(report(1, :rejected(1)), :conflicting_answer)
+  expect_quiet(edit keeper, accepted(1, 1))
+  expect_refused(edit keeper, report(1, :rejected(1)), :conflicting_answer)
   expect keeper.status(may).selling == 6
-  keeper.takes(report(1, :filled(6)))
-  keeper.refuses(report(1, :rejected(1)), :conflicting_answer)
-  keeper.pauses_at(report(1, :filled(8)))
+  expect_quiet(edit keeper, report(1, :filled(6)))
+  expect_refused(edit keeper, report(1, :rejected(1)), :conflicting_answer)
+  expect_pause(edit keeper, report(1, :filled(8)))
   expect keeper.handle(limits()) == [place(2, :buy, 2, 1040)]
   expect keeper.status(may).hedged == -8
 }
@@ -477,9 +397,9 @@ test "an accepted amendment's rejection is refused, even once the order has fill
 test "a rejected amendment's acceptance is refused" {
   var keeper = keeper_selling_ten()
   expect keeper.handle(limits(sell_price: 1045)) == [amend(1, 1, :sell, 10, 1045)]
-  keeper.takes(limits(sell_price: 1050))
-  keeper.takes(report(1, :rejected(1)))
-  keeper.refuses(accepted(1, 1), :conflicting_answer)
+  expect_quiet(edit keeper, limits(sell_price: 1050))
+  expect_quiet(edit keeper, report(1, :rejected(1)))
+  expect_refused(edit keeper, accepted(1, 1), :conflicting_answer)
   expect keeper.open_orders().map(listed => (Int(listed.order), listed.terms, listed.stage))
     == [(1, Terms { quantity: 10, price: 1050 }, :amend_rejected)]
 }
@@ -487,45 +407,51 @@ test "a rejected amendment's acceptance is refused" {
 test "each amendment's first answer stands after newer requests, and after the order is canceled" {
   var keeper = keeper_selling_ten()
   expect keeper.handle(limits(sell_price: 1051)) == [amend(1, 1, :sell, 10, 1051)]
-  keeper.takes(accepted(1, 1))
+  expect_quiet(edit keeper, accepted(1, 1))
   expect keeper.handle(limits(sell_price: 1052)) == [amend(1, 2, :sell, 10, 1052)]
   expect keeper.handle(report(1, :rejected(2))) == [cancel(1, 3, :sell, 10, 1051)]
 
   second_answers = [report(1, :rejected(1)), accepted(1, 2)]
-  for answer in second_answers { keeper.refuses(answer, :conflicting_answer) }
-  for answer in [accepted(1), accepted(1, 1), report(1, :rejected(2))] { keeper.takes(answer) }
+  for answer in second_answers { expect_refused(edit keeper, answer, :conflicting_answer) }
+  for answer in [accepted(1), accepted(1, 1), report(1, :rejected(2))] {
+    expect_quiet(edit keeper, answer)
+  }
+
   expect keeper.handle(report(1, :canceled(0))) == [place(2, :sell, 10, 1052)]
-  for answer in second_answers { keeper.refuses(answer, :conflicting_answer) }
+  for answer in second_answers { expect_refused(edit keeper, answer, :conflicting_answer) }
 }
 
 test "a cancel can be both accepted and rejected" {
   var keeper = keeper_selling_ten()
   expect keeper.handle(deal(2, -1000)) == [cancel(1, 1, :sell, 10, 1050)]
-  for answer in [accepted(1, 1), report(1, :rejected(1)), accepted(1, 1)] { keeper.takes(answer) }
+  for answer in [accepted(1, 1), report(1, :rejected(1)), accepted(1, 1)] {
+    expect_quiet(edit keeper, answer)
+  }
+
   expect keeper.open_orders().map(listed => listed.stage) == [:cancel_rejected]
 
   expect keeper.handle(limits()) == [cancel(1, 2, :sell, 10, 1050)]
-  for answer in [accepted(1, 1), report(1, :rejected(1))] { keeper.takes(answer) }
+  for answer in [accepted(1, 1), report(1, :rejected(1))] { expect_quiet(edit keeper, answer) }
   expect keeper.status(may).selling == 10
 }
 
 test "a person can settle a conflict as README.md says, and nothing is ordered meanwhile" {
   var keeper = keeper_placing_ten()
-  keeper.takes(report(1, :rejected(0)))
+  expect_quiet(edit keeper, report(1, :rejected(0)))
   expect keeper.handle(limits()) == [place(2, :sell, 10, 1050)]
-  keeper.takes(accepted(2))
-  keeper.refuses(accepted(1), :conflicting_answer)
+  expect_quiet(edit keeper, accepted(2))
+  expect_refused(edit keeper, accepted(1), :conflicting_answer)
   expect not keeper.status(may).is_paused
 
   expect keeper.handle(limits(max_working: 0)) == [cancel(2, 1, :sell, 10, 1050)]
-  keeper.takes(report(2, :canceled(1)))
-  keeper.takes(report(1, :canceled(4)))
+  expect_quiet(edit keeper, report(2, :canceled(1)))
+  expect_quiet(edit keeper, report(1, :canceled(4)))
   expect keeper.handle(limits()) == [place(3, :sell, 5, 1050)]
 }
 
 test "busted contracts are ordered again, once, however late or often they're reported" {
   var keeper = keeper_placing_ten()
-  keeper.takes(report(1, :filled(10)))
+  expect_quiet(edit keeper, report(1, :filled(10)))
   expect keeper.handle(busted(1, 10, 4)) == [place(2, :sell, 4, 1050)]
   expect keeper.status(may).hedged == -6
   for late in [
@@ -534,15 +460,15 @@ test "busted contracts are ordered again, once, however late or often they're re
     report(1, :filled(10)),
     report(1, :canceled(10)),
   ] {
-    keeper.ignores(late)
+    expect_ignored(edit keeper, late)
   }
 
   expect keeper.status(may) is Status { hedged: -6, booked: 0, is_paused: false, .. }
   for impossible in [busted(1, 3, 4), busted(1, 11, 4), busted(1, 10, -1)] {
-    keeper.refuses(impossible, :impossible_fill)
+    expect_refused(edit keeper, impossible, :impossible_fill)
   }
 
-  keeper.refuses(busted(3, 1, 2), :unknown_order)
+  expect_refused(edit keeper, busted(3, 1, 2), :unknown_order)
 }
 
 test "a bust can come before its fill, and its contracts don't go back on the order" {
@@ -552,23 +478,23 @@ test "a bust can come before its fill, and its contracts don't go back on the or
   listed = keeper.open_orders()[0]
   expect listed.stage == :working and listed.terms.quantity == 10 and listed.filled == 5
 
-  keeper.ignores(report(1, :filled(5)))
-  keeper.takes(accepted(2))
+  expect_ignored(edit keeper, report(1, :filled(5)))
+  expect_quiet(edit keeper, accepted(2))
   expect keeper.handle(deal(2, -300)) == [amend(1, 1, :sell, 9, 1050), cancel(2, 1, :sell, 2, 1050)]
 }
 
 test "the highest total and the highest bust can come in different reports" {
   var keeper = keeper_placing_ten()
-  keeper.takes(report(1, :filled(10)))
+  expect_quiet(edit keeper, report(1, :filled(10)))
   expect keeper.handle(busted(1, 3, 3)) == [place(2, :sell, 3, 1050)]
   expect keeper.status(may).hedged == -7
 }
 
 test "a bust is only an acceptance if its total is above 0" {
   var keeper = keeper_placing_ten()
-  keeper.ignores(busted(1, 0, 0))
+  expect_ignored(edit keeper, busted(1, 0, 0))
   expect keeper.handle(busted(1, 1, 1)) == [place(2, :sell, 1, 1050)]
-  keeper.refuses(report(1, :rejected(0)), :already_accepted)
+  expect_refused(edit keeper, report(1, :rejected(0)), :already_accepted)
 }
 
 test "the bust of a purchase shrinks the sale that followed it" {
@@ -583,30 +509,30 @@ test "the bust of a purchase shrinks the sale that followed it" {
 
 test "a bust is judged on the hedge after the whole report" {
   var keeper = keeper_short_the_most(:canceled(0))
-  keeper.refuses(busted(1, 5, 4), :position_too_large)
-  keeper.takes(busted(1, 5, 5))
+  expect_refused(edit keeper, busted(1, 5, 4), :position_too_large)
+  expect_quiet(edit keeper, busted(1, 5, 5))
   expect keeper.status(may).hedged == -most
 }
 
 test "an opening position is booked before there are limits, and shares its id with deals" {
   var keeper = new_keeper()
   opening = booking(1, [(may, 1250, -10)])
-  keeper.takes(opening)
+  expect_quiet(edit keeper, opening)
   expect keeper.status(may) is Status { target: -12, hedged: -10, booked: -10, .. }
   expect keeper.status(may).physical == 1250 and keeper.status(may).carried == 50
   expect keeper.handle(limits()) == [place(1, :sell, 2, 1050)]
-  keeper.ignores(opening)
-  keeper.refuses(deal(1, 1250), :deal_id_reused)
+  expect_ignored(edit keeper, opening)
+  expect_refused(edit keeper, deal(1, 1250), :deal_id_reused)
 
   expect keeper.handle(deal(2, 50)) == [place(2, :sell, 1, 1050)]
-  keeper.ignores(booking(2, [(may, 50, 0)]))
+  expect_ignored(edit keeper, booking(2, [(may, 50, 0)]))
   expect keeper.status(may).physical == 1300
 }
 
 test "an exchange of futures only trades what the buyer didn't hand over" {
   var keeper = keeper_placing_ten()
-  keeper.takes(report(1, :filled(10)))
-  keeper.takes(booking(2, [(may, -600, 6)]))
+  expect_quiet(edit keeper, report(1, :filled(10)))
+  expect_quiet(edit keeper, booking(2, [(may, -600, 6)]))
   expect keeper.status(may) is Status { target: -4, hedged: -4, booked: 6, .. }
   expect keeper.handle(booking(3, [(may, -400, 5)])) == [place(2, :sell, 1, 1050)]
   expect keeper.status(may) is Status { hedged: 1, booked: 11, .. }
@@ -623,22 +549,23 @@ test "a manual trade that crosses with a fill is traded back" {
 test "a roll moves both months at once" {
   var keeper = new_keeper([limits(), limits(month: july)])
   expect keeper.handle(deal(1, 1050)) == [place(1, :sell, 10, 1050)]
-  keeper.takes(accepted(1, 0, 6))
+  expect_quiet(edit keeper, accepted(1, 0, 6))
   expect keeper.handle(booking(2, [(july, 1050, -6), (may, -1050, 6)]))
     == [cancel(1, 1, :sell, 10, 1050), place(2, :sell, 4, 1050, july)]
   expect keeper.status(may).physical == 0 and keeper.status(july).carried == 50
   expect keeper.status(may) is Status { hedged: 0, selling: 4, .. }
   expect keeper.status(july) is Status { target: -10, hedged: -6, .. }
-  keeper.ignores(booking(2, [(may, -1050, 6), (july, 1050, -6)]))
+  expect_ignored(edit keeper, booking(2, [(may, -1050, 6), (july, 1050, -6)]))
   expect keeper.handle(report(1, :canceled(7))) == [place(3, :buy, 1, 1040)]
 }
 
 test "a booking is refused whole, and doesn't use up its id" {
   var keeper = new_keeper([limits(), limits(month: july)])
-  keeper.refuses(booking(1, []), :bad_booking)
-  keeper.refuses(booking(1, [(may, 500, 0), (may, 0, -5)]), :bad_booking)
-  keeper.refuses(booking(1, [(may, 500, 0), (Month(202713), 0, 1)]), :bad_month)
-  keeper.refuses(
+  expect_refused(edit keeper, booking(1, []), :bad_booking)
+  expect_refused(edit keeper, booking(1, [(may, 500, 0), (may, 0, -5)]), :bad_booking)
+  expect_refused(edit keeper, booking(1, [(may, 500, 0), (Month(202713), 0, 1)]), :bad_month)
+  expect_refused(
+    edit keeper,
     booking(1, [(may, 500, 0), (july, 0, 1_000_000_000_000_000_001)]),
     :position_too_large,
   )
@@ -649,10 +576,10 @@ test "a booking is refused whole, and doesn't use up its id" {
 
 test "neither a bust nor a booking ends a pause" {
   var keeper = keeper_placing_ten()
-  keeper.takes(report(1, :canceled(4)))
-  keeper.takes(busted(1, 4, 4))
+  expect_quiet(edit keeper, report(1, :canceled(4)))
+  expect_quiet(edit keeper, busted(1, 4, 4))
   expect keeper.status(may) is Status { hedged: 0, is_paused: true, .. }
-  keeper.takes(booking(2, [(may, 0, -3)]))
+  expect_quiet(edit keeper, booking(2, [(may, 0, -3)]))
   expect keeper.status(may).is_paused
   expect keeper.handle(limits()) == [place(2, :sell, 7, 1050)]
 }
@@ -661,19 +588,23 @@ test "a booking gets the first reason that applies to any of its legs" {
   var keeper = keeper_placing_ten()
   too_large: (Month, Tonnes, Int) = (may, 0, Int.max_value())
   no_month: (Month, Tonnes, Int) = (Month(0), 0, 0)
-  keeper.refuses(booking(1, []), :bad_booking)
-  keeper.refuses(booking(1, [no_month, too_large, no_month]), :bad_booking)
-  keeper.refuses(booking(1, each([too_large, no_month], [no_month, too_large])), :bad_month)
-  keeper.refuses(booking(1, [no_month]), :bad_month)
-  keeper.refuses(booking(1, [too_large]), :deal_id_reused)
-  keeper.refuses(booking(2, [too_large]), :position_too_large)
+  expect_refused(edit keeper, booking(1, []), :bad_booking)
+  expect_refused(edit keeper, booking(1, [no_month, too_large, no_month]), :bad_booking)
+  expect_refused(
+    edit keeper,
+    booking(1, each([too_large, no_month], [no_month, too_large])),
+    :bad_month,
+  )
+  expect_refused(edit keeper, booking(1, [no_month]), :bad_month)
+  expect_refused(edit keeper, booking(1, [too_large]), :deal_id_reused)
+  expect_refused(edit keeper, booking(2, [too_large]), :position_too_large)
 }
 
 test "an id stands for just its legs, even those that are empty" {
   var keeper = new_keeper()
-  keeper.takes(booking(1, [(may, 50, 0)]))
-  keeper.takes(booking(2, [(may, 50, 0), (july, 0, 0)]))
-  keeper.ignores(deal(1, 50))
+  expect_quiet(edit keeper, booking(1, [(may, 50, 0)]))
+  expect_quiet(edit keeper, booking(2, [(may, 50, 0), (july, 0, 0)]))
+  expect_ignored(edit keeper, deal(1, 50))
   others = [
     deal(1, 51),
     booking(1, [(may, 50, 1)]),
@@ -684,16 +615,16 @@ test "an id stands for just its legs, even those that are empty" {
     booking(2, [(may, 50, 0), (july, 0, 1)]),
     booking(2, [(may, 50, 0), (july, 0, 0), (Month(202709), 0, 0)]),
   ]
-  for other in others { keeper.refuses(other, :deal_id_reused) }
+  for other in others { expect_refused(edit keeper, other, :deal_id_reused) }
 }
 
 test "a booking's instructions come lowest order number first, across its months" {
   var keeper = new_keeper([limits(), limits(month: july)])
   september = Month(202709)
-  keeper.takes(limits(month: september))
+  expect_quiet(edit keeper, limits(month: september))
   for at, month in [july, september, july] {
     _ = keeper.handle(deal(at, 500, month))
-    keeper.takes(accepted(at + 1))
+    expect_quiet(edit keeper, accepted(at + 1))
   }
 
   sent = keeper.handle(booking(3, [(september, -200, 0), (july, 0, -10), (may, 0, 3)]))
@@ -711,18 +642,22 @@ test "tonnage, the hedge and the booked contracts each keep to their limits" {
   sign = each(1, -1)
   var keeper = new_keeper(contract_size: 0.000001)
   full = booking(1, [(may, 0, sign * most), (july, Tonnes.units(sign * most), 0)])
-  keeper.takes(full)
-  keeper.ignores(full)
-  keeper.refuses(booking(2, [(may, 1, 0), (july, Tonnes.units(sign), 0)]), :position_too_large)
+  expect_quiet(edit keeper, full)
+  expect_ignored(edit keeper, full)
+  expect_refused(
+    edit keeper,
+    booking(2, [(may, 1, 0), (july, Tonnes.units(sign), 0)]),
+    :position_too_large,
+  )
   for contracts in [Int.max_value(), Int.min_value()] {
-    keeper.refuses(booking(2, [(may, 0, contracts)]), :position_too_large)
+    expect_refused(edit keeper, booking(2, [(may, 0, contracts)]), :position_too_large)
   }
 
   // Trading the contracts back makes room in the hedge, but not in what's booked.
   _ = keeper.handle(limits(max_working: 10))
   _ = keeper.handle(report(1, :filled(10)))
-  keeper.refuses(booking(2, [(may, 0, sign)]), :position_too_large)
-  keeper.refuses(booking(2, [(may, 0, -2 * sign * most)]), :position_too_large)
+  expect_refused(edit keeper, booking(2, [(may, 0, sign)]), :position_too_large)
+  expect_refused(edit keeper, booking(2, [(may, 0, -2 * sign * most)]), :position_too_large)
 
   _ = keeper.handle(booking(2, [(may, 0, -sign * (2 * most - 10))]))
   expect keeper.status(may).hedged == -sign * most
@@ -730,100 +665,106 @@ test "tonnage, the hedge and the booked contracts each keep to their limits" {
 
 test "a bust that would take the hedge past 10^18 contracts is refused" {
   var keeper = keeper_placing_ten()
-  keeper.takes(report(1, :filled(10)))
+  expect_quiet(edit keeper, report(1, :filled(10)))
   expect keeper.handle(deal(2, -400)) == [place(2, :buy, 4, 1040)]
-  keeper.takes(report(2, :filled(4)))
+  expect_quiet(edit keeper, report(2, :filled(4)))
   _ = keeper.handle(booking(3, [(may, 0, most)]))
-  keeper.refuses(busted(1, 10, 7), :position_too_large)
-  keeper.takes(busted(1, 10, 6))
+  expect_refused(edit keeper, busted(1, 10, 7), :position_too_large)
+  expect_quiet(edit keeper, busted(1, 10, 6))
   expect keeper.status(may).hedged == most
 }
 
 test "weight corrections within the tolerance trade nothing, and the status stays true" {
   var keeper = new_keeper([limits(tolerance: 2)])
   expect keeper.handle(deal(1, 1000)) == [place(1, :sell, 10, 1050)]
-  keeper.takes(report(1, :filled(10)))
-  keeper.takes(deal(2, -1))
+  expect_quiet(edit keeper, report(1, :filled(10)))
+  expect_quiet(edit keeper, deal(2, -1))
   expect keeper.status(may).physical == 999 and keeper.status(may).carried == 99
   expect keeper.status(may) is Status { target: -9, hedged: -10, is_paused: false, .. }
-  keeper.takes(deal(3, 1))
+  expect_quiet(edit keeper, deal(3, 1))
 }
 
 test "one contract past the tolerance, on either side, orders all the way to the target" {
   var keeper = new_keeper([limits(tolerance: 2)])
-  keeper.takes(deal(1, 299))
+  expect_quiet(edit keeper, deal(1, 299))
   expect keeper.handle(deal(2, 1)) == [place(1, :sell, 3, 1050)]
-  keeper.takes(report(1, :filled(3)))
-  keeper.takes(deal(3, -200))
+  expect_quiet(edit keeper, report(1, :filled(3)))
+  expect_quiet(edit keeper, deal(3, -200))
   expect keeper.handle(deal(4, -1)) == [place(2, :buy, 3, 1040)]
 }
 
 test "contracts on order don't make a month close enough, and stay on order once it is" {
   var keeper = new_keeper([limits(tolerance: 2)])
   expect keeper.handle(deal(1, 1000)) == [place(1, :sell, 10, 1050)]
-  keeper.takes(accepted(1))
+  expect_quiet(edit keeper, accepted(1))
   expect keeper.handle(deal(2, 100)) == [place(2, :sell, 1, 1050)]
-  keeper.takes(accepted(2))
-  keeper.takes(report(1, :filled(9)))
+  expect_quiet(edit keeper, accepted(2))
+  expect_quiet(edit keeper, report(1, :filled(9)))
   expect keeper.status(may) is Status { hedged: -9, selling: 2, .. }
-  keeper.takes(report(1, :filled(10)))
-  keeper.takes(report(2, :filled(1)))
+  expect_quiet(edit keeper, report(1, :filled(10)))
+  expect_quiet(edit keeper, report(2, :filled(1)))
   expect keeper.status(may).hedged == -11
 }
 
 test "what the cap held back isn't ordered if it's within the tolerance, until that's lowered" {
   var keeper = new_keeper([limits(tolerance: 2)])
   expect keeper.handle(deal(1, 5200)) == [place(1, :sell, 50, 1050)]
-  keeper.takes(report(1, :filled(50)))
+  expect_quiet(edit keeper, report(1, :filled(50)))
   expect keeper.handle(limits(tolerance: 1)) == [place(2, :sell, 2, 1050)]
 }
 
 test "bookings and busts go by their own month's tolerance, which is 0 if it's left out" {
   var keeper = new_keeper([limits(tolerance: 2)])
-  keeper.takes(:limits(Limits { month: july, sell_price: 1050, buy_price: 1040, max_working: 50 }))
+  expect_quiet(edit keeper, :limits(Limits {
+    month: july,
+    sell_price: 1050,
+    buy_price: 1040,
+    max_working: 50,
+  }))
+
   expect keeper.handle(booking(1, [(may, 1000, -8), (july, 1000, -8)]))
     == [place(1, :sell, 2, 1050, july)]
   expect keeper.handle(deal(2, 100)) == [place(2, :sell, 3, 1050)]
-  keeper.takes(report(2, :filled(3)))
-  keeper.takes(busted(2, 3, 2))
+  expect_quiet(edit keeper, report(2, :filled(3)))
+  expect_quiet(edit keeper, busted(2, 3, 2))
   expect keeper.handle(busted(2, 3, 3)) == [place(3, :sell, 3, 1050)]
 }
 
 test "a month that's close enough can pause, and any tolerance but a negative one ends that" {
   var keeper = new_keeper([limits(tolerance: 2)])
   expect keeper.handle(deal(1, 1000)) == [place(1, :sell, 10, 1050)]
-  keeper.takes(report(1, :canceled(8)))
-  keeper.refuses(limits(tolerance: each(-1, Int.min_value())), :bad_limits)
+  expect_quiet(edit keeper, report(1, :canceled(8)))
+  expect_refused(edit keeper, limits(tolerance: each(-1, Int.min_value())), :bad_limits)
   expect keeper.status(may).is_paused
-  keeper.takes(limits(tolerance: Int.max_value()))
+  expect_quiet(edit keeper, limits(tolerance: Int.max_value()))
   expect not keeper.status(may).is_paused
   expect keeper.handle(limits(tolerance: 0)) == [place(2, :sell, 2, 1050)]
 }
 
 test "later limits replace a tolerance, even if they leave it out" {
   var keeper = new_keeper([limits(tolerance: 2)])
-  keeper.takes(deal(1, 200))
+  expect_quiet(edit keeper, deal(1, 200))
   without = Limits { month: may, sell_price: 1050, buy_price: 1040, max_working: 50 }
   expect keeper.handle(:limits(without)) == [place(1, :sell, 2, 1050)]
 }
 
 test "fills that cross a cancel are only traded back once they pass the tolerance" {
   var keeper = keeper_selling_ten()
-  keeper.takes(limits(tolerance: 2))
+  expect_quiet(edit keeper, limits(tolerance: 2))
   expect keeper.handle(deal(2, -1000)) == [cancel(1, 1, :sell, 10, 1050)]
   var past = copy keeper
   expect past.handle(report(1, :canceled(3))) == [place(2, :buy, 3, 1040)]
-  keeper.carries_on(report(1, :canceled(2)))
-  keeper.pauses_at(report(1, :filled(3)))
+  expect_no_pause(edit keeper, report(1, :canceled(2)))
+  expect_pause(edit keeper, report(1, :filled(3)))
   expect keeper.handle(limits(tolerance: 2)) == [place(2, :buy, 3, 1040)]
 }
 
 test "the tolerance is exact when the hedge is as far from its target as it can be" {
   sign = each(1, -1)
   var keeper = new_keeper(contract_size: 0.000001)
-  keeper.takes(limits(tolerance: Int.max_value()))
-  keeper.takes(booking(1, [(may, Tonnes.units(sign * most), sign * most)]))
-  keeper.takes(limits(tolerance: 2 * most))
+  expect_quiet(edit keeper, limits(tolerance: Int.max_value()))
+  expect_quiet(edit keeper, booking(1, [(may, Tonnes.units(sign * most), sign * most)]))
+  expect_quiet(edit keeper, limits(tolerance: 2 * most))
   expect keeper.handle(limits(tolerance: 2 * most - 1))
     == [if sign > 0 { place(1, :sell, 50, 1050) } else { place(1, :buy, 50, 1040) }]
 }
@@ -836,132 +777,120 @@ test "the sentences for refusals cover busts, bookings and tolerances" {
     == "a price has to be above 0, and a cap or a tolerance can't be negative"
 }
 
-// The event has to start a pause in May, and send nothing.
-fn Keeper.pauses_at(edit self, event: Event) {
-  expect not @status(may).is_paused
-  @takes(event)
-  expect @status(may).is_paused
-}
-
-// The event has to leave May unpaused, and send just these.
-fn Keeper.carries_on(edit self, event: Event, sent: [Instruction] = []) {
-  expect @handle(event) == sent and not @status(may).is_paused
-}
-
 // Returns a keeper whose order 1 has sold 4 of 10, and whose amendment to 1049 has had no answer.
 fn keeper_repricing() -> Keeper {
   var keeper = keeper_placing_ten()
-  keeper.carries_on(report(1, :filled(4)))
-  keeper.carries_on(limits(sell_price: 1049), [amend(1, 1, :sell, 10, 1049)])
+  expect_no_pause(edit keeper, report(1, :filled(4)))
+  expect_no_pause(edit keeper, limits(sell_price: 1049), [amend(1, 1, :sell, 10, 1049)])
   keeper
 }
 
 test "a bust that crosses an amendment pauses its month, once" {
   var keeper = keeper_repricing()
-  keeper.pauses_at(busted(1, 4, 4))
+  expect_pause(edit keeper, busted(1, 4, 4))
   expect keeper.status(may) is Status { hedged: 0, selling: 6, .. }
-  keeper.takes(accepted(1, 1, 4))
-  keeper.takes(report(1, :canceled(4)))
-  keeper.carries_on(limits(sell_price: 1049), [place(2, :sell, 10, 1049)])
-  keeper.ignores(busted(1, 4, 4))
+  expect_quiet(edit keeper, accepted(1, 1, 4))
+  expect_quiet(edit keeper, report(1, :canceled(4)))
+  expect_no_pause(edit keeper, limits(sell_price: 1049), [place(2, :sell, 10, 1049)])
+  expect_ignored(edit keeper, busted(1, 4, 4))
 }
 
 test "busted contracts that an amendment put back are booked if they fill" {
   var keeper = keeper_repricing()
-  keeper.pauses_at(busted(1, 4, 4))
-  keeper.takes(accepted(1, 1, 4))
-  keeper.refuses(report(1, :filled(14)), :impossible_fill)
-  keeper.takes(report(1, :filled(10)))
-  keeper.takes(booking(2, [(may, 0, -4)]))
-  keeper.carries_on(limits(sell_price: 1049))
+  expect_pause(edit keeper, busted(1, 4, 4))
+  expect_quiet(edit keeper, accepted(1, 1, 4))
+  expect_refused(edit keeper, report(1, :filled(14)), :impossible_fill)
+  expect_quiet(edit keeper, report(1, :filled(10)))
+  expect_quiet(edit keeper, booking(2, [(may, 0, -4)]))
+  expect_no_pause(edit keeper, limits(sell_price: 1049))
   expect keeper.status(may) is Status { hedged: -10, selling: 0, buying: 0, .. }
 }
 
 test "a bust doesn't pause if the amendment was accepted, the bust is old or the order has ended" {
   var keeper = keeper_repricing()
-  keeper.carries_on(accepted(1, 1, 4))
-  keeper.carries_on(busted(1, 4, 2), [place(2, :sell, 2, 1049)])
-  keeper.carries_on(limits(sell_price: 1048), [amend(1, 2, :sell, 10, 1048)])
-  keeper.carries_on(busted(1, 4, 2))
-  keeper.carries_on(busted(1, 5, 2))
+  expect_no_pause(edit keeper, accepted(1, 1, 4))
+  expect_no_pause(edit keeper, busted(1, 4, 2), [place(2, :sell, 2, 1049)])
+  expect_no_pause(edit keeper, limits(sell_price: 1048), [amend(1, 2, :sell, 10, 1048)])
+  expect_no_pause(edit keeper, busted(1, 4, 2))
+  expect_no_pause(edit keeper, busted(1, 5, 2))
   expect keeper.status(may).hedged == -3
-  keeper.carries_on(report(1, :filled(10)))
-  keeper.carries_on(busted(1, 10, 3), [place(3, :sell, 1, 1048)])
+  expect_no_pause(edit keeper, report(1, :filled(10)))
+  expect_no_pause(edit keeper, busted(1, 10, 3), [place(3, :sell, 1, 1048)])
 }
 
 test "a bust crosses an amendment even if its total is late, or ends the order" {
   var keeper = keeper_repricing()
-  keeper.refuses(busted(1, 4, 5), :impossible_fill)
-  keeper.pauses_at(busted(1, each(1, 10), 1))
+  expect_refused(edit keeper, busted(1, 4, 5), :impossible_fill)
+  expect_pause(edit keeper, busted(1, each(1, 10), 1))
 }
 
 test "a rejected order's fill pauses its month, whose orders still make way for it" {
   var keeper = keeper_placing_ten()
-  keeper.takes(report(1, :rejected(0)))
-  keeper.carries_on(limits(), [place(2, :sell, 10, 1050)])
-  keeper.carries_on(accepted(2))
-  keeper.refuses(accepted(1, 0, 4), :conflicting_answer)
+  expect_quiet(edit keeper, report(1, :rejected(0)))
+  expect_no_pause(edit keeper, limits(), [place(2, :sell, 10, 1050)])
+  expect_no_pause(edit keeper, accepted(2))
+  expect_refused(edit keeper, accepted(1, 0, 4), :conflicting_answer)
   expect keeper.handle(report(1, :filled(4))) == [amend(2, 1, :sell, 6, 1050)]
   expect keeper.status(may).is_paused
 
   for event in [accepted(2, 1), report(2, :filled(6)), report(1, :filled(10))] {
-    keeper.takes(event)
+    expect_quiet(edit keeper, event)
   }
 
   expect keeper.status(may).hedged == -16
-  keeper.carries_on(limits(), [place(3, :buy, 6, 1040)])
-  keeper.ignores(report(1, :filled(10)))
+  expect_no_pause(edit keeper, limits(), [place(3, :buy, 6, 1040)])
+  expect_ignored(edit keeper, report(1, :filled(10)))
 }
 
 // Returns a keeper whose amendment of order 1, from 10 to 4, has had no answer.
 fn keeper_cutting_to_four() -> Keeper {
   var keeper = keeper_selling_ten()
-  keeper.carries_on(deal(2, -600), [amend(1, 1, :sell, 4, 1050)])
+  expect_no_pause(edit keeper, deal(2, -600), [amend(1, 1, :sell, 4, 1050)])
   keeper
 }
 
 test "a fill beyond an accepted amendment pauses its month, and is traded back once limits come" {
   var keeper = keeper_cutting_to_four()
-  keeper.carries_on(accepted(1, 1))
-  keeper.carries_on(report(1, :filled(each(3, 4))))  // The first leaves the order open.
-  keeper.pauses_at(report(1, :filled(6)))
+  expect_no_pause(edit keeper, accepted(1, 1))
+  expect_no_pause(edit keeper, report(1, :filled(each(3, 4))))  // The first leaves the order open.
+  expect_pause(edit keeper, report(1, :filled(6)))
   expect keeper.status(may).hedged == -6
-  keeper.takes(report(1, :canceled(6)))
-  keeper.carries_on(limits(), [place(2, :buy, 2, 1040)])
+  expect_quiet(edit keeper, report(1, :canceled(6)))
+  expect_no_pause(edit keeper, limits(), [place(2, :buy, 2, 1040)])
 }
 
 test "one contract too many pauses a month, whichever kind of report brings it" {
   var keeper = keeper_cutting_to_four()
-  keeper.carries_on(accepted(1, 1))
+  expect_no_pause(edit keeper, accepted(1, 1))
   beyond = each(report(1, :filled(5)), report(1, :canceled(5)), accepted(1, 1, 5), busted(1, 5, 0))
-  keeper.pauses_at(beyond)
-  keeper.carries_on(limits(), [place(2, :buy, 1, 1040)])
-  keeper.ignores(beyond)
+  expect_pause(edit keeper, beyond)
+  expect_no_pause(edit keeper, limits(), [place(2, :buy, 1, 1040)])
+  expect_ignored(edit keeper, beyond)
 }
 
 test "a fill that crosses an amendment doesn't pause, whichever is reported first" {
   var answer_first = keeper_cutting_to_four(), fill_first = keeper_cutting_to_four()
-  answer_first.carries_on(accepted(1, 1, 6), [place(2, :buy, 2, 1040)])
-  answer_first.carries_on(report(1, :filled(6)))
-  fill_first.carries_on(report(1, :filled(6)))
-  fill_first.carries_on(accepted(1, 1, 0), [place(2, :buy, 2, 1040)])
+  expect_no_pause(edit answer_first, accepted(1, 1, 6), [place(2, :buy, 2, 1040)])
+  expect_no_pause(edit answer_first, report(1, :filled(6)))
+  expect_no_pause(edit fill_first, report(1, :filled(6)))
+  expect_no_pause(edit fill_first, accepted(1, 1, 0), [place(2, :buy, 2, 1040)])
 }
 
 test "a higher total after a cancel pauses its month, even if it's all busted" {
   var keeper = keeper_selling_ten()
-  keeper.takes(limits(month: july))
-  keeper.carries_on(deal(2, -1000), [cancel(1, 1, :sell, 10, 1050)])
-  keeper.carries_on(report(1, :canceled(0)))
+  expect_quiet(edit keeper, limits(month: july))
+  expect_no_pause(edit keeper, deal(2, -1000), [cancel(1, 1, :sell, 10, 1050)])
+  expect_no_pause(edit keeper, report(1, :canceled(0)))
   expect keeper.months() == []
-  keeper.refuses(report(1, :filled(11)), :impossible_fill)
-  keeper.pauses_at(busted(1, 2, 2))
+  expect_refused(edit keeper, report(1, :filled(11)), :impossible_fill)
+  expect_pause(edit keeper, busted(1, 2, 2))
   expect keeper.status(may).hedged == 0 and keeper.months() == [may]
-  keeper.carries_on(limits())
+  expect_no_pause(edit keeper, limits())
   expect keeper.months() == []
 
-  keeper.pauses_at(report(1, :canceled(3)))
+  expect_pause(edit keeper, report(1, :canceled(3)))
   expect keeper.status(may).hedged == -1
-  keeper.carries_on(limits(), [place(2, :buy, 1, 1040)])
+  expect_no_pause(edit keeper, limits(), [place(2, :buy, 1, 1040)])
 }
 
 test "every month with beans, futures or an open order can be found, earliest first" {
@@ -969,30 +898,30 @@ test "every month with beans, futures or an open order can be found, earliest fi
   june = Month(202706)
   september = Month(202709)
   var keeper = keeper_placing_ten()
-  keeper.takes(limits(month: july))
-  keeper.takes(deal(2, 5000, june))
-  keeper.takes(deal(3, 0.000001, march))
+  expect_quiet(edit keeper, limits(month: july))
+  expect_quiet(edit keeper, deal(2, 5000, june))
+  expect_quiet(edit keeper, deal(3, 0.000001, march))
   expect keeper.months() == [march, may, june]
 
-  keeper.takes(deal(4, -5000, june))
-  keeper.takes(deal(5, -1000))
+  expect_quiet(edit keeper, deal(4, -5000, june))
+  expect_quiet(edit keeper, deal(5, -1000))
   expect keeper.months() == [march, may]
 
   expect keeper.handle(report(1, :filled(10))) == [place(2, :buy, 10, 1040)]
-  keeper.takes(booking(6, [(may, 0, 10), (september, 0, -10)]))
+  expect_quiet(edit keeper, booking(6, [(may, 0, 10), (september, 0, -10)]))
   expect keeper.handle(accepted(2)) == [cancel(2, 1, :buy, 10, 1040)]
-  keeper.takes(report(2, :canceled(0)))
+  expect_quiet(edit keeper, report(2, :canceled(0)))
   expect keeper.months() == [march, september] and keeper.status(may).booked == 10
 }
 
 test "a cap of 0 leaves an order resting until it's answered, or a person has it canceled" {
   var keeper = keeper_selling_ten()
   expect keeper.handle(limits(sell_price: 1100)) == [amend(1, 1, :sell, 10, 1100)]
-  keeper.takes(limits(sell_price: 1100, max_working: 0))
+  expect_quiet(edit keeper, limits(sell_price: 1100, max_working: 0))
   expect keeper.status(may).selling == 10
 
   var by_hand = copy keeper
-  by_hand.pauses_at(report(1, :canceled(3)))
+  expect_pause(edit by_hand, report(1, :canceled(3)))
   expect by_hand.status(may) is Status { hedged: -3, selling: 0, .. }
 
   expect keeper.handle(accepted(1, 1)) == [cancel(1, 2, :sell, 10, 1100)]
@@ -1000,50 +929,50 @@ test "a cap of 0 leaves an order resting until it's answered, or a person has it
 
 test "a pause keeps to its month" {
   var keeper = keeper_placing_ten()
-  keeper.takes(limits(month: july))
-  keeper.pauses_at(report(1, :rejected(0)))
+  expect_quiet(edit keeper, limits(month: july))
+  expect_pause(edit keeper, report(1, :rejected(0)))
   expect keeper.handle(deal(2, 300, july)) == [place(2, :sell, 3, 1050, july)]
-  keeper.takes(limits(month: july))
+  expect_quiet(edit keeper, limits(month: july))
   expect keeper.status(may).is_paused and not keeper.status(july).is_paused
-  keeper.carries_on(limits(), [place(3, :sell, 10, 1050)])
+  expect_no_pause(edit keeper, limits(), [place(3, :sell, 10, 1050)])
 }
 
 test "a bust that crosses a cancel doesn't pause" {
   var keeper = keeper_placing_ten()
-  keeper.carries_on(report(1, :filled(4)))
-  keeper.carries_on(deal(2, -600), [cancel(1, 1, :sell, 10, 1050)])
-  keeper.carries_on(busted(1, 4, 1))
+  expect_no_pause(edit keeper, report(1, :filled(4)))
+  expect_no_pause(edit keeper, deal(2, -600), [cancel(1, 1, :sell, 10, 1050)])
+  expect_no_pause(edit keeper, busted(1, 4, 1))
   expect keeper.status(may) is Status { hedged: -3, selling: 6, .. }
-  keeper.carries_on(report(1, :canceled(4)), [place(2, :sell, 1, 1050)])
+  expect_no_pause(edit keeper, report(1, :canceled(4)), [place(2, :sell, 1, 1050)])
 }
 
 test "a bust after a rejected amendment doesn't pause" {
   var keeper = keeper_repricing()
-  keeper.carries_on(limits(sell_price: 1050))
-  keeper.carries_on(report(1, :rejected(1)))
-  keeper.carries_on(busted(1, 4, 2), [place(2, :sell, 2, 1050)])
+  expect_no_pause(edit keeper, limits(sell_price: 1050))
+  expect_no_pause(edit keeper, report(1, :rejected(1)))
+  expect_no_pause(edit keeper, busted(1, 4, 2), [place(2, :sell, 2, 1050)])
   expect keeper.status(may) is Status { hedged: -2, selling: 8, .. }
 }
 
 test "a bust that crosses a purchase's amendment pauses, even if that's then rejected" {
   var keeper = keeper_placing_ten()
   higher_bid = limits(buy_price: 1041)
-  keeper.carries_on(report(1, :filled(10)))
-  keeper.carries_on(deal(2, -1000), [place(2, :buy, 10, 1040)])
-  keeper.carries_on(report(2, :filled(3)))
-  keeper.carries_on(higher_bid, [amend(2, 1, :buy, 10, 1041)])
-  keeper.pauses_at(busted(2, 3, 1))
+  expect_no_pause(edit keeper, report(1, :filled(10)))
+  expect_no_pause(edit keeper, deal(2, -1000), [place(2, :buy, 10, 1040)])
+  expect_no_pause(edit keeper, report(2, :filled(3)))
+  expect_no_pause(edit keeper, higher_bid, [amend(2, 1, :buy, 10, 1041)])
+  expect_pause(edit keeper, busted(2, 3, 1))
   expect keeper.status(may) is Status { hedged: -8, buying: 7, .. }
 
   expect keeper.handle(report(2, :rejected(1))) == [cancel(2, 2, :buy, 10, 1040)]
   expect keeper.status(may).is_paused
-  keeper.takes(report(2, :canceled(3)))
-  keeper.carries_on(higher_bid, [place(3, :buy, 8, 1041)])
+  expect_quiet(edit keeper, report(2, :canceled(3)))
+  expect_no_pause(edit keeper, higher_bid, [place(3, :buy, 8, 1041)])
 }
 
 test "carried tonnage passes through zero" {
   var keeper = keeper_placing_ten()
-  keeper.takes(report(1, :filled(10)))
+  expect_quiet(edit keeper, report(1, :filled(10)))
   expect keeper.handle(deal(2, -1099.999999)) == [place(2, :buy, 10, 1040)]
   expect keeper.status(may).target == 0 and keeper.status(may).carried == -99.999999
   expect keeper.handle(deal(3, -0.000001)) == [place(3, :buy, 1, 1040)]
@@ -1052,15 +981,18 @@ test "carried tonnage passes through zero" {
 
 test "refused limits leave the old ones whole" {
   var keeper = keeper_selling_ten()
-  keeper.refuses(limits(sell_price: 1049, buy_price: 0), :bad_limits)
+  expect_refused(edit keeper, limits(sell_price: 1049, buy_price: 0), :bad_limits)
   expect keeper.handle(deal(2, 100)) == [place(2, :sell, 1, 1050)]
 }
 
 test "the calendar runs from 100001 to 999912, and a month outside it has nothing in it" {
   var keeper = keeper_placing_ten()
-  keeper.takes(deal(0, 0.000001, Month(999912)))
-  keeper.takes(deal(-1, -0.000001, Month(100001)))
-  for month in [99912, 1000001] { keeper.refuses(deal(2, 0.000001, Month(month)), :bad_month) }
+  expect_quiet(edit keeper, deal(0, 0.000001, Month(999912)))
+  expect_quiet(edit keeper, deal(-1, -0.000001, Month(100001)))
+  for month in [99912, 1000001] {
+    expect_refused(edit keeper, deal(2, 0.000001, Month(month)), :bad_month)
+  }
+
   expect keeper.status(Month(202713)) == Status {
     physical: 0,
     carried: 0,
@@ -1073,35 +1005,6 @@ test "the calendar runs from 100001 to 999912, and a month outside it has nothin
   }
 
   expect keeper.months() == [Month(100001), may, Month(999912)]
-}
-
-// The tests from here on run once for each side. A deal is given as the contracts that it adds to
-// that side's target, so 10 is a purchase of 1,000 t when selling, and a sale of it when buying.
-type Desk { side: Side, keeper: Keeper, deals: Int = 0 }
-
-// Returns a desk with a cap of 50, and with a working order of each of these sizes.
-fn Desk.new(side: Side, orders: [Int]) -> Desk {
-  var desk = Desk { side, keeper: new_keeper([limits()]) }
-  for at, contracts in orders {
-    expect desk.need(contracts) == [(:place, at + 1, contracts)]
-    expect desk.hear(accepted(at + 1)) == []
-  }
-
-  desk
-}
-
-// Returns each instruction's action, order and quantity.
-fn Desk.hear(edit self, event: Event) -> List<(Action, Int, Int)> {
-  sent = @keeper.handle(event)
-  expect sent.all(instruction => instruction.side == @side)
-  sent.map(instruction => (instruction.action, Int(instruction.order), instruction.quantity))
-}
-
-fn Desk.need(edit self, contracts: Int) -> List<(Action, Int, Int)> {
-  @deals += 1
-  @hear(
-    deal(@deals, Tonnes.units(contracts * if @side is :sell { 100_000_000 } else { -100_000_000 }))
-  )
 }
 
 test "orders that each fit the target are trimmed if together they don't" {
