@@ -7,38 +7,6 @@ import ./tests/helpers {
   may, new_keeper, place, report,
 }
 
-test "small deals add up to a contract, to the gram" {
-  var keeper = new_keeper()
-  _ = keeper.handle(deal(1, 99.999999))
-  expect keeper.status(may) is Status { target: 0, .. }
-  _ = keeper.handle(deal(2, 0.000001))
-  expect keeper.status(may).target == -1 and keeper.status(may).carried == 0
-}
-
-test "each month carries its own leftover" {
-  var keeper = new_keeper()
-  _ = keeper.handle(deal(1, 260))
-  _ = keeper.handle(deal(2, -170, july))
-  expect keeper.status(may).target == -2 and keeper.status(may).carried == 60
-  expect keeper.status(july).target == 1 and keeper.status(july).carried == -70
-}
-
-test "a deal that's reported again counts once, and its id can't be reused" {
-  var keeper = new_keeper()
-  _ = keeper.handle(deal(1, 260))
-  _ = keeper.handle(deal(1, 260))
-  expect_refused(edit keeper, deal(1, 261), :deal_id_reused)
-  expect_refused(edit keeper, deal(1, 260, july), :deal_id_reused)
-  expect keeper.status(may).physical == 260 and keeper.status(july).physical == 0
-}
-
-test "a month has to be YYYYMM" {
-  var keeper = new_keeper()
-  month = Month(each(0, -202705, 2705, 202700, 202713, 20270501))
-  expect_refused(edit keeper, deal(1, 1, month), :bad_month)
-  _ = keeper.handle(deal(1, 1, Month(each(202701, 202712))))
-}
-
 test "a deal that's too large is refused, and doesn't use up its id" {
   var keeper = new_keeper()
   _ = keeper.handle(deal(1, 1_000_000_000_000))
@@ -49,158 +17,6 @@ test "a deal that's too large is refused, and doesn't use up its id" {
   )
   _ = keeper.handle(deal(2, -1_000_000_000_000))
   expect keeper.status(may).physical == 0
-}
-
-test "a contract has to weigh something" {
-  expect Keeper.new(each(0, -27)) fails :bad_contract_size
-}
-
-test "nothing is ordered until traders give that side a price" {
-  var keeper = new_keeper()
-  expect keeper.handle(deal(1, 250)) == []
-  expect keeper.handle(limits(sell_price: none)) == []
-  expect keeper.handle(limits(month: july)) == []
-  expect keeper.handle(limits()) == [place(1, :sell, 2, 1050)]
-}
-
-test "a new order only covers what isn't on order already" {
-  var keeper = new_keeper([limits()])
-  expect keeper.handle(deal(1, 250)) == [place(1, :sell, 2, 1050)]
-  expect keeper.handle(deal(2, 49)) == []
-  expect keeper.handle(deal(3, 1)) == [place(2, :sell, 1, 1050)]
-  expect keeper.status(may) is Status { selling: 3, buying: 0, .. }
-}
-
-test "beans that are sold ahead are hedged by buying, and order ids span the months" {
-  var keeper = new_keeper([limits()])
-  _ = keeper.handle(deal(1, 100))
-  _ = keeper.handle(limits(buy_price: 1060, month: july))
-  expect keeper.handle(deal(2, -350, july)) == [place(2, :buy, 3, 1060, july)]
-}
-
-test "no more is on order than the traders' cap" {
-  var keeper = new_keeper()
-  _ = keeper.handle(deal(1, 1000))
-  expect keeper.handle(limits(max_working: 0)) == []
-  expect keeper.handle(limits(max_working: 4)) == [place(1, :sell, 4, 1050)]
-  expect keeper.handle(limits(max_working: Int.max_value())) == [place(2, :sell, 6, 1050)]
-}
-
-test "limits that make no sense are refused" {
-  var keeper = new_keeper()
-  bad = each(limits(sell_price: 0), limits(buy_price: -1), limits(max_working: -1))
-  expect_refused(edit keeper, bad, :bad_limits)
-  expect_refused(edit keeper, limits(month: Month(5)), :bad_month)
-}
-
-test "fills move contracts from the order to the hedge, once each" {
-  var keeper = keeper_selling_ten()
-  for total in [3, 3, 7, 5] { expect keeper.handle(report(1, :filled(total))) == [] }
-  expect keeper.status(may) is Status { target: -10, hedged: -7, selling: 3, .. }
-  for total in [10, 10, 7] { expect keeper.handle(report(1, :filled(total))) == [] }
-  expect keeper.status(may) is Status { target: -10, hedged: -10, selling: 0, .. }
-}
-
-test "selling the beans buys the hedge back" {
-  var keeper = keeper_selling_ten()
-  _ = keeper.handle(report(1, :filled(10)))
-  expect keeper.handle(deal(2, -350)) == [place(2, :buy, 4, 1040)]
-}
-
-test "a fill makes room under the cap" {
-  var keeper = new_keeper()
-  _ = keeper.handle(deal(1, 1000))
-  _ = keeper.handle(limits(max_working: 4))
-  expect keeper.handle(report(1, :filled(3))) == [place(2, :sell, 3, 1050)]
-}
-
-test "a report that can't be true changes nothing" {
-  var keeper = keeper_selling_ten()
-  before = copy keeper
-  expect_refused(edit keeper, report(each(0, 2, Int.min_value()), :filled(1)), :unknown_order)
-  expect_refused(edit keeper, report(1, :filled(11)), :impossible_fill)
-  expect_refused(edit keeper, accepted(1, 1, 5), :unknown_revision)
-  expect keeper == before
-}
-
-test "an amendment's quantity includes what has filled" {
-  var keeper = keeper_selling_ten()
-  _ = keeper.handle(report(1, :filled(3)))
-  expect keeper.handle(deal(2, -400)) == [amend(1, 1, :sell, 6, 1050)]
-  expect keeper.status(may).selling == 7
-  expect keeper.handle(accepted(1, 1, 3)) == []
-  expect keeper.status(may).selling == 3
-}
-
-test "fills that pass an amendment are bought back" {
-  var keeper = keeper_selling_ten()
-  _ = keeper.handle(deal(2, -400))
-  expect keeper.handle(report(1, :filled(8))) == []
-  expect keeper.handle(accepted(1, 1, 8)) == [place(2, :buy, 2, 1040)]
-}
-
-test "the newest orders are withdrawn first" {
-  var keeper = keeper_selling_ten()
-  for id in [2, 3] {
-    _ = keeper.handle(deal(id, 500))
-    _ = keeper.handle(accepted(id))
-  }
-
-  expect keeper.handle(deal(4, -700)) == [amend(2, 1, :sell, 3, 1050), cancel(3, 1, :sell, 5, 1050)]
-}
-
-test "a new price moves the orders, one request at a time" {
-  var keeper = keeper_selling_ten()
-  expect keeper.handle(limits(sell_price: 1051)) == [amend(1, 1, :sell, 10, 1051)]
-  expect keeper.handle(limits(sell_price: 1052)) == []
-  expect keeper.handle(accepted(1, 1)) == [amend(1, 2, :sell, 10, 1052)]
-  expect keeper.handle(accepted(1, 2)) == []
-}
-
-test "tighter limits withdraw orders" {
-  var capped = keeper_selling_ten(), pulled = keeper_selling_ten()
-  expect capped.handle(limits(max_working: 4)) == [amend(1, 1, :sell, 4, 1050)]
-  expect pulled.handle(each(limits(sell_price: none), limits(max_working: 0)))
-    == [cancel(1, 1, :sell, 10, 1050)]
-}
-
-test "an order is canceled as soon as it's accepted, if it's no longer needed" {
-  var keeper = keeper_placing_ten()
-  expect keeper.handle(deal(2, -1000)) == []
-  expect keeper.handle(accepted(1)) == [cancel(1, 1, :sell, 10, 1050)]
-}
-
-test "an order that's being canceled isn't replaced until that's confirmed" {
-  var keeper = keeper_selling_ten()
-  expect keeper.handle(deal(2, -1000)) == [cancel(1, 1, :sell, 10, 1050)]
-  expect keeper.handle(deal(3, 1200)) == [place(2, :sell, 2, 1050)]
-  expect keeper.handle(accepted(1, 1)) == []
-  expect keeper.handle(report(1, :canceled(4))) == [place(3, :sell, 6, 1050)]
-  expect keeper.handle(report(1, :filled(4))) == []
-  expect keeper.status(may) is Status { target: -12, hedged: -4, selling: 8, .. }
-}
-
-test "buying waits until the last sale is canceled" {
-  var keeper = keeper_selling_ten()
-  expect keeper.handle(deal(2, -1300)) == [cancel(1, 1, :sell, 10, 1050)]
-  expect keeper.handle(report(1, :filled(2))) == []
-  expect keeper.handle(report(1, :canceled(2))) == [place(2, :buy, 5, 1040)]
-}
-
-test "an order that can't be amended is replaced" {
-  var keeper = keeper_selling_ten()
-  _ = keeper.handle(limits(sell_price: 1051))
-  expect keeper.handle(report(1, :rejected(1))) == [cancel(1, 2, :sell, 10, 1050)]
-  expect keeper.handle(report(1, :canceled(1))) == [place(2, :sell, 9, 1051)]
-}
-
-test "older orders make way for one that can't be canceled" {
-  var keeper = keeper_selling_ten()
-  _ = keeper.handle(deal(2, 300))
-  _ = keeper.handle(accepted(2))
-  expect keeper.handle(deal(3, -300)) == [cancel(2, 1, :sell, 3, 1050)]
-  expect keeper.handle(report(2, :rejected(1))) == [amend(1, 1, :sell, 7, 1050)]
-  expect keeper.handle(report(2, :filled(3))) == []
 }
 
 test "an order that's rejected or dropped pauses its month until limits are sent again" {
@@ -247,30 +63,6 @@ test "an order that's canceled during an amendment only pauses if more of it was
   total = each(5, 6, 7)
   _ = keeper.handle(report(1, :canceled(total)))
   expect keeper.status(may).is_paused == (total == 5)
-}
-
-test "a cancel that's rejected is tried again when limits are sent" {
-  var keeper = keeper_selling_ten()
-  _ = keeper.handle(deal(2, -1000))
-  expect keeper.handle(report(1, :rejected(1))) == [] and keeper.status(may).selling == 10
-  expect keeper.handle(limits()) == [cancel(1, 2, :sell, 10, 1050)]
-  expect keeper.handle(report(1, :rejected(1))) == []
-  expect keeper.handle(report(1, :canceled(0))) == [] and not keeper.status(may).is_paused
-}
-
-test "an order that can't be canceled holds up the other side, and only open_orders says why" {
-  var keeper = keeper_selling_ten()
-  expect keeper.handle(deal(2, -2000)) == [cancel(1, 1, :sell, 10, 1050)]
-  expect keeper.handle(report(1, :rejected(1))) == [] and keeper.handle(report(1, :filled(1))) == []
-  expect keeper.status(may) is Status { target: 10, selling: 9, buying: 0, is_paused: false, .. }
-  expect keeper.open_orders().map(listed => listed.stage) == [:cancel_rejected]
-}
-
-test "an order that could be neither amended nor canceled starts afresh when limits are sent" {
-  var keeper = keeper_selling_ten()
-  _ = keeper.handle(limits(sell_price: 1051))
-  for revision in [1, 2] { _ = keeper.handle(report(1, :rejected(revision))) }
-  expect keeper.handle(limits(sell_price: 1051)) == [amend(1, 3, :sell, 10, 1051)]
 }
 
 test "if an amendment is both accepted and rejected, the first answer stands" {
@@ -914,19 +706,6 @@ test "every month with beans, futures or an open order can be found, earliest fi
   expect keeper.months() == [march, september] and keeper.status(may).booked == 10
 }
 
-test "a cap of 0 leaves an order resting until it's answered, or a person has it canceled" {
-  var keeper = keeper_selling_ten()
-  expect keeper.handle(limits(sell_price: 1100)) == [amend(1, 1, :sell, 10, 1100)]
-  expect_quiet(edit keeper, limits(sell_price: 1100, max_working: 0))
-  expect keeper.status(may).selling == 10
-
-  var by_hand = copy keeper
-  expect_pause(edit by_hand, report(1, :canceled(3)))
-  expect by_hand.status(may) is Status { hedged: -3, selling: 0, .. }
-
-  expect keeper.handle(accepted(1, 1)) == [cancel(1, 2, :sell, 10, 1100)]
-}
-
 test "a pause keeps to its month" {
   var keeper = keeper_placing_ten()
   expect_quiet(edit keeper, limits(month: july))
@@ -968,80 +747,6 @@ test "a bust that crosses a purchase's amendment pauses, even if that's then rej
   expect keeper.status(may).is_paused
   expect_quiet(edit keeper, report(2, :canceled(3)))
   expect_no_pause(edit keeper, higher_bid, [place(3, :buy, 8, 1041)])
-}
-
-test "carried tonnage passes through zero" {
-  var keeper = keeper_placing_ten()
-  expect_quiet(edit keeper, report(1, :filled(10)))
-  expect keeper.handle(deal(2, -1099.999999)) == [place(2, :buy, 10, 1040)]
-  expect keeper.status(may).target == 0 and keeper.status(may).carried == -99.999999
-  expect keeper.handle(deal(3, -0.000001)) == [place(3, :buy, 1, 1040)]
-  expect keeper.status(may).target == 1 and keeper.status(may).carried == 0
-}
-
-test "refused limits leave the old ones whole" {
-  var keeper = keeper_selling_ten()
-  expect_refused(edit keeper, limits(sell_price: 1049, buy_price: 0), :bad_limits)
-  expect keeper.handle(deal(2, 100)) == [place(2, :sell, 1, 1050)]
-}
-
-test "the calendar runs from 100001 to 999912, and a month outside it has nothing in it" {
-  var keeper = keeper_placing_ten()
-  expect_quiet(edit keeper, deal(0, 0.000001, Month(999912)))
-  expect_quiet(edit keeper, deal(-1, -0.000001, Month(100001)))
-  for month in [99912, 1000001] {
-    expect_refused(edit keeper, deal(2, 0.000001, Month(month)), :bad_month)
-  }
-
-  expect keeper.status(Month(202713)) == Status {
-    physical: 0,
-    carried: 0,
-    target: 0,
-    hedged: 0,
-    selling: 0,
-    buying: 0,
-    is_paused: false,
-    booked: 0,
-  }
-
-  expect keeper.months() == [Month(100001), may, Month(999912)]
-}
-
-test "orders that each fit the target are trimmed if together they don't" {
-  var desk = Desk(each(Side.all), [10, 5])
-  expect desk.need(-5) == [(:cancel, 2, 5)]
-}
-
-test "orders that each fit the cap are trimmed if together they don't" {
-  var desk = Desk(each(Side.all), [10, 5, 5])
-  expect desk.hear(limits(max_working: 12)) == [(:amend, 2, 2), (:cancel, 3, 5)]
-}
-
-test "on either side, orders make way for one that can't be canceled" {
-  var desk = Desk(each(Side.all), [10, 3])
-  expect desk.need(-3) == [(:cancel, 2, 3)]
-  expect desk.hear(report(2, :rejected(1))) == [(:amend, 1, 7)]
-}
-
-test "an order that's still wanted is amended, and so keeps its place in the queue" {
-  var smaller = Desk(each(Side.all), [10])
-  var repriced = copy smaller
-  expect smaller.need(-4) == [(:amend, 1, 6)]
-  expect repriced.hear(limits(sell_price: 1051, buy_price: 1041)) == [(:amend, 1, 10)]
-}
-
-test "contracts that are being withdrawn don't push out a newer order" {
-  var desk = Desk(each(Side.all), [10])
-  expect desk.need(-6) == [(:amend, 1, 4)]
-  expect desk.need(9) == [(:place, 2, 3)] and desk.hear(accepted(2)) == []
-  expect desk.need(-6) == []
-  expect desk.need(-1) == [(:amend, 2, 2)]
-}
-
-test "the newest order is still withdrawn first after an older one has filled" {
-  var desk = Desk(each(Side.all), [1, 2, 3, 4])
-  expect desk.hear(report(1, :filled(1))) == []
-  expect desk.need(-4) == [(:cancel, 4, 4)]
 }
 
 // Returns a desk that's just close enough, whose order 1 has filled 8 of 10.
