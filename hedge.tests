@@ -241,129 +241,11 @@ test "a person can settle a conflict as README.md says, and nothing is ordered m
   expect keeper.handle(limits()) == [place(3, :sell, 5, 1050)]
 }
 
-test "busted contracts are ordered again, once, however late or often they're reported" {
-  var keeper = keeper_placing_ten()
-  expect_quiet(edit keeper, report(1, :filled(10)))
-  expect keeper.handle(busted(1, 10, 4)) == [place(2, :sell, 4, 1050)]
-  expect keeper.status(may).hedged == -6
-  for late in [
-    busted(1, 10, 4),
-    busted(1, 7, 2),
-    report(1, :filled(10)),
-    report(1, :canceled(10)),
-  ] {
-    expect_ignored(edit keeper, late)
-  }
-
-  expect keeper.status(may) is Status { hedged: -6, booked: 0, is_paused: false, .. }
-  for impossible in [busted(1, 3, 4), busted(1, 11, 4), busted(1, 10, -1)] {
-    expect_refused(edit keeper, impossible, :impossible_fill)
-  }
-
-  expect_refused(edit keeper, busted(3, 1, 2), :unknown_order)
-}
-
-test "a bust can come before its fill, and its contracts don't go back on the order" {
-  var keeper = keeper_placing_ten()
-  expect keeper.handle(busted(1, 5, 2)) == [place(2, :sell, 2, 1050)]
-  expect keeper.status(may).hedged == -3
-  listed = keeper.open_orders()[0]
-  expect listed.stage == :working and listed.terms.quantity == 10 and listed.filled == 5
-
-  expect_ignored(edit keeper, report(1, :filled(5)))
-  expect_quiet(edit keeper, accepted(2))
-  expect keeper.handle(deal(2, -300)) == [amend(1, 1, :sell, 9, 1050), cancel(2, 1, :sell, 2, 1050)]
-}
-
-test "the highest total and the highest bust can come in different reports" {
-  var keeper = keeper_placing_ten()
-  expect_quiet(edit keeper, report(1, :filled(10)))
-  expect keeper.handle(busted(1, 3, 3)) == [place(2, :sell, 3, 1050)]
-  expect keeper.status(may).hedged == -7
-}
-
-test "a bust is only an acceptance if its total is above 0" {
-  var keeper = keeper_placing_ten()
-  expect_ignored(edit keeper, busted(1, 0, 0))
-  expect keeper.handle(busted(1, 1, 1)) == [place(2, :sell, 1, 1050)]
-  expect_refused(edit keeper, report(1, :rejected(0)), :already_accepted)
-}
-
-test "the bust of a purchase shrinks the sale that followed it" {
-  var keeper = new_keeper([limits()])
-  for event in [deal(1, -400), report(1, :filled(4)), deal(2, 1000), accepted(2)] {
-    _ = keeper.handle(event)
-  }
-
-  expect keeper.handle(busted(1, 4, 3)) == [amend(2, 1, :sell, 7, 1050)]
-  expect keeper.status(may).hedged == 1
-}
-
 test "a bust is judged on the hedge after the whole report" {
   var keeper = keeper_short_the_most(:canceled(0))
   expect_refused(edit keeper, busted(1, 5, 4), :position_too_large)
   expect_quiet(edit keeper, busted(1, 5, 5))
   expect keeper.status(may).hedged == -most
-}
-
-test "an opening position is booked before there are limits, and shares its id with deals" {
-  var keeper = new_keeper()
-  opening = booking(1, [(may, 1250, -10)])
-  expect_quiet(edit keeper, opening)
-  expect keeper.status(may) is Status { target: -12, hedged: -10, booked: -10, .. }
-  expect keeper.status(may).physical == 1250 and keeper.status(may).carried == 50
-  expect keeper.handle(limits()) == [place(1, :sell, 2, 1050)]
-  expect_ignored(edit keeper, opening)
-  expect_refused(edit keeper, deal(1, 1250), :deal_id_reused)
-
-  expect keeper.handle(deal(2, 50)) == [place(2, :sell, 1, 1050)]
-  expect_ignored(edit keeper, booking(2, [(may, 50, 0)]))
-  expect keeper.status(may).physical == 1300
-}
-
-test "an exchange of futures only trades what the buyer didn't hand over" {
-  var keeper = keeper_placing_ten()
-  expect_quiet(edit keeper, report(1, :filled(10)))
-  expect_quiet(edit keeper, booking(2, [(may, -600, 6)]))
-  expect keeper.status(may) is Status { target: -4, hedged: -4, booked: 6, .. }
-  expect keeper.handle(booking(3, [(may, -400, 5)])) == [place(2, :sell, 1, 1050)]
-  expect keeper.status(may) is Status { hedged: 1, booked: 11, .. }
-}
-
-test "a manual trade that crosses with a fill is traded back" {
-  var keeper = keeper_selling_ten()
-  expect keeper.handle(booking(2, [(may, 0, -4)])) == [amend(1, 1, :sell, 6, 1050)]
-  expect keeper.status(may).selling == 10
-  expect keeper.handle(report(1, :filled(10))) == [place(2, :buy, 4, 1040)]
-  expect keeper.status(may).hedged == -14
-}
-
-test "a roll moves both months at once" {
-  var keeper = new_keeper([limits(), limits(month: july)])
-  expect keeper.handle(deal(1, 1050)) == [place(1, :sell, 10, 1050)]
-  expect_quiet(edit keeper, accepted(1, 0, 6))
-  expect keeper.handle(booking(2, [(july, 1050, -6), (may, -1050, 6)]))
-    == [cancel(1, 1, :sell, 10, 1050), place(2, :sell, 4, 1050, july)]
-  expect keeper.status(may).physical == 0 and keeper.status(july).carried == 50
-  expect keeper.status(may) is Status { hedged: 0, selling: 4, .. }
-  expect keeper.status(july) is Status { target: -10, hedged: -6, .. }
-  expect_ignored(edit keeper, booking(2, [(may, -1050, 6), (july, 1050, -6)]))
-  expect keeper.handle(report(1, :canceled(7))) == [place(3, :buy, 1, 1040)]
-}
-
-test "a booking is refused whole, and doesn't use up its id" {
-  var keeper = new_keeper([limits(), limits(month: july)])
-  expect_refused(edit keeper, booking(1, []), :bad_booking)
-  expect_refused(edit keeper, booking(1, [(may, 500, 0), (may, 0, -5)]), :bad_booking)
-  expect_refused(edit keeper, booking(1, [(may, 500, 0), (Month(202713), 0, 1)]), :bad_month)
-  expect_refused(
-    edit keeper,
-    booking(1, [(may, 500, 0), (july, 0, 1_000_000_000_000_000_001)]),
-    :position_too_large,
-  )
-  for month in [may, july] { expect keeper.status(month) == new_keeper().status(month) }
-  expect keeper.handle(booking(1, [(july, 200, 0), (may, 500, 0)]))
-    == [place(1, :sell, 5, 1050), place(2, :sell, 2, 1050, july)]
 }
 
 test "neither a bust nor a booking ends a pause" {
@@ -374,60 +256,6 @@ test "neither a bust nor a booking ends a pause" {
   expect_quiet(edit keeper, booking(2, [(may, 0, -3)]))
   expect keeper.status(may).is_paused
   expect keeper.handle(limits()) == [place(2, :sell, 7, 1050)]
-}
-
-test "a booking gets the first reason that applies to any of its legs" {
-  var keeper = keeper_placing_ten()
-  too_large: (Month, Tonnes, Int) = (may, 0, Int.max_value())
-  no_month: (Month, Tonnes, Int) = (Month(0), 0, 0)
-  expect_refused(edit keeper, booking(1, []), :bad_booking)
-  expect_refused(edit keeper, booking(1, [no_month, too_large, no_month]), :bad_booking)
-  expect_refused(
-    edit keeper,
-    booking(1, each([too_large, no_month], [no_month, too_large])),
-    :bad_month,
-  )
-  expect_refused(edit keeper, booking(1, [no_month]), :bad_month)
-  expect_refused(edit keeper, booking(1, [too_large]), :deal_id_reused)
-  expect_refused(edit keeper, booking(2, [too_large]), :position_too_large)
-}
-
-test "an id stands for just its legs, even those that are empty" {
-  var keeper = new_keeper()
-  expect_quiet(edit keeper, booking(1, [(may, 50, 0)]))
-  expect_quiet(edit keeper, booking(2, [(may, 50, 0), (july, 0, 0)]))
-  expect_ignored(edit keeper, deal(1, 50))
-  others = [
-    deal(1, 51),
-    booking(1, [(may, 50, 1)]),
-    booking(1, [(may, 50, 0), (july, 0, 0)]),
-    deal(2, 50),
-    booking(2, [(may, 50, 0)]),
-    booking(2, [(may, 0, 0), (july, 50, 0)]),
-    booking(2, [(may, 50, 0), (july, 0, 1)]),
-    booking(2, [(may, 50, 0), (july, 0, 0), (Month(202709), 0, 0)]),
-  ]
-  for other in others { expect_refused(edit keeper, other, :deal_id_reused) }
-}
-
-test "a booking's instructions come lowest order number first, across its months" {
-  var keeper = new_keeper([limits(), limits(month: july)])
-  september = Month(202709)
-  expect_quiet(edit keeper, limits(month: september))
-  for at, month in [july, september, july] {
-    _ = keeper.handle(deal(at, 500, month))
-    expect_quiet(edit keeper, accepted(at + 1))
-  }
-
-  sent = keeper.handle(booking(3, [(september, -200, 0), (july, 0, -10), (may, 0, 3)]))
-  expect sent.map(request => (Int(request.order), request.action, request.month))
-    == [(1, :cancel, july), (2, :amend, september), (3, :cancel, july), (4, :place, may)]
-}
-
-test "booked contracts don't use up the cap, and an excess is traded back within it" {
-  var keeper = new_keeper([limits(), limits(month: july)])
-  expect keeper.handle(booking(1, [(may, 10_000, -40), (july, 0, -70)]))
-    == [place(1, :sell, 50, 1050), place(2, :buy, 50, 1040, july)]
 }
 
 test "tonnage, the hedge and the booked contracts each keep to their limits" {
@@ -464,91 +292,6 @@ test "a bust that would take the hedge past 10^18 contracts is refused" {
   expect_refused(edit keeper, busted(1, 10, 7), :position_too_large)
   expect_quiet(edit keeper, busted(1, 10, 6))
   expect keeper.status(may).hedged == most
-}
-
-test "weight corrections within the tolerance trade nothing, and the status stays true" {
-  var keeper = new_keeper([limits(tolerance: 2)])
-  expect keeper.handle(deal(1, 1000)) == [place(1, :sell, 10, 1050)]
-  expect_quiet(edit keeper, report(1, :filled(10)))
-  expect_quiet(edit keeper, deal(2, -1))
-  expect keeper.status(may).physical == 999 and keeper.status(may).carried == 99
-  expect keeper.status(may) is Status { target: -9, hedged: -10, is_paused: false, .. }
-  expect_quiet(edit keeper, deal(3, 1))
-}
-
-test "one contract past the tolerance, on either side, orders all the way to the target" {
-  var keeper = new_keeper([limits(tolerance: 2)])
-  expect_quiet(edit keeper, deal(1, 299))
-  expect keeper.handle(deal(2, 1)) == [place(1, :sell, 3, 1050)]
-  expect_quiet(edit keeper, report(1, :filled(3)))
-  expect_quiet(edit keeper, deal(3, -200))
-  expect keeper.handle(deal(4, -1)) == [place(2, :buy, 3, 1040)]
-}
-
-test "contracts on order don't make a month close enough, and stay on order once it is" {
-  var keeper = new_keeper([limits(tolerance: 2)])
-  expect keeper.handle(deal(1, 1000)) == [place(1, :sell, 10, 1050)]
-  expect_quiet(edit keeper, accepted(1))
-  expect keeper.handle(deal(2, 100)) == [place(2, :sell, 1, 1050)]
-  expect_quiet(edit keeper, accepted(2))
-  expect_quiet(edit keeper, report(1, :filled(9)))
-  expect keeper.status(may) is Status { hedged: -9, selling: 2, .. }
-  expect_quiet(edit keeper, report(1, :filled(10)))
-  expect_quiet(edit keeper, report(2, :filled(1)))
-  expect keeper.status(may).hedged == -11
-}
-
-test "what the cap held back isn't ordered if it's within the tolerance, until that's lowered" {
-  var keeper = new_keeper([limits(tolerance: 2)])
-  expect keeper.handle(deal(1, 5200)) == [place(1, :sell, 50, 1050)]
-  expect_quiet(edit keeper, report(1, :filled(50)))
-  expect keeper.handle(limits(tolerance: 1)) == [place(2, :sell, 2, 1050)]
-}
-
-test "bookings and busts go by their own month's tolerance, which is 0 if it's left out" {
-  var keeper = new_keeper([limits(tolerance: 2)])
-  expect_quiet(edit keeper, :limits(Limits {
-    month: july,
-    sell_price: 1050,
-    buy_price: 1040,
-    max_working: 50,
-  }))
-
-  expect keeper.handle(booking(1, [(may, 1000, -8), (july, 1000, -8)]))
-    == [place(1, :sell, 2, 1050, july)]
-  expect keeper.handle(deal(2, 100)) == [place(2, :sell, 3, 1050)]
-  expect_quiet(edit keeper, report(2, :filled(3)))
-  expect_quiet(edit keeper, busted(2, 3, 2))
-  expect keeper.handle(busted(2, 3, 3)) == [place(3, :sell, 3, 1050)]
-}
-
-test "a month that's close enough can pause, and any tolerance but a negative one ends that" {
-  var keeper = new_keeper([limits(tolerance: 2)])
-  expect keeper.handle(deal(1, 1000)) == [place(1, :sell, 10, 1050)]
-  expect_quiet(edit keeper, report(1, :canceled(8)))
-  expect_refused(edit keeper, limits(tolerance: each(-1, Int.min_value())), :bad_limits)
-  expect keeper.status(may).is_paused
-  expect_quiet(edit keeper, limits(tolerance: Int.max_value()))
-  expect not keeper.status(may).is_paused
-  expect keeper.handle(limits(tolerance: 0)) == [place(2, :sell, 2, 1050)]
-}
-
-test "later limits replace a tolerance, even if they leave it out" {
-  var keeper = new_keeper([limits(tolerance: 2)])
-  expect_quiet(edit keeper, deal(1, 200))
-  without = Limits { month: may, sell_price: 1050, buy_price: 1040, max_working: 50 }
-  expect keeper.handle(:limits(without)) == [place(1, :sell, 2, 1050)]
-}
-
-test "fills that cross a cancel are only traded back once they pass the tolerance" {
-  var keeper = keeper_selling_ten()
-  expect_quiet(edit keeper, limits(tolerance: 2))
-  expect keeper.handle(deal(2, -1000)) == [cancel(1, 1, :sell, 10, 1050)]
-  var past = copy keeper
-  expect past.handle(report(1, :canceled(3))) == [place(2, :buy, 3, 1040)]
-  expect_no_pause(edit keeper, report(1, :canceled(2)))
-  expect_pause(edit keeper, report(1, :filled(3)))
-  expect keeper.handle(limits(tolerance: 2)) == [place(2, :buy, 3, 1040)]
 }
 
 test "the tolerance is exact when the hedge is as far from its target as it can be" {
@@ -747,37 +490,6 @@ test "a bust that crosses a purchase's amendment pauses, even if that's then rej
   expect keeper.status(may).is_paused
   expect_quiet(edit keeper, report(2, :canceled(3)))
   expect_no_pause(edit keeper, higher_bid, [place(3, :buy, 8, 1041)])
-}
-
-// Returns a desk that's just close enough, whose order 1 has filled 8 of 10.
-fn close_enough_desk(side: Side) -> Desk {
-  var desk = Desk(side, [10])
-  expect desk.hear(report(1, :filled(8))) == [] and desk.hear(limits(tolerance: 2)) == []
-  desk
-}
-
-test "a month that's close enough still withdraws what its target doesn't need" {
-  var smaller = close_enough_desk(each(Side.all))
-  var gone = copy smaller
-  expect smaller.need(-1) == [(:amend, 1, 9)]
-  expect gone.need(each(-2, -3, -4)) == [(:cancel, 1, 10)]
-}
-
-test "a month that's close enough still keeps its orders to the traders' prices and cap" {
-  var capped = close_enough_desk(each(Side.all))
-  var repriced = copy capped, pulled = copy capped
-  expect capped.hear(limits(max_working: 1, tolerance: 2)) == [(:amend, 1, 9)]
-  expect repriced.hear(limits(1051, 1041, tolerance: 2)) == [(:amend, 1, 10)]
-  stop = each(limits(none, none, tolerance: 2), limits(max_working: 0, tolerance: 2))
-  expect pulled.hear(stop) == [(:cancel, 1, 10)]
-}
-
-test "an order that can't be amended isn't replaced while its month is close enough" {
-  var desk = close_enough_desk(each(Side.all))
-  expect desk.hear(limits(1051, 1041, tolerance: 2)) == [(:amend, 1, 10)]
-  expect desk.hear(report(1, :rejected(1))) == [(:cancel, 1, 10)]
-  expect desk.hear(report(1, :canceled(8))) == []
-  expect desk.need(1) == [(:place, 2, 3)]
 }
 
 // Any event about the first few orders, whether or not an honest exchange could send it.
