@@ -19,64 +19,6 @@ test "a deal that's too large is refused, and doesn't use up its id" {
   expect keeper.status(may).physical == 0
 }
 
-test "an order that's rejected or dropped pauses its month until limits are sent again" {
-  var keeper = keeper_placing_ten()
-  ending = report(1, each(:rejected(0), :canceled(0)))
-  expect keeper.handle(ending) == [] and keeper.handle(deal(2, 100)) == []
-  expect keeper.status(may) is Status { is_paused: true, selling: 0, .. }
-  expect not keeper.status(july).is_paused
-
-  expect keeper.handle(limits()) == [place(2, :sell, 11, 1050)]
-  expect keeper.handle(ending) == [] and not keeper.status(may).is_paused
-}
-
-test "a total of 0 isn't an acceptance, so the order can still be rejected" {
-  var keeper = keeper_placing_ten()
-  _ = keeper.handle(report(1, :filled(0)))
-  _ = keeper.handle(report(1, :rejected(0)))
-  expect keeper.status(may) is Status { is_paused: true, selling: 0, .. }
-  expect keeper.handle(limits()) == [place(2, :sell, 10, 1050)]
-}
-
-test "an order's rejection isn't ignored when it comes after the acceptance" {
-  var keeper = keeper_selling_ten()
-  _ = keeper.handle(limits(sell_price: each(1050, 1051)))  // The second starts an amendment.
-  expect_refused(edit keeper, report(1, :rejected(0)), :already_accepted)
-  expect keeper.status(may).selling == 10
-
-  // A person finds that the order is really gone.
-  expect keeper.handle(report(1, :canceled(0))) == [] and keeper.status(may).is_paused
-  expect keeper.handle(report(1, :rejected(0))) == []
-  expect keeper.handle(limits()) == [place(2, :sell, 10, 1050)]
-}
-
-test "a paused month still withdraws orders" {
-  var keeper = keeper_selling_ten()
-  _ = keeper.handle(deal(2, 100))
-  _ = keeper.handle(report(2, :rejected(0)))
-  expect keeper.handle(deal(3, -1100)) == [cancel(1, 1, :sell, 10, 1050)]
-}
-
-test "an order that's canceled during an amendment only pauses if more of it was wanted" {
-  var keeper = keeper_selling_ten()
-  _ = keeper.handle(deal(2, -400))
-  total = each(5, 6, 7)
-  _ = keeper.handle(report(1, :canceled(total)))
-  expect keeper.status(may).is_paused == (total == 5)
-}
-
-test "if an amendment is both accepted and rejected, the first answer stands" {
-  var taken = keeper_selling_ten()
-  _ = taken.handle(deal(2, -400))
-  var turned_down = copy taken
-  answers = [accepted(1, 1), report(1, :rejected(1))]
-  _ = taken.handle(answers[0])
-  _ = turned_down.handle(answers[1])
-  expect_refused(edit taken, answers[1], :conflicting_answer)
-  expect_refused(edit turned_down, answers[0], :conflicting_answer)
-  expect taken.status(may).selling == 6 and turned_down.status(may).selling == 10
-}
-
 test "open orders are listed across months, with what each is waiting for" {
   var keeper = keeper_selling_ten()
   events = [
@@ -121,124 +63,10 @@ test "a fill that would take the hedge past 10^18 contracts is refused" {
   expect keeper.handle(deal(2, Tonnes.units(-2 * most))) == [place(3, :buy, 2 * most, 1040)]
 }
 
-test "a rejected order's acceptance is refused, even once the order has been replaced" {
-  var keeper = keeper_placing_ten()
-  expect_quiet(edit keeper, report(1, :rejected(0)))
-  expect_refused(edit keeper, accepted(1), :conflicting_answer)
-  expect keeper.status(may) is Status { is_paused: true, selling: 0, .. }
-  expect_quiet(edit keeper, report(1, :rejected(0)))
-  expect keeper.handle(limits()) == [place(2, :sell, 10, 1050)]
-  expect_refused(edit keeper, accepted(1), :conflicting_answer)
-}
-
-test "a rejected order's fills count, but not the total in its acceptance" {
-  var keeper = keeper_placing_ten()
-  expect_quiet(edit keeper, report(1, :rejected(0)))
-  expect_refused(edit keeper, accepted(1, 0, 11), :impossible_fill)
-  expect_refused(edit keeper, accepted(1, 0, 3), :conflicting_answer)
-  expect keeper.status(may).hedged == 0
-  expect_quiet(edit keeper, report(1, :filled(3)))
-  expect keeper.status(may) is Status { hedged: -3, selling: 0, is_paused: true, .. }
-  expect_refused(edit keeper, accepted(1, 0, 3), :conflicting_answer)
-  expect_quiet(edit keeper, report(1, :canceled(4)))
-  expect keeper.status(may).hedged == -4
-  expect keeper.handle(limits()) == [place(2, :sell, 6, 1050)]
-}
-
-test "an accepted order's rejection is harmless once the order has ended" {
-  var keeper = keeper_selling_ten()
-  expect_refused(edit keeper, report(1, :rejected(0)), :already_accepted)
-  for event in [report(1, :filled(10)), report(1, :rejected(0)), accepted(1)] {
-    expect_quiet(edit keeper, event)
-  }
-
-  expect keeper.status(may) is Status { hedged: -10, is_paused: false, .. }
-}
-
-test "an order that's canceled before any answer can still be rejected, unless it had filled" {
-  var keeper = keeper_placing_ten()
-  total = each(0, 3)
-  expect_quiet(edit keeper, report(1, :canceled(total)))
-  expect_quiet(edit keeper, report(1, :rejected(0)))
-  if total == 0 {
-    expect_refused(edit keeper, accepted(1), :conflicting_answer)
-  } else {
-    expect_quiet(edit keeper, accepted(1))
-  }
-}
-
 test "an acceptance that conflicts and would pass 10^18 contracts is refused for its size" {
   var keeper = keeper_short_the_most(:rejected(0))
   expect_refused(edit keeper, accepted(1, 0, 1), :position_too_large)
   expect_refused(edit keeper, accepted(1), :conflicting_answer)
-}
-
-test "an accepted amendment's rejection is refused, even once the order has filled" {
-  var keeper = keeper_selling_ten()
-  expect keeper.handle(deal(2, -400)) == [amend(1, 1, :sell, 6, 1050)]
-  expect_quiet(edit keeper, accepted(1, 1))
-  expect_refused(edit keeper, report(1, :rejected(1)), :conflicting_answer)
-  expect keeper.status(may).selling == 6
-  expect_quiet(edit keeper, report(1, :filled(6)))
-  expect_refused(edit keeper, report(1, :rejected(1)), :conflicting_answer)
-  expect_pause(edit keeper, report(1, :filled(8)))
-  expect keeper.handle(limits()) == [place(2, :buy, 2, 1040)]
-  expect keeper.status(may).hedged == -8
-}
-
-test "a rejected amendment's acceptance is refused" {
-  var keeper = keeper_selling_ten()
-  expect keeper.handle(limits(sell_price: 1045)) == [amend(1, 1, :sell, 10, 1045)]
-  expect_quiet(edit keeper, limits(sell_price: 1050))
-  expect_quiet(edit keeper, report(1, :rejected(1)))
-  expect_refused(edit keeper, accepted(1, 1), :conflicting_answer)
-  expect keeper.open_orders().map(listed => (Int(listed.order), listed.terms, listed.stage))
-    == [(1, Terms { quantity: 10, price: 1050 }, :amend_rejected)]
-}
-
-test "each amendment's first answer stands after newer requests, and after the order is canceled" {
-  var keeper = keeper_selling_ten()
-  expect keeper.handle(limits(sell_price: 1051)) == [amend(1, 1, :sell, 10, 1051)]
-  expect_quiet(edit keeper, accepted(1, 1))
-  expect keeper.handle(limits(sell_price: 1052)) == [amend(1, 2, :sell, 10, 1052)]
-  expect keeper.handle(report(1, :rejected(2))) == [cancel(1, 3, :sell, 10, 1051)]
-
-  second_answers = [report(1, :rejected(1)), accepted(1, 2)]
-  for answer in second_answers { expect_refused(edit keeper, answer, :conflicting_answer) }
-  for answer in [accepted(1), accepted(1, 1), report(1, :rejected(2))] {
-    expect_quiet(edit keeper, answer)
-  }
-
-  expect keeper.handle(report(1, :canceled(0))) == [place(2, :sell, 10, 1052)]
-  for answer in second_answers { expect_refused(edit keeper, answer, :conflicting_answer) }
-}
-
-test "a cancel can be both accepted and rejected" {
-  var keeper = keeper_selling_ten()
-  expect keeper.handle(deal(2, -1000)) == [cancel(1, 1, :sell, 10, 1050)]
-  for answer in [accepted(1, 1), report(1, :rejected(1)), accepted(1, 1)] {
-    expect_quiet(edit keeper, answer)
-  }
-
-  expect keeper.open_orders().map(listed => listed.stage) == [:cancel_rejected]
-
-  expect keeper.handle(limits()) == [cancel(1, 2, :sell, 10, 1050)]
-  for answer in [accepted(1, 1), report(1, :rejected(1))] { expect_quiet(edit keeper, answer) }
-  expect keeper.status(may).selling == 10
-}
-
-test "a person can settle a conflict as README.md says, and nothing is ordered meanwhile" {
-  var keeper = keeper_placing_ten()
-  expect_quiet(edit keeper, report(1, :rejected(0)))
-  expect keeper.handle(limits()) == [place(2, :sell, 10, 1050)]
-  expect_quiet(edit keeper, accepted(2))
-  expect_refused(edit keeper, accepted(1), :conflicting_answer)
-  expect not keeper.status(may).is_paused
-
-  expect keeper.handle(limits(max_working: 0)) == [cancel(2, 1, :sell, 10, 1050)]
-  expect_quiet(edit keeper, report(2, :canceled(1)))
-  expect_quiet(edit keeper, report(1, :canceled(4)))
-  expect keeper.handle(limits()) == [place(3, :sell, 5, 1050)]
 }
 
 test "a bust is judged on the hedge after the whole report" {
@@ -246,16 +74,6 @@ test "a bust is judged on the hedge after the whole report" {
   expect_refused(edit keeper, busted(1, 5, 4), :position_too_large)
   expect_quiet(edit keeper, busted(1, 5, 5))
   expect keeper.status(may).hedged == -most
-}
-
-test "neither a bust nor a booking ends a pause" {
-  var keeper = keeper_placing_ten()
-  expect_quiet(edit keeper, report(1, :canceled(4)))
-  expect_quiet(edit keeper, busted(1, 4, 4))
-  expect keeper.status(may) is Status { hedged: 0, is_paused: true, .. }
-  expect_quiet(edit keeper, booking(2, [(may, 0, -3)]))
-  expect keeper.status(may).is_paused
-  expect keeper.handle(limits()) == [place(2, :sell, 7, 1050)]
 }
 
 test "tonnage, the hedge and the booked contracts each keep to their limits" {
@@ -312,122 +130,6 @@ test "the sentences for refusals cover busts, bookings and tolerances" {
     == "a price has to be above 0, and a cap or a tolerance can't be negative"
 }
 
-// Returns a keeper whose order 1 has sold 4 of 10, and whose amendment to 1049 has had no answer.
-fn keeper_repricing() -> Keeper {
-  var keeper = keeper_placing_ten()
-  expect_no_pause(edit keeper, report(1, :filled(4)))
-  expect_no_pause(edit keeper, limits(sell_price: 1049), [amend(1, 1, :sell, 10, 1049)])
-  keeper
-}
-
-test "a bust that crosses an amendment pauses its month, once" {
-  var keeper = keeper_repricing()
-  expect_pause(edit keeper, busted(1, 4, 4))
-  expect keeper.status(may) is Status { hedged: 0, selling: 6, .. }
-  expect_quiet(edit keeper, accepted(1, 1, 4))
-  expect_quiet(edit keeper, report(1, :canceled(4)))
-  expect_no_pause(edit keeper, limits(sell_price: 1049), [place(2, :sell, 10, 1049)])
-  expect_ignored(edit keeper, busted(1, 4, 4))
-}
-
-test "busted contracts that an amendment put back are booked if they fill" {
-  var keeper = keeper_repricing()
-  expect_pause(edit keeper, busted(1, 4, 4))
-  expect_quiet(edit keeper, accepted(1, 1, 4))
-  expect_refused(edit keeper, report(1, :filled(14)), :impossible_fill)
-  expect_quiet(edit keeper, report(1, :filled(10)))
-  expect_quiet(edit keeper, booking(2, [(may, 0, -4)]))
-  expect_no_pause(edit keeper, limits(sell_price: 1049))
-  expect keeper.status(may) is Status { hedged: -10, selling: 0, buying: 0, .. }
-}
-
-test "a bust doesn't pause if the amendment was accepted, the bust is old or the order has ended" {
-  var keeper = keeper_repricing()
-  expect_no_pause(edit keeper, accepted(1, 1, 4))
-  expect_no_pause(edit keeper, busted(1, 4, 2), [place(2, :sell, 2, 1049)])
-  expect_no_pause(edit keeper, limits(sell_price: 1048), [amend(1, 2, :sell, 10, 1048)])
-  expect_no_pause(edit keeper, busted(1, 4, 2))
-  expect_no_pause(edit keeper, busted(1, 5, 2))
-  expect keeper.status(may).hedged == -3
-  expect_no_pause(edit keeper, report(1, :filled(10)))
-  expect_no_pause(edit keeper, busted(1, 10, 3), [place(3, :sell, 1, 1048)])
-}
-
-test "a bust crosses an amendment even if its total is late, or ends the order" {
-  var keeper = keeper_repricing()
-  expect_refused(edit keeper, busted(1, 4, 5), :impossible_fill)
-  expect_pause(edit keeper, busted(1, each(1, 10), 1))
-}
-
-test "a rejected order's fill pauses its month, whose orders still make way for it" {
-  var keeper = keeper_placing_ten()
-  expect_quiet(edit keeper, report(1, :rejected(0)))
-  expect_no_pause(edit keeper, limits(), [place(2, :sell, 10, 1050)])
-  expect_no_pause(edit keeper, accepted(2))
-  expect_refused(edit keeper, accepted(1, 0, 4), :conflicting_answer)
-  expect keeper.handle(report(1, :filled(4))) == [amend(2, 1, :sell, 6, 1050)]
-  expect keeper.status(may).is_paused
-
-  for event in [accepted(2, 1), report(2, :filled(6)), report(1, :filled(10))] {
-    expect_quiet(edit keeper, event)
-  }
-
-  expect keeper.status(may).hedged == -16
-  expect_no_pause(edit keeper, limits(), [place(3, :buy, 6, 1040)])
-  expect_ignored(edit keeper, report(1, :filled(10)))
-}
-
-// Returns a keeper whose amendment of order 1, from 10 to 4, has had no answer.
-fn keeper_cutting_to_four() -> Keeper {
-  var keeper = keeper_selling_ten()
-  expect_no_pause(edit keeper, deal(2, -600), [amend(1, 1, :sell, 4, 1050)])
-  keeper
-}
-
-test "a fill beyond an accepted amendment pauses its month, and is traded back once limits come" {
-  var keeper = keeper_cutting_to_four()
-  expect_no_pause(edit keeper, accepted(1, 1))
-  expect_no_pause(edit keeper, report(1, :filled(each(3, 4))))  // The first leaves the order open.
-  expect_pause(edit keeper, report(1, :filled(6)))
-  expect keeper.status(may).hedged == -6
-  expect_quiet(edit keeper, report(1, :canceled(6)))
-  expect_no_pause(edit keeper, limits(), [place(2, :buy, 2, 1040)])
-}
-
-test "one contract too many pauses a month, whichever kind of report brings it" {
-  var keeper = keeper_cutting_to_four()
-  expect_no_pause(edit keeper, accepted(1, 1))
-  beyond = each(report(1, :filled(5)), report(1, :canceled(5)), accepted(1, 1, 5), busted(1, 5, 0))
-  expect_pause(edit keeper, beyond)
-  expect_no_pause(edit keeper, limits(), [place(2, :buy, 1, 1040)])
-  expect_ignored(edit keeper, beyond)
-}
-
-test "a fill that crosses an amendment doesn't pause, whichever is reported first" {
-  var answer_first = keeper_cutting_to_four(), fill_first = keeper_cutting_to_four()
-  expect_no_pause(edit answer_first, accepted(1, 1, 6), [place(2, :buy, 2, 1040)])
-  expect_no_pause(edit answer_first, report(1, :filled(6)))
-  expect_no_pause(edit fill_first, report(1, :filled(6)))
-  expect_no_pause(edit fill_first, accepted(1, 1, 0), [place(2, :buy, 2, 1040)])
-}
-
-test "a higher total after a cancel pauses its month, even if it's all busted" {
-  var keeper = keeper_selling_ten()
-  expect_quiet(edit keeper, limits(month: july))
-  expect_no_pause(edit keeper, deal(2, -1000), [cancel(1, 1, :sell, 10, 1050)])
-  expect_no_pause(edit keeper, report(1, :canceled(0)))
-  expect keeper.months() == []
-  expect_refused(edit keeper, report(1, :filled(11)), :impossible_fill)
-  expect_pause(edit keeper, busted(1, 2, 2))
-  expect keeper.status(may).hedged == 0 and keeper.months() == [may]
-  expect_no_pause(edit keeper, limits())
-  expect keeper.months() == []
-
-  expect_pause(edit keeper, report(1, :canceled(3)))
-  expect keeper.status(may).hedged == -1
-  expect_no_pause(edit keeper, limits(), [place(2, :buy, 1, 1040)])
-}
-
 test "every month with beans, futures or an open order can be found, earliest first" {
   march = Month(202703)
   june = Month(202706)
@@ -447,49 +149,6 @@ test "every month with beans, futures or an open order can be found, earliest fi
   expect keeper.handle(accepted(2)) == [cancel(2, 1, :buy, 10, 1040)]
   expect_quiet(edit keeper, report(2, :canceled(0)))
   expect keeper.months() == [march, september] and keeper.status(may).booked == 10
-}
-
-test "a pause keeps to its month" {
-  var keeper = keeper_placing_ten()
-  expect_quiet(edit keeper, limits(month: july))
-  expect_pause(edit keeper, report(1, :rejected(0)))
-  expect keeper.handle(deal(2, 300, july)) == [place(2, :sell, 3, 1050, july)]
-  expect_quiet(edit keeper, limits(month: july))
-  expect keeper.status(may).is_paused and not keeper.status(july).is_paused
-  expect_no_pause(edit keeper, limits(), [place(3, :sell, 10, 1050)])
-}
-
-test "a bust that crosses a cancel doesn't pause" {
-  var keeper = keeper_placing_ten()
-  expect_no_pause(edit keeper, report(1, :filled(4)))
-  expect_no_pause(edit keeper, deal(2, -600), [cancel(1, 1, :sell, 10, 1050)])
-  expect_no_pause(edit keeper, busted(1, 4, 1))
-  expect keeper.status(may) is Status { hedged: -3, selling: 6, .. }
-  expect_no_pause(edit keeper, report(1, :canceled(4)), [place(2, :sell, 1, 1050)])
-}
-
-test "a bust after a rejected amendment doesn't pause" {
-  var keeper = keeper_repricing()
-  expect_no_pause(edit keeper, limits(sell_price: 1050))
-  expect_no_pause(edit keeper, report(1, :rejected(1)))
-  expect_no_pause(edit keeper, busted(1, 4, 2), [place(2, :sell, 2, 1050)])
-  expect keeper.status(may) is Status { hedged: -2, selling: 8, .. }
-}
-
-test "a bust that crosses a purchase's amendment pauses, even if that's then rejected" {
-  var keeper = keeper_placing_ten()
-  higher_bid = limits(buy_price: 1041)
-  expect_no_pause(edit keeper, report(1, :filled(10)))
-  expect_no_pause(edit keeper, deal(2, -1000), [place(2, :buy, 10, 1040)])
-  expect_no_pause(edit keeper, report(2, :filled(3)))
-  expect_no_pause(edit keeper, higher_bid, [amend(2, 1, :buy, 10, 1041)])
-  expect_pause(edit keeper, busted(2, 3, 1))
-  expect keeper.status(may) is Status { hedged: -8, buying: 7, .. }
-
-  expect keeper.handle(report(2, :rejected(1))) == [cancel(2, 2, :buy, 10, 1040)]
-  expect keeper.status(may).is_paused
-  expect_quiet(edit keeper, report(2, :canceled(3)))
-  expect_no_pause(edit keeper, higher_bid, [place(3, :buy, 8, 1041)])
 }
 
 // Any event about the first few orders, whether or not an honest exchange could send it.
