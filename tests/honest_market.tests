@@ -1,5 +1,5 @@
-// Runs the keeper against an exchange that knows what has really traded. Instructions wait in a
-// queue while fills go on, and reports come back in any order, some of them twice.
+// Runs the keeper against an exchange that keeps its word. Instructions wait in a queue while fills
+// go on, and reports come back in any order, some of them twice.
 
 import random
 
@@ -14,7 +14,7 @@ const contract_grams = 136_077_711
 const months = [Month(202705), Month(202707)]
 
 // An order as the exchange has it. It's here from when it's sent, but can't fill until it arrives.
-data TrueOrder {
+data HonestOrder {
   month: Month,
   side: Side,
   quantity: Int,
@@ -29,21 +29,21 @@ data TrueOrder {
   reported_busted: Int = 0,
 }
 
-fn TrueOrder.left(self) -> Int {
+fn HonestOrder.left(self) -> Int {
   if @is_dead { 0 } else { max(@quantity - @filled, 0) }
 }
 
-fn TrueOrder.sign(self) -> Int {
+fn HonestOrder.sign(self) -> Int {
   if @side is :buy { 1 } else { -1 }
 }
 
-type Market {
+type HonestMarket {
   rng: random.Rng,
   keeper: Keeper,
   deals: List<Deal> = [],
   bookings: List<Booking> = [],
   limits: Map<Month, Limits> = Map(),
-  orders: Map<OrderId, TrueOrder> = Map(),
+  orders: Map<OrderId, HonestOrder> = Map(),
   requests: Deque<Instruction> = Deque(),
   reports: List<Report> = [],
   journal: List<(Event, List<Instruction>)> = [],
@@ -51,46 +51,46 @@ type Market {
 
 fn new_keeper() -> Keeper { Keeper.new(Tonnes.units(contract_grams)) }
 
-fn Market.legs(self, month: Month) -> List<Leg> {
+fn HonestMarket.legs(self, month: Month) -> List<Leg> {
   @bookings.flat_map(booking => booking.legs).filter(leg => leg.month == month)
 }
 
-fn Market.grams(self, month: Month) -> Int {
+fn HonestMarket.grams(self, month: Month) -> Int {
   @deals.filter(deal => deal.month == month).sum(deal => deal.tonnes.units)
     + @legs(month).sum(leg => leg.tonnes.units)
 }
 
-fn Market.booked(self, month: Month) -> Int { @legs(month).sum(leg => leg.contracts) }
+fn HonestMarket.booked(self, month: Month) -> Int { @legs(month).sum(leg => leg.contracts) }
 
-fn Market.target(self, month: Month) -> Int { -(@grams(month) / contract_grams) }
+fn HonestMarket.target(self, month: Month) -> Int { -(@grams(month) / contract_grams) }
 
-fn Market.total(self, month: Month, of: fn(TrueOrder) -> Int) -> Int {
+fn HonestMarket.total(self, month: Month, of: fn(HonestOrder) -> Int) -> Int {
   @orders.values().filter(order => order.month == month).sum(order => of(order))
 }
 
 // What's really held, but for busts that the keeper hasn't heard of, since nothing warns it of
 // those. Whenever the exchange is quiet, there are none.
-fn Market.position(self, month: Month) -> Int {
+fn HonestMarket.position(self, month: Month) -> Int {
   @booked(month) + @total(month, order => order.sign() * (order.filled - order.reported_busted))
 }
 
-fn Market.might_fill(self, month: Month, side: Side) -> Int {
+fn HonestMarket.might_fill(self, month: Month, side: Side) -> Int {
   @total(month, order => if order.side == side { order.left() } else { 0 })
 }
 
 // The position going only by the reports that have reached the keeper.
-fn Market.reported_position(self, month: Month) -> Int {
+fn HonestMarket.reported_position(self, month: Month) -> Int {
   @booked(month) + @total(month, order => order.sign() * (order.reported - order.reported_busted))
 }
 
-fn Market.is_close_enough(self, month: Month) -> Bool {
+fn HonestMarket.is_close_enough(self, month: Month) -> Bool {
   tolerance = @limits.get(month)?.tolerance else 0
   @target(month) - tolerance <= @reported_position(month) <= @target(month) + tolerance
 }
 
 // What ought to be on order, going by what has really traded. A month that's close enough may have
 // less.
-fn Market.allowed(self, month: Month, side: Side) -> Int {
+fn HonestMarket.allowed(self, month: Month, side: Side) -> Int {
   limits = @limits.get(month) else return 0
   short = @target(month) - @position(month)
   match side {
@@ -100,7 +100,7 @@ fn Market.allowed(self, month: Month, side: Side) -> Int {
 }
 
 // Gives the keeper an event, checks what it says, and sends its instructions.
-fn Market.tell(edit self, event: Event) {
+fn HonestMarket.tell(edit self, event: Event) {
   instructions = @keeper.handle(event)
   @journal.push((event, copy instructions))
   expect instructions.map(sent => sent.order).is_sorted()
@@ -122,7 +122,7 @@ fn Market.tell(edit self, event: Event) {
   }
 }
 
-fn Market.check(edit self, instruction: Instruction) {
+fn HonestMarket.check(edit self, instruction: Instruction) {
   Instruction { action, order, month, side, quantity, price, .. } = instruction
   limits = @limits[month]
   if action is not :cancel {
@@ -132,7 +132,7 @@ fn Market.check(edit self, instruction: Instruction) {
   if action is :place {
     expect quantity > 0 and not @orders.has(order)
     expect not @is_close_enough(month)
-    @orders[order] = TrueOrder { month, side, quantity, price }
+    @orders[order] = HonestOrder { month, side, quantity, price }
     exposed = @might_fill(month, side)
     expect exposed <= limits.max_working
     expect if side is :buy {
@@ -147,12 +147,12 @@ fn Market.check(edit self, instruction: Instruction) {
   }
 }
 
-fn Market.send(edit self, order: OrderId, outcome: Outcome) {
+fn HonestMarket.send(edit self, order: OrderId, outcome: Outcome) {
   @reports.push(Report { order, outcome })
 }
 
 // The exchange answers the oldest request.
-fn Market.answer(edit self, rejects: Bool) {
+fn HonestMarket.answer(edit self, rejects: Bool) {
   request = @requests.pop_front() else return
   var order = @orders[request.order]
   is_rejected = rejects or order.left() == 0
@@ -161,7 +161,7 @@ fn Market.answer(edit self, rejects: Bool) {
   } else {
     match request.action {
       :place => order.has_arrived = true
-      :amend => order = TrueOrder { ..order, quantity: request.quantity, price: request.price }
+      :amend => order = HonestOrder { ..order, quantity: request.quantity, price: request.price }
       :cancel => order.is_dead = true
     }
   }
@@ -177,37 +177,37 @@ fn Market.answer(edit self, rejects: Bool) {
   }
 }
 
-fn Market.pick_resting(edit self) -> OrderId? {
+fn HonestMarket.pick_resting(edit self) -> OrderId? {
   resting = @orders.filter((_, order) => order.has_arrived and order.left() > 0).keys()
   @rng.choice(resting)
 }
 
-fn Market.fill_some(edit self) {
+fn HonestMarket.fill_some(edit self) {
   id = @pick_resting() else return
   @orders[id].filled += @rng.between(1, @orders[id].left())
   @send(id, :filled(@orders[id].filled))
 }
 
-fn Market.expire_one(edit self) {
+fn HonestMarket.expire_one(edit self) {
   id = @pick_resting() else return
   @orders[id].is_dead = true
   @send(id, :canceled(@orders[id].filled))
 }
 
 // The exchange annuls some of any order's fills, even if that order has ended.
-fn Market.bust_some(edit self) {
+fn HonestMarket.bust_some(edit self) {
   id = @rng.choice(@orders.filter((_, order) => order.busted < order.filled).keys()) else return
   @orders[id].busted = @rng.between(@orders[id].busted + 1, @orders[id].filled)
   @send(id, :busted(Bust { total_filled: @orders[id].filled, total_busted: @orders[id].busted }))
 }
 
 // The gateway asks how much of an order has filled, even if that order hasn't arrived yet.
-fn Market.ask_about_one(edit self) {
+fn HonestMarket.ask_about_one(edit self) {
   listed = @rng.choice(@keeper.open_orders()) else return
   @send(listed.order, :filled(@orders[listed.order].filled))
 }
 
-fn Market.deliver_one(edit self) {
+fn HonestMarket.deliver_one(edit self) {
   if @reports.is_empty() { return }
   at = @rng.below(@reports.size)
   report = if @rng.chance(0.2) { @reports[at] } else { @reports.swap_remove(at) }
@@ -240,24 +240,24 @@ fn Market.deliver_one(edit self) {
   }
 }
 
-fn Market.pick_month(edit self) -> Month { months[@rng.below(months.size)] }
+fn HonestMarket.pick_month(edit self) -> Month { months[@rng.below(months.size)] }
 
-fn Market.pick_price(edit self) -> Price? {
+fn HonestMarket.pick_price(edit self) -> Price? {
   if @rng.chance(0.1) { none } else { Price.units(@rng.between(1, 3)) }
 }
 
-fn Market.set_limits(edit self, limits: Limits) {
+fn HonestMarket.set_limits(edit self, limits: Limits) {
   @limits[limits.month] = limits
   @tell(:limits(limits))
 }
 
-fn Market.next_id(self) -> DealId { DealId(@deals.size + @bookings.size) }
+fn HonestMarket.next_id(self) -> DealId { DealId(@deals.size + @bookings.size) }
 
-fn Market.pick_tonnes(edit self) -> Tonnes {
+fn HonestMarket.pick_tonnes(edit self) -> Tonnes {
   Tonnes.units(@rng.between(-10 * contract_grams, 10 * contract_grams))
 }
 
-fn Market.book_some(edit self) {
+fn HonestMarket.book_some(edit self) {
   var legs = List<Leg>()
   for month in months {
     tonnes = if @rng.chance(0.3) { 0 } else { @pick_tonnes() }
@@ -272,7 +272,7 @@ fn Market.book_some(edit self) {
   @tell(:booking(booking))
 }
 
-fn Market.step(edit self) {
+fn HonestMarket.step(edit self) {
   match @rng.below(47) {
     0..=4 => {
       tonnes = @pick_tonnes()
@@ -302,7 +302,7 @@ fn Market.step(edit self) {
 }
 
 // Runs until every message has been dealt with, which also shows that they don't go on forever.
-fn Market.drain(edit self) {
+fn HonestMarket.drain(edit self) {
   for _ in 0..1000 {
     if @requests.is_empty() and @reports.is_empty() { return }
     @answer(false)
@@ -312,8 +312,8 @@ fn Market.drain(edit self) {
   panic("the keeper and the exchange never went quiet")
 }
 
-fn busy_market(seed: u64) -> Market {
-  var market = Market { rng: random.new(seed), keeper: new_keeper() }
+fn busy_market(seed: u64) -> HonestMarket {
+  var market = HonestMarket { rng: random.new(seed), keeper: new_keeper() }
   for _ in 0..300 { market.step() }
   market.drain()
   for month in months {
@@ -370,13 +370,13 @@ test "replaying the events rebuilds the keeper, and repeating any but limits doe
 }
 
 // Once every message has been dealt with, the keeper knows just what's resting on the exchange.
-fn Market.check_when_quiet(self) {
+fn HonestMarket.check_when_quiet(self) {
   expect @orders.all((_, order) => order.reported_busted == order.busted)
   open = @keeper.open_orders()
   resting = @orders.filter((_, order) => order.left() > 0)
   expect open.map(listed => listed.order) == resting.keys()
   for listed in open {
-    TrueOrder { month, side, quantity, price, filled, .. } = resting[listed.order]
+    HonestOrder { month, side, quantity, price, filled, .. } = resting[listed.order]
     expect listed.month == month and listed.side == side and listed.filled == filled
     expect listed.terms.quantity == quantity and listed.terms.price == price
     expect listed.stage is :working | :amend_rejected | :cancel_rejected
@@ -393,7 +393,7 @@ fn Market.check_when_quiet(self) {
 }
 
 test "whenever the exchange goes quiet, what's resting on it is what should be" (seed: u64) {
-  var market = Market { rng: random.new(seed), keeper: new_keeper() }
+  var market = HonestMarket { rng: random.new(seed), keeper: new_keeper() }
   for _ in 0..15 {
     for _ in 0..20 { market.step() }
     market.drain()

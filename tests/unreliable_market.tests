@@ -1,6 +1,6 @@
-// Runs the keeper against an exchange that can leave contracts resting which the keeper doesn't
-// count, since it lowers its totals after a bust and gives some false answers. The gateway and the
-// desk follow README.md. Reports are late, but come in order.
+// Runs the keeper against an exchange that doesn't keep its word. It gives some false answers, and
+// lowers its totals after a bust, so it can leave contracts resting that the keeper doesn't count.
+// The gateway and the desk follow README.md. Reports are late, but come in order.
 
 import random
 
@@ -10,11 +10,10 @@ import /core/messages {
 }
 import /core/tonnage { Tonnes }
 import /hedge { Keeper }
-
-const may = Month(202705)
+import ./helpers { expect_refused, may }
 
 // An order as the exchange has it. Unlike the exchange's own figures, these include what's busted.
-data TrueOrder {
+data UnreliableOrder {
   side: Side,
   placed: Int,
   quantity: Int,
@@ -28,10 +27,10 @@ data TrueOrder {
   reported_busted: Int = 0,
 }
 
-fn TrueOrder.left(self) -> Int { max(@quantity - @filled, 0) }
+fn UnreliableOrder.left(self) -> Int { max(@quantity - @filled, 0) }
 
 // Whether something has gone wrong that no report has shown yet.
-fn TrueOrder.has_hidden_trouble(self) -> Bool {
+fn UnreliableOrder.has_hidden_trouble(self) -> Bool {
   if @reported_busted < @busted { return true }
   @promised is some(most) and @reported <= most < @filled + @left()
 }
@@ -40,30 +39,30 @@ fn sign(side: Side) -> Int {
   if side is :buy { 1 } else { -1 }
 }
 
-type Market {
+type UnreliableMarket {
   rng: random.Rng,
   keeper: Keeper,
   target: Int = 0,
   bookings: Int = 0,
   // What was traded by the orders that a person has settled, which have left `orders`.
   settled: Int = 0,
-  orders: Map<OrderId, TrueOrder> = Map(),
+  orders: Map<OrderId, UnreliableOrder> = Map(),
   requests: Deque<Instruction> = Deque(),
   reports: Deque<Report> = Deque(),
 }
 
-fn Market.position(self) -> Int {
+fn UnreliableMarket.position(self) -> Int {
   @settled + @orders.values().sum(order => sign(order.side) * (order.filled - order.busted))
 }
 
-fn Market.might_fill(self, side: Side) -> Int {
+fn UnreliableMarket.might_fill(self, side: Side) -> Int {
   @orders.values().filter(order => order.side == side).sum(order => order.left())
 }
 
-fn Market.tell(edit self, event: Event) {
+fn UnreliableMarket.tell(edit self, event: Event) {
   for sent in @keeper.handle(event) {
     if sent.action is :place {
-      @orders[sent.order] = TrueOrder {
+      @orders[sent.order] = UnreliableOrder {
         side: sent.side,
         placed: sent.quantity,
         quantity: sent.quantity,
@@ -79,25 +78,25 @@ fn Market.tell(edit self, event: Event) {
 }
 
 // **No overshoot** and **The desk never trades with itself,** going by what's really resting.
-fn Market.check_new_order(self, side: Side) {
+fn UnreliableMarket.check_new_order(self, side: Side) {
   if @orders.any((_, order) => order.has_hidden_trouble()) { return }
   expect @might_fill(side) <= sign(side) * (@target - @position())
   expect @might_fill(side.opposite()) == 0
 }
 
-fn Market.send(edit self, order: OrderId, outcome: Outcome) {
+fn UnreliableMarket.send(edit self, order: OrderId, outcome: Outcome) {
   @reports.push_back(Report { order, outcome })
 }
 
 // The exchange answers the oldest request.
-fn Market.answer(edit self, is_false: Bool) {
+fn UnreliableMarket.answer(edit self, is_false: Bool) {
   request = @requests.pop_front() else return
   edit order = @orders[request.order]
   outcome = if is_false { order.answer_falsely(request) } else { order.answer(request) }
   @send(request.order, outcome)
 }
 
-fn TrueOrder.answer(edit self, request: Instruction) -> Outcome {
+fn UnreliableOrder.answer(edit self, request: Instruction) -> Outcome {
   if @left() == 0 { return :rejected(request.revision) }
   match request.action {
     :place => @has_arrived = true
@@ -112,7 +111,7 @@ fn TrueOrder.answer(edit self, request: Instruction) -> Outcome {
 }
 
 // The order is said to be rejected, amended or canceled, but all of it rests.
-fn TrueOrder.answer_falsely(edit self, request: Instruction) -> Outcome {
+fn UnreliableOrder.answer_falsely(edit self, request: Instruction) -> Outcome {
   @has_arrived = true
   most = if request.action is :amend { max(request.quantity + @busted, @filled) } else { @filled }
   @promised = min(most, @promised else most)
@@ -123,26 +122,26 @@ fn TrueOrder.answer_falsely(edit self, request: Instruction) -> Outcome {
   }
 }
 
-fn Market.pick(edit self, suits: fn(TrueOrder) -> Bool) -> OrderId? {
+fn UnreliableMarket.pick(edit self, suits: fn(UnreliableOrder) -> Bool) -> OrderId? {
   @rng.choice(@orders.filter((_, order) => suits(order)).keys())
 }
 
-fn Market.fill_some(edit self) {
+fn UnreliableMarket.fill_some(edit self) {
   id = @pick(order => order.has_arrived and order.left() > 0) else return
   @orders[id].filled += @rng.between(1, min(@orders[id].left(), 4))
   @send(id, :filled(@orders[id].filled))
 }
 
-fn Market.bust_some(edit self) {
+fn UnreliableMarket.bust_some(edit self) {
   id = @pick(order => order.busted < order.filled) else return
   @orders[id].busted = @rng.between(@orders[id].busted + 1, @orders[id].filled)
   @send(id, :busted(Bust { total_filled: @orders[id].filled, total_busted: @orders[id].busted }))
 }
 
-fn Market.deliver_one(edit self) {
+fn UnreliableMarket.deliver_one(edit self) {
   report = @reports.pop_front() else return
   if report.outcome.total_filled() > @orders[report.order].placed {
-    expect @keeper.handle(:report(report)) fails :impossible_fill
+    expect_refused(edit @keeper, :report(report), :impossible_fill)
     return
   }
 
@@ -156,7 +155,7 @@ fn Market.deliver_one(edit self) {
   if report.outcome is :rejected(0) and not was_paused { @reprice() }
 }
 
-fn Market.drain(edit self) {
+fn UnreliableMarket.drain(edit self) {
   for _ in 0..1000 {
     if @requests.is_empty() and @reports.is_empty() { return }
     @answer(false)
@@ -167,21 +166,21 @@ fn Market.drain(edit self) {
 }
 
 // A contract is a gram here.
-fn Market.book(edit self, grams: Int, contracts: Int) {
+fn UnreliableMarket.book(edit self, grams: Int, contracts: Int) {
   @target -= grams
   @bookings += 1
   leg = Leg { month: may, tonnes: Tonnes.units(grams), contracts }
   @tell(:booking(Booking { id: DealId(@bookings), legs: [leg] }))
 }
 
-fn Market.reprice(edit self) {
+fn UnreliableMarket.reprice(edit self) {
   price = Price.units(@rng.between(1, 9))
   @tell(:limits(Limits { month: may, sell_price: price, buy_price: price, max_working: 1000 }))
 }
 
 // A person has the orders canceled, reports their final totals, and books what's beyond the
 // quantity placed. Only then are limits sent again.
-fn Market.settle(edit self) {
+fn UnreliableMarket.settle(edit self) {
   for _, edit order in @orders { order.quantity = 0 }
   @drain()
   for id, order in copy @orders {
@@ -201,7 +200,7 @@ fn Market.settle(edit self) {
   @reprice()
 }
 
-fn Market.step(edit self) {
+fn UnreliableMarket.step(edit self) {
   is_paused = @keeper.status(may).is_paused
   match @rng.below(24) {
     0..=1 => @book(@rng.between(-15, 15), 0)
@@ -217,7 +216,7 @@ fn Market.step(edit self) {
 test "no order adds to uncounted contracts once there's a sign of them, and the hedge recovers" (
   seed: u64,
 ) {
-  var market = Market { rng: random.new(seed), keeper: Keeper.new(Tonnes.units(1)) }
+  var market = UnreliableMarket { rng: random.new(seed), keeper: Keeper.new(Tonnes.units(1)) }
   market.reprice()
   for _ in 0..1000 { market.step() }
 
