@@ -13,6 +13,20 @@ constexpr int64_t july = 202707;
 constexpr int64_t price = 1050 * hedge::price_unit;
 constexpr hedge_Limits sell_only{may, hedge::at(price), hedge::no_price, 1000};
 
+// A keeper with contracts of 100 t, and limits for May.
+struct KeeperWithLimits : Keeper {
+  explicit KeeperWithLimits(hedge_Limits first = sell_only) : Keeper(100 * tonne) {
+    CHECK(limits(first).empty());
+  }
+};
+
+// The same once it has 1,000 t. Its order 1 to sell 10 has had no answer.
+struct KeeperPlacingTen : KeeperWithLimits {
+  explicit KeeperPlacingTen(hedge_Limits first = sell_only) : KeeperWithLimits(first) {
+    CHECK(deal({1, may, 1000 * tonne}).size() == 1);
+  }
+};
+
 void leftover_tonnage_is_exact() {
   Keeper keeper(136'077'711);
   CHECK(keeper.deal({.id = 1, .month = may, .tonnes = 60'000 * tonne}).empty());
@@ -21,8 +35,7 @@ void leftover_tonnage_is_exact() {
 }
 
 void a_purchase_is_hedged_by_a_sale() {
-  Keeper keeper(100 * tonne);
-  CHECK(keeper.limits(sell_only).empty());
+  KeeperWithLimits keeper;
   hedge::Instructions sent = keeper.deal({1, may, 250 * tonne});
   CHECK(sent.size() == 1 && sent[0].action == hedge_Action_place);
   CHECK(sent[0].order == 1 && sent[0].revision == 0 && sent[0].month == may);
@@ -34,9 +47,8 @@ void a_purchase_is_hedged_by_a_sale() {
 }
 
 void a_fill_that_crosses_a_cancel_is_bought_back() {
-  Keeper keeper(100 * tonne);
-  CHECK(keeper.limits({may, hedge::at(price), hedge::at(price - 1), 1000}).empty());
-  CHECK(keeper.deal({1, may, 1000 * tonne}).size() == 1 && keeper.accepted(1, 0, 0).empty());
+  KeeperPlacingTen keeper({may, hedge::at(price), hedge::at(price - 1), 1000});
+  CHECK(keeper.accepted(1, 0, 0).empty());
 
   hedge::Instructions sent = keeper.deal({2, may, -400 * tonne});
   CHECK(sent.size() == 1 && sent[0].action == hedge_Action_amend && sent[0].quantity == 6);
@@ -53,9 +65,8 @@ void a_fill_that_crosses_a_cancel_is_bought_back() {
 }
 
 void a_fill_that_only_an_acceptance_reports_is_counted() {
-  Keeper keeper(100 * tonne);
-  CHECK(keeper.limits(sell_only).empty());
-  CHECK(keeper.deal({1, may, 1000 * tonne}).size() == 1 && keeper.accepted(1, 0, 2).empty());
+  KeeperPlacingTen keeper;
+  CHECK(keeper.accepted(1, 0, 2).empty());
   CHECK(keeper.status(may).hedged == -2 && keeper.status(may).selling == 8);
 
   CHECK(keeper.deal({2, may, -400 * tonne}).size() == 1 && keeper.accepted(1, 1, 5).empty());
@@ -63,8 +74,8 @@ void a_fill_that_only_an_acceptance_reports_is_counted() {
 }
 
 void a_side_with_no_price_is_not_traded() {
-  Keeper keeper(100 * tonne);
-  CHECK(keeper.limits(sell_only).empty() && keeper.deal({1, may, -300 * tonne}).empty());
+  KeeperWithLimits keeper;
+  CHECK(keeper.deal({1, may, -300 * tonne}).empty());
 
   hedge::Instructions sent = keeper.limits({may, hedge::no_price, hedge::at(price), 1000});
   CHECK(sent.size() == 1 && sent[0].side == hedge_Side_buy && sent[0].quantity == 3);
@@ -72,18 +83,16 @@ void a_side_with_no_price_is_not_traded() {
 }
 
 void a_rejection_after_an_acceptance_is_refused() {
-  Keeper keeper(100 * tonne);
-  CHECK(keeper.limits(sell_only).empty());
-  CHECK(keeper.deal({1, may, 1000 * tonne}).size() == 1 && keeper.accepted(1, 0, 0).empty());
+  KeeperPlacingTen keeper;
+  CHECK(keeper.accepted(1, 0, 0).empty());
   CHECK(is_refused(hedge_Refusal_already_accepted, [&] { return keeper.rejected(1, 0); }));
   CHECK(keeper.status(may).selling == 10 && !keeper.status(may).is_paused);
   CHECK(keeper.canceled(1, 0).empty() && keeper.status(may).is_paused);
 }
 
 void a_conflicting_answer_is_refused() {
-  Keeper keeper(100 * tonne);
-  CHECK(keeper.limits(sell_only).empty());
-  CHECK(keeper.deal({1, may, 1000 * tonne}).size() == 1 && keeper.rejected(1, 0).empty());
+  KeeperPlacingTen keeper;
+  CHECK(keeper.rejected(1, 0).empty());
   CHECK(is_refused(hedge_Refusal_conflicting_answer, [&] { return keeper.accepted(1, 0, 3); }));
   CHECK(keeper.status(may).hedged == 0 && keeper.status(may).selling == 0);
 
@@ -108,8 +117,7 @@ void futures_that_were_traded_elsewhere_are_booked() {
 }
 
 void a_booking_is_taken_once_or_refused_whole() {
-  Keeper keeper(100 * tonne);
-  CHECK(keeper.limits(sell_only).empty());
+  KeeperWithLimits keeper;
   hedge_Leg beans{may, 500 * tonne, -2};
   CHECK(is_refused(hedge_Refusal_bad_booking, [&] { return keeper.booking(1, {}); }));
   CHECK(is_refused(hedge_Refusal_bad_booking, [&] { return keeper.booking(1, {beans, beans}); }));
@@ -126,9 +134,8 @@ void a_booking_is_taken_once_or_refused_whole() {
 }
 
 void busted_contracts_are_ordered_again() {
-  Keeper keeper(100 * tonne);
-  CHECK(keeper.limits(sell_only).empty());
-  CHECK(keeper.deal({1, may, 1000 * tonne}).size() == 1 && keeper.filled(1, 10).empty());
+  KeeperPlacingTen keeper;
+  CHECK(keeper.filled(1, 10).empty());
   hedge::Instructions sent = keeper.busted(1, 10, 4);
   CHECK(sent.size() == 1 && sent[0].order == 2 && sent[0].quantity == 4);
   CHECK(is_refused(hedge_Refusal_impossible_fill, [&] { return keeper.busted(1, 3, 4); }));
@@ -161,8 +168,8 @@ void a_tolerance_is_never_negative_and_is_0_if_left_out() {
 
 void a_mistyped_month_is_listed_until_it_is_corrected() {
   constexpr int64_t june = 202706;
-  Keeper keeper(100 * tonne);
-  CHECK(keeper.limits(sell_only).empty() && keeper.months().empty());
+  KeeperWithLimits keeper;
+  CHECK(keeper.months().empty());
   CHECK(keeper.deal({1, june, 5000 * tonne}).empty());
   CHECK(keeper.deal({2, may, 1000 * tonne}).size() == 1);
   CHECK(keeper.months() == (std::vector{may, june}));

@@ -15,6 +15,15 @@ constexpr int64_t may = 202705;
 constexpr int64_t contract = 27 * tonne;
 constexpr hedge_Limits limits{may, hedge::at(1050), hedge::at(1040), 1'000'000};
 
+// Returns every month that the keeper takes.
+std::vector<int64_t> months_latest_first() {
+  std::vector<int64_t> months;
+  for (int64_t year = 9999; year >= 1000; year--) {
+    for (int64_t month = 12; month >= 1; month--) months.push_back(year * 100 + month);
+  }
+  return months;
+}
+
 // A long history mustn't slow the keeper down, or make it forget an old fill.
 void a_million_orders_fill() {
   constexpr int64_t orders = 1'000'000;
@@ -85,11 +94,9 @@ void a_million_rolls_are_booked() {
 void one_booking_names_every_month() {
   Keeper keeper(contract);
   std::vector<hedge_Leg> legs;
-  for (int64_t year = 9999; year >= 1000; year--) {
-    for (int64_t month = year * 100 + 12; month > year * 100; month--) {
-      CHECK(keeper.limits({month, hedge::at(1050), hedge::no_price, 1}).empty());
-      legs.push_back({month, 3 * contract, -2});
-    }
+  for (int64_t month : months_latest_first()) {
+    CHECK(keeper.limits({month, hedge::at(1050), hedge::no_price, 1}).empty());
+    legs.push_back({month, 3 * contract, -2});
   }
 
   hedge::Instructions sent = keeper.booking(1, legs);
@@ -118,14 +125,8 @@ void a_million_deals_are_within_the_tolerance() {
 // This is the longest list that there can be.
 void every_month_is_listed() {
   Keeper keeper(contract);
-  std::vector<int64_t> latest_first;
-  for (int64_t year = 9999; year >= 1000; year--) {
-    for (int64_t month = year * 100 + 12; month > year * 100; month--) {
-      CHECK(keeper.deal({month, month, 1}).empty());
-      latest_first.push_back(month);
-    }
-  }
-
+  std::vector<int64_t> latest_first = months_latest_first();
+  for (int64_t month : latest_first) CHECK(keeper.deal({month, month, 1}).empty());
   CHECK(keeper.months() == std::vector(latest_first.rbegin(), latest_first.rend()));
 }
 
