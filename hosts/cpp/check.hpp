@@ -6,9 +6,6 @@
 
 #include "keeper.hpp"
 
-// Most of the tests leave the tolerance out of their limits, as a gateway may.
-#pragma GCC diagnostic ignored "-Wmissing-field-initializers"
-
 #define CHECK(condition)                                                           \
   do {                                                                             \
     if (!(condition)) {                                                            \

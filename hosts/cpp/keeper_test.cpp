@@ -11,7 +11,7 @@ using hedge::tonne;
 constexpr int64_t may = 202705;
 constexpr int64_t july = 202707;
 constexpr int64_t price = 1050 * hedge::price_unit;
-constexpr hedge_Limits sell_only{may, hedge::at(price), hedge::no_price, 1000};
+constexpr hedge_Limits sell_only{may, hedge::at(price), hedge::no_price, 1000, 0};
 
 // A keeper with contracts of 100 t, and limits for May.
 struct KeeperWithLimits : Keeper {
@@ -47,7 +47,7 @@ void a_purchase_is_hedged_by_a_sale() {
 }
 
 void a_fill_that_crosses_a_cancel_is_bought_back() {
-  KeeperPlacingTen keeper({may, hedge::at(price), hedge::at(price - 1), 1000});
+  KeeperPlacingTen keeper({may, hedge::at(price), hedge::at(price - 1), 1000, 0});
   CHECK(keeper.accepted(1, 0, 0).empty());
 
   hedge::Instructions sent = keeper.deal({2, may, -400 * tonne});
@@ -77,7 +77,7 @@ void a_side_with_no_price_is_not_traded() {
   KeeperWithLimits keeper;
   CHECK(keeper.deal({1, may, -300 * tonne}).empty());
 
-  hedge::Instructions sent = keeper.limits({may, hedge::no_price, hedge::at(price), 1000});
+  hedge::Instructions sent = keeper.limits({may, hedge::no_price, hedge::at(price), 1000, 0});
   CHECK(sent.size() == 1 && sent[0].side == hedge_Side_buy && sent[0].quantity == 3);
   CHECK(sent[0].price == 10'500'000);
 }
@@ -106,7 +106,7 @@ void a_conflicting_answer_is_refused() {
 void futures_that_were_traded_elsewhere_are_booked() {
   Keeper keeper(136'077'711);
   for (int64_t month : {may, july}) {
-    CHECK(keeper.limits({month, hedge::at(price), hedge::at(price), 1000}).empty());
+    CHECK(keeper.limits({month, hedge::at(price), hedge::at(price), 1000, 0}).empty());
   }
 
   CHECK(keeper.booking(1, {{.month = may, .tonnes = 90'000 * tonne, .contracts = -661}}).empty());
@@ -162,7 +162,12 @@ void a_tolerance_is_never_negative_and_is_0_if_left_out() {
   CHECK(tolerate(INT64_MAX).empty() && keeper.deal({1, may, 100 * tonne}).empty());
   CHECK(is_refused(hedge_Refusal_bad_limits, [&] { return tolerate(-1); }));
   CHECK(is_refused(hedge_Refusal_bad_limits, [&] { return tolerate(INT64_MIN); }));
-  hedge::Instructions sent = keeper.limits(sell_only);
+
+#pragma GCC diagnostic push
+#pragma GCC diagnostic ignored "-Wmissing-field-initializers"
+  hedge_Limits left_out{may, hedge::at(price), hedge::no_price, 1000};
+#pragma GCC diagnostic pop
+  hedge::Instructions sent = keeper.limits(left_out);
   CHECK(sent.size() == 1 && sent[0].action == hedge_Action_place && sent[0].quantity == 1);
 }
 

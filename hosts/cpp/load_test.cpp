@@ -13,7 +13,7 @@ using hedge::tonne;
 
 constexpr int64_t may = 202705;
 constexpr int64_t contract = 27 * tonne;
-constexpr hedge_Limits limits{may, hedge::at(1050), hedge::at(1040), 1'000'000};
+constexpr hedge_Limits limits{may, hedge::at(1050), hedge::at(1040), 1'000'000, 0};
 
 // Returns every month that the keeper takes.
 std::vector<int64_t> months_latest_first() {
@@ -59,7 +59,7 @@ void one_order_has_a_million_requests() {
   CHECK(keeper.limits(limits).empty());
   CHECK(keeper.deal({1, may, contract}).size() == 1 && keeper.accepted(1, 0, 0).empty());
   auto reprice = [&](int64_t price) {
-    return keeper.limits({may, hedge::at(price), hedge::no_price, 1});
+    return keeper.limits({may, hedge::at(price), hedge::no_price, 1, 0});
   };
 
   // One amendment is accepted, the next is rejected, and so is the cancel that follows it.
@@ -95,7 +95,7 @@ void one_booking_names_every_month() {
   Keeper keeper(contract);
   std::vector<hedge_Leg> legs;
   for (int64_t month : months_latest_first()) {
-    CHECK(keeper.limits({month, hedge::at(1050), hedge::no_price, 1}).empty());
+    CHECK(keeper.limits({month, hedge::at(1050), hedge::no_price, 1, 0}).empty());
     legs.push_back({month, 3 * contract, -2});
   }
 
