@@ -102,7 +102,7 @@ void a_conflicting_answer_is_refused() {
   CHECK(keeper.status(may).selling == 6);
 }
 
-// These are the examples in README.md.
+// These are an opening position, an exchange of futures and a roll.
 void futures_that_were_traded_elsewhere_are_booked() {
   Keeper keeper(136'077'711);
   for (int64_t month : {may, july}) {
@@ -142,7 +142,6 @@ void busted_contracts_are_ordered_again() {
   CHECK(keeper.busted(1, 10, 4).empty() && keeper.status(may).hedged == -6);
 }
 
-// This is the example in README.md.
 void weight_corrections_within_the_tolerance_trade_nothing() {
   Keeper keeper(136'077'711);
   hedge_Limits limits{may, hedge::at(price), hedge::at(price), 50, 1};
