@@ -74,7 +74,7 @@ export fn Keeper.new(contract_size: Tonnes) -> Keeper fails Refusal {
 // Records an event, and returns the instructions that it calls for. Send each of them once, in
 // order. They count as sent from now on.
 export fn Keeper.handle(edit self, event: Event) -> List<Instruction> fails Refusal {
-  // **No overshoot,** **Traders set the limits** and **Close enough.**
+  // **No overshoot** and **Traders set the limits.** A month that's close enough places nothing.
   claim if succeeds {
     every instruction in result {
       @books.get(instruction.month) is some(book) and is_safe(instruction, book)
@@ -95,7 +95,7 @@ export fn Keeper.handle(edit self, event: Event) -> List<Instruction> fails Refu
     @order(report.order) is some(order) and order.filled == order.quantity
   }
 
-  // **The first answer stands** and **No false alarm.**
+  // **The first answer stands.**
   claim if succeeds { @bars_second_answers(old self, event) }
 
   // An order is new exactly when the gateway is told to place it, so no id is used twice.
@@ -124,7 +124,7 @@ export fn Keeper.handle(edit self, event: Event) -> List<Instruction> fails Refu
     has_rising_order_ids(result) and places_earliest_first(result)
   }
 
-  // **No tonnage is lost** and **A booking counts whole or not at all.** Each deal or booking is
+  // **No tonnage is lost** and **An event counts whole or not at all.** Each deal or booking is
   // kept once, and its id stands for all of its legs, for good.
   claim if succeeds { @keeps_legs(old self, event) }
 

@@ -230,7 +230,7 @@ fn HonestMarket.deliver_one(edit self) {
   @tell(:report(report))
   if was_paused or not @keeper.status(month).is_paused { return }
 
-  // **No false pause.** This exchange keeps its word, so a total is never the reason.
+  // This exchange keeps its word, so a total is never the reason.
   expect listed.size == 1
   expect match report.outcome {
     :rejected(revision) => revision == 0

@@ -2,7 +2,7 @@
 
 part of rules
 
-// **A tolerance of 0 holds nothing back.**
+// **The hedge keeps up.** A tolerance of 0 holds nothing back.
 pub proof fn zero_tolerance_holds_nothing_back(book: Book, side: Side) {
   require has_ordered_enough(book), book.limits.tolerance == 0
   require not book.is_paused, open_on(book.live, side.opposite()) == 0
@@ -20,8 +20,9 @@ pub proof fn idle_month_is_within_tolerance(book: Book) {
   claim book.target() - book.hedged <= book.limits.tolerance
 }
 
-// **No false pause.** An order is placed with room for all that it will fill. Each event leaves it
-// that room if the exchange keeps its word, so it doesn't matter when or how often a report comes.
+// **Stop when in doubt,** but never for a true total. An order is placed with room for all that it
+// will fill. Each event leaves it that room if the exchange keeps its word, so it doesn't matter
+// when or how often a report comes.
 pub proof fn true_report_is_never_ruled_out(
   before: Order,
   said: Outcome?,

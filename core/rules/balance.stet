@@ -30,7 +30,7 @@ pub spec fn cannot_overshoot(book: Book, side: Side) -> Bool {
   }
 }
 
-// **Close enough.** The hedge is no further from its target than the tolerance, on either side.
+// Whether the hedge is no further from its target than the tolerance, on either side.
 pub spec fn is_close_enough(book: Book) -> Bool {
   book.target() - book.limits.tolerance <= book.hedged <= book.target() + book.limits.tolerance
 }
