@@ -102,7 +102,7 @@ Several of the cases below ask you to **settle** an order:
 
 ### A month is paused
 The report that caused the pause is still counted, and open orders are still amended and canceled. There are three causes:
-- **The exchange rejected an order, or canceled one unasked.** Send the month's limits again when traders want to go on.
+- **The exchange rejected an order, or canceled one unasked,** and so took away contracts that the keeper hadn't asked to withdraw. Send the month's limits again when traders want to go on.
 - **A bust crossed an amendment.** The report raised the highest bust of an order that `open_orders()` listed as `amending`.
 - **An order filled more than the exchange said it could.** Any kind of report may show a fill of a rejected order, a fill beyond an accepted amendment, or a higher total after `canceled`.
 
@@ -135,9 +135,9 @@ These hold for any sequence of events, when buying and when selling. [NOTES.md](
 - **Everything counts once.** That covers each deal, booking, fill and bust. A month's beans add up, to the gram, to its target plus less than one contract that's carried.
 - **No new order can take the hedge past its current target,** even if all that's outstanding fills. Contracts count as outstanding until the exchange confirms otherwise. Orders that are already out, amended or not, can still overshoot if the target shrinks or a booking moves the hedge before they're withdrawn.
 - **Orders keep to the limits.** Each new order and amendment is at the traders' latest price. No order is placed over their cap, in a month that's paused or close enough, or against the desk's own order on the other side.
-- **The hedge keeps up.** Otherwise, all that the target and the limits allow is on order, counting contracts that are being withdrawn or couldn't be canceled. An order that's free to change is amended or canceled just when it has to be, and each request is returned exactly once.
+- **The hedge keeps up.** Apart from those cases, all that the target and the limits allow is on order, counting contracts that are being withdrawn or couldn't be canceled. Unless it's waiting for an answer or a retry, an order is amended or canceled just when it has to be, and each request is returned exactly once.
 - **A month pauses for just the three causes above,** and only its limits end that. An exchange that keeps its word never causes the third.
-- **An event is refused just when it should be, and then changes nothing.** That includes a conflicting answer, however late it comes.
+- **An event is refused for just the reasons in NOTES.md, and then changes nothing.** That includes a conflicting answer, however late it comes.
 - **`status`, `open_orders` and `months` give a true account** of what the keeper has been told.
 - **No call on a keeper can overflow or panic,** short of an order's 2^63rd request.
 
