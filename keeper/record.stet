@@ -141,6 +141,7 @@ fn Keeper.record_booking(edit self, booking: Booking) fails Refusal {
   legs = by_month(booking.legs) else fail :bad_booking
   if not legs.all((month, _) => is_valid_month(month)) { fail :bad_month }
   if @bookings.get(id) is some(known) {
+    prove (known == legs) == @stands_for(id, booking.legs)
     if known != legs { fail :deal_id_reused }
     return
   }
@@ -149,6 +150,8 @@ fn Keeper.record_booking(edit self, booking: Booking) fails Refusal {
 
   // Every leg is tested before any is added, so that a refusal changes nothing.
   if not legs.all((month, leg) => @has_room_for(month, leg)) { fail :position_too_large }
+  prove every leg in booking.legs { is_valid_month(leg.month) and not @is_too_large(leg) }
+  prove @refusal_for_booking(booking) is none
   for month, leg in legs {
     invariant every other: Month {
       if legs.get(other) is some(added) and not _rest.has(other) {
