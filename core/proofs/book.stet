@@ -74,8 +74,6 @@ proof fn next_order_gets_its_share(book: Book, need: Need?, id: OrderId) {
       asked_before(book.live, id) == asked_of_first(book.live, at)
         and asked_of_first(book.live, at + 1) == asked_of_first(book.live, at) + still_asked(order)
     }
-  } by {
-    older_come_first(book.live, at)
   }
 }
 
@@ -86,15 +84,6 @@ spec fn asked_of_first(orders: Map<OrderId, Order>, count: Int) -> Int {
   claim result >= 0
 
   orders.entry_list()[..count.clamp(0, orders.size)].sum(entry => still_asked(entry.value))
-}
-
-// The orders that are older than one are those that the loop has passed.
-proof fn older_come_first(orders: Map<OrderId, Order>, at: Int) {
-  require is_oldest_first(orders), 0 <= at < orders.size
-
-  spec entry = orders.entry_list()[at]
-  claim asked_before(orders, entry.key) == asked_of_first(orders, at)
-  claim asked_of_first(orders, at + 1) == asked_of_first(orders, at) + still_asked(entry.value)
 }
 
 proof fn shares_spare_what_is_needed(before: Book, after: Book) {
