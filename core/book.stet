@@ -138,7 +138,7 @@ fn calls_for_pause(before: Order, after: Order) -> Bool {
   was_busted_while_amending =
     after.busted > before.busted and before.stage is :amending(_) and before.open() > 0
 
-  was_cut_short or has_overfilled or was_busted_while_amending
+  was_busted_while_amending or has_overfilled or was_cut_short
 }
 
 pub fn Book.order(self, id: OrderId) -> Order? { @live.get(id) else @closed.get(id) }

@@ -99,8 +99,8 @@ fn Keeper.record_limits(edit self, limits: Limits) fails Refusal {
   @books.get_or_insert(limits.month, Book.new(limits.month, @contract_size)).set_limits(limits)
 }
 
-// Returns the order's month.
-fn Keeper.record_report(edit self, report: Report) -> Month fails Refusal {
+// Returns the order's month. Most events are reports, so this is inline to save them a call.
+inline fn Keeper.record_report(edit self, report: Report) -> Month fails Refusal {
   claim if succeeds { @has_only_heard(old self, :report(report)) }
   claim if succeeds { @keeps_first_answers(old self, :report(report)) }
 
